@@ -1,0 +1,39 @@
+// A record of water height, and the conversions between its readings and real time.
+
+pub const micros_per_second = 1_000_000
+
+// The time between readings, in microseconds. More than two seconds can't show a wave's shape.
+pub type Interval = Int where 20_000 <= it <= 2_000_000
+
+pub data Record {
+  // The height of the water in millimetres, or none where a reading is missing.
+  readings: List<Int?>,
+  interval: Interval,
+  // What the clock said at the first reading, in seconds since midnight.
+  clock_start: Int = 0,
+}
+
+// The fewest readings that last this long. It rounds up, so a paddler is never left short of time.
+pub fn Record.readings_in(self, seconds: Size) -> Size {
+  claim result * @interval >= seconds * micros_per_second
+  claim (result - 1) * @interval < seconds * micros_per_second
+
+  (seconds * micros_per_second).ceil_div(@interval)
+}
+
+// How long this many readings last. It rounds down, so a lull never sounds longer than it is.
+pub fn Record.whole_seconds(self, count: Int) -> Int {
+  (count * @interval).floor_div(micros_per_second)
+}
+
+pub fn Record.seconds(self, count: Int) -> F64 { F64(count * @interval) / F64(micros_per_second) }
+
+// The number of separate stretches of missing readings.
+pub fn Record.gap_count(self) -> Int {
+  var count = 0
+  for at, reading in @readings {
+    if reading is none and (at == 0 or @readings[at - 1] is not none) { count += 1 }
+  }
+
+  count
+}

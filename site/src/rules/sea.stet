@@ -1,0 +1,48 @@
+// A record with its tide removed and its waves cut out.
+import ./record { Record }
+import ./tide
+import ./waves { Wave }
+
+// The tide is averaged over this many seconds on each side of a reading, twice.
+const tide_reach = 90
+
+pub type Sea {
+  pub readonly record: Record,
+  pub readonly mean_level: List<Int?>,
+  pub readonly surface: List<Int?>,
+  pub readonly waves: List<Wave>,
+}
+  claim tide.has_same_gaps(@surface, @record.readings)
+  claim waves.are_in_order(@waves)
+  claim every wave in @waves { waves.is_complete(@surface, wave.start, wave.end) }
+
+pub fn Sea.new(take record: Record) -> Sea {
+  claim result.record == old record
+  claim result.waves == waves.cut(result.surface)
+
+  mean_level = tide.mean_level(record.readings, record.readings_in(tide_reach))
+  surface = tide.remove(record.readings, mean_level)
+  Sea { waves: waves.cut(surface), record, mean_level, surface }
+}
+
+pub fn Sea.size(self) -> Size { @record.readings.size }
+
+// The mean height of the highest third of the waves, which is the figure that forecasts give.
+pub fn Sea.significant_height(self) -> Int? {
+  if @waves.is_empty() { return none }
+  heights = @waves.map(wave => wave.height).sorted().reversed()
+  highest = heights[..heights.size.ceil_div(3)]
+  highest.sum() / highest.size
+}
+
+// The mean time from one wave to the next, in seconds.
+pub fn Sea.mean_period(self) -> F64? {
+  if @waves.is_empty() { return none }
+  @record.seconds(@waves.sum(wave => wave.end - wave.start)) / F64(@waves.size)
+}
+
+// How far the mean level moves between its lowest and its highest, in millimetres.
+pub fn Sea.tide_range(self) -> Int? {
+  levels = @mean_level.filter_map(level => level)
+  (try levels.max()) - (try levels.min())
+}
