@@ -36,6 +36,21 @@ pub spec fn are_in_order(waves: [Wave]) -> Bool {
   }
 }
 
+pub spec fn is_in_a_wave(waves: [Wave], at: Int) -> Bool {
+  any wave in waves { wave.start <= at < wave.end }
+}
+
+// Waves that follow one another without a break leave no moment out.
+pub proof fn leave_no_hole(waves: [Wave], first: Int, past: Int, at: Int) {
+  require 0 <= first < past <= waves.size
+  require every i in first + 1..past { waves[i - 1].end == waves[i].start }
+  require waves[first].start <= at < waves[past - 1].end
+
+  claim is_in_a_wave(waves, at)
+
+  if at < waves[past - 1].start { leave_no_hole(waves, first, past - 1, at) }
+}
+
 // `height` is the difference between the highest and the lowest of the readings.
 pub spec fn is_range_of(readings: [Int?], height: Int) -> Bool {
   readings.filter_map(reading => reading).max() is some(crest)
