@@ -1,14 +1,4 @@
-import ./waves { Wave }
-
-// Waves that each last ten readings. A height of 0 stands for ten readings that are missing.
-pub fn train(heights: [Int]) -> List<Wave> {
-  var all = List<Wave>()
-  for i, height in heights {
-    if height > 0 { all.push(Wave { start: i * 10, end: i * 10 + 10, height }) }
-  }
-
-  all
-}
+import ./helpers { train }
 
 fn outline(heights: [Int]) -> List<Text> {
   group(train(heights), 1000).map(spell => "{spell.kind.name} {spell.start}-{spell.end}")
