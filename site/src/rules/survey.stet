@@ -1,0 +1,52 @@
+// The sets and lulls of a whole record, for one paddler's limit and speed.
+import ./spells { Spell }
+import ./waves { Wave }
+
+pub data Survey {
+  sets: List<Spell>,
+  lulls: List<Spell>,
+  // The lulls that last long enough to get clear.
+  windows: List<Spell>,
+  // How many readings are part of a complete wave. Rates are out of this, so that a gap in the
+  // record isn't taken for a time without sets or lulls.
+  recorded: Int,
+}
+
+pub fn survey(all: [Wave], limit: Int, need: Size) -> Survey {
+  claim every set in result.sets { set.kind == :set and spells.is_spell(set, all, limit) }
+  claim every lull in result.lulls { lull.kind == :lull and spells.is_spell(lull, all, limit) }
+  claim every lull in result.windows { result.lulls.has(lull) and lull.end - lull.start >= need }
+  claim every lull in result.lulls {
+    if lull.end - lull.start >= need { result.windows.has(lull) }
+  }
+
+  grouped = spells.group(all, limit)
+  lulls = grouped.filter(spell => spell.kind == :lull)
+  Survey {
+    sets: grouped.filter(spell => spell.kind == :set),
+    windows: lulls.filter(lull => lull.length() >= need),
+    lulls,
+    recorded: all.sum(wave => wave.end - wave.start),
+  }
+}
+
+pub fn Survey.big_wave_count(self) -> Int { @sets.sum(set => set.wave_count()) }
+
+// The mean time from one set to the next, in readings.
+pub fn Survey.set_spacing(self) -> Int? {
+  if @sets.is_empty() { none } else { @recorded / @sets.size }
+}
+
+// The mean time from one lull that's long enough to the next, in readings.
+pub fn Survey.window_spacing(self) -> Int? {
+  if @windows.is_empty() { none } else { @recorded / @windows.size }
+}
+
+pub fn Survey.longest_lull(self) -> Spell? { @lulls.max_by(lull => lull.length()) }
+
+// The sets that have the highest waves, biggest first.
+pub fn Survey.biggest_sets(self, all: [Wave], count: Size) -> List<Spell> {
+  var ranked = @sets.sorted_by(set => -set.highest(all))
+  ranked.truncate(count)
+  ranked
+}
