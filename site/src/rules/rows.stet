@@ -1,0 +1,67 @@
+// Reads the lines of a pasted record, each of which has a height and perhaps a time.
+import ./timestamps { Timestamp }
+
+// Loggers write a number such as 99, -999 or 9999 when they have no reading. No tide is as much as
+// `missing_from`, so anything that large is taken for such a code.
+pub table Unit | millimetres: F64 | missing_from: F64 {
+  metres       | 1000.0           | 99.0
+  centimetres  | 10.0             | 9900.0
+  feet         | 304.8            | 99.0
+}
+
+pub data Row { line: Int, time: Timestamp?, height: Int? }
+
+pub data Unreadable { line: Int, text: Text }
+
+const words_for_missing: List<Text> = ["", "-", "na", "n/a", "nan", "null", "mm"]
+
+// Comments and a heading are skipped. In a single column, a blank line is a missing reading.
+pub fn parse(text: Str, unit: Unit) -> List<Row> fails Unreadable {
+  var found = List<Row>()
+  for index, written in text.replace("\u{feff}", "").replace("\"", "").lines() {
+    line = written.trim()
+    if line.starts_with("#") { continue }
+    if line.is_empty() and (found.is_empty() or found[0].time is not none) { continue }
+
+    // The line isn't trimmed here, since a tab at its end comes before a blank height.
+    if parse_row(if line.is_empty() { line } else { written }, index + 1, unit) is some(row) {
+      found.push(row)
+    } else if not (found.is_empty() and is_heading(line)) {
+      fail Unreadable { line: index + 1, text: line.first_bytes(40) }
+    }
+  }
+
+  found
+}
+
+fn is_heading(line: Str) -> Bool { not (line[0].is_digit() or line[0] is '-' | '+' | '.') }
+
+fn parse_row(line: Str, number: Int, unit: Unit) -> Row? {
+  columns = with_commas(line)
+  match if columns.has(',') { columns.cut(',') } else { columns.trim().cut_last(' ') } {
+    (height, none) => Row {
+      line: number,
+      time: none,
+      height: try parse_height(height.trim(), unit),
+    }
+    (time, some(height)) => Row {
+      line: number,
+      time: try timestamps.parse(time.trim()),
+      height: try parse_height(height.trim(), unit),
+    }
+  }
+}
+
+// Beside a tab or a semicolon, a comma is a decimal mark.
+fn with_commas(line: Str) -> Text {
+  if not (line.has('\t') or line.has(';')) { return line }
+  line.replace(",", ".").replace("\t", ",").replace(";", ",")
+}
+
+// It's none if the text isn't a height, and some(none) if it says that the reading is missing.
+fn parse_height(text: Str, unit: Unit) -> Int?? {
+  if words_for_missing.has(text.lower_ascii()) { return some(none) }
+  value = try text.to_float()
+  if value == -999.0 or not value.abs() < unit.missing_from { return some(none) }
+  some((value * unit.millimetres).round().to_int())
+}

@@ -1,0 +1,39 @@
+// Reads the time in a row of a pasted record.
+import time
+import ./record { micros_per_second }
+
+pub const micros_per_day = 86_400 * micros_per_second
+
+// A timestamp is a number of seconds, a time of day, or a date with a time of day.
+pub type Style = elapsed | clock | dated
+
+pub data Timestamp { style: Style, micros: Int }
+
+pub fn parse(text: Str) -> Timestamp? {
+  if not text.has(':') {
+    return Timestamp { style: :elapsed, micros: try parse_seconds(text) }
+  }
+
+  (day, rest) = text.cut(if text.has('T') { 'T' } else { ' ' })
+  clock = rest else return Timestamp { style: :clock, micros: try parse_clock(text) }
+  midnight = (try time.Date.parse(day)).day_number() * micros_per_day
+  Timestamp { style: :dated, micros: midnight + (try parse_clock(without_zone(clock.trim()))) }
+}
+
+// Times are shown as they were written, so a zone such as Z or -07:00 isn't needed.
+fn without_zone(clock: Str) -> Str { clock.cut('Z').0.cut('+').0.cut('-').0 }
+
+fn parse_clock(text: Str) -> Int? {
+  [hours, minutes, seconds] = text.split(':').list() else return none
+  (hour, minute) = (try hours.parse_digits(10), try minutes.parse_digits(10))
+  micros = try parse_seconds(seconds)
+  if hour > 23 or minute > 59 or not 0 <= micros < 60 * micros_per_second { return none }
+  (Int(hour) * 60 + Int(minute)) * 60 * micros_per_second + micros
+}
+
+// The bounds leave room for a Unix time, and keep every difference between two times in range.
+fn parse_seconds(text: Str) -> Int? {
+  seconds = try text.to_float()
+  if not seconds.abs() < 1e11 { return none }
+  (seconds * F64(micros_per_second)).round().to_int()
+}

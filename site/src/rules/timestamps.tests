@@ -1,0 +1,17 @@
+expect parse("12.5") == Timestamp { style: :elapsed, micros: 12_500_000 }
+expect parse("01:02:03.25") == Timestamp { style: :clock, micros: 3_723_250_000 }
+
+test "a date may be followed by a T or a space, and by a zone" {
+  expected = Timestamp { style: :dated, micros: micros_per_day + 3_723_000_000 }
+  for ending in ["T01:02:03", " 01:02:03", "T01:02:03Z", "T01:02:03-07:00", " 01:02:03+01:00"] {
+    expect parse("1970-01-02{ending}") == expected
+  }
+}
+
+test "anything else isn't a time" {
+  for text in [
+    "", "time", "10:30", "24:00:00", "1:60:00", "1:00:-1", "2026-02-30 1:00:00", "1e30",
+  ] {
+    expect parse(text) is none
+  }
+}
