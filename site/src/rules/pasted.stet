@@ -1,0 +1,108 @@
+// Turns pasted text into an evenly spaced record. Wherever the gauge can't be trusted, the record
+// has a gap, so that it's never mistaken for calm water.
+import ./record { Interval, Record, micros_per_second }
+import ./rows { Row, Unit }
+import ./timestamps { micros_per_day }
+
+// This is a little over a day, at four readings a second.
+pub const most_readings = 400_000
+
+// A gauge that gives the very same reading for this many seconds is stuck.
+const stuck_seconds = 30
+
+pub type Problem =
+  | empty
+  | unreadable(line: Int, text: Text)
+  | unlike_the_first(line: Int)
+  | out_of_order(line: Int)
+  | too_close(line: Int)
+  | bad_interval(micros: Int)
+  | too_long
+
+pub fn Problem.message(self) -> Text {
+  match self {
+    :empty => "There are no readings here. Paste one height to a line, or a time and a height."
+    :unreadable(line, text) =>
+      "Line {line} should be a height, or a time and a height, but it says “{text}”."
+    :unlike_the_first(line) => "Line {line} isn't laid out like the first reading."
+    :out_of_order(line) => "The time on line {line} isn't later than the one before it."
+    :too_close(line) =>
+      "Line {line} comes too soon after the one before it. Readings must be evenly spaced."
+    :bad_interval(micros) => "These readings are {F64(micros) / 1e6} s apart. To show waves, they must be 0.02 to 2 s apart."
+    :too_long => "This record is too long. It can have up to {most_readings.with_commas()} readings, counting the gaps."
+  }
+}
+
+// `interval` is only used if the text has no times.
+pub fn read(text: Str, unit: Unit, interval: Interval) -> Record fails Problem {
+  found = rows.parse(text, unit) catch bad { fail Problem.unreadable(bad.line, bad.text) }
+  last = found.find_last_where(row => row.height is not none) else fail Problem.empty
+  measured = found[..last + 1]
+  if measured.size > most_readings { fail Problem.too_long }
+  if measured.first_where(row => row.time?.style != measured[0].time?.style) is some(odd) {
+    fail Problem.unlike_the_first(odd.line)
+  }
+
+  var made = if measured[0].time is none or measured.size == 1 {
+    Record { readings: measured.map(row => row.height), interval }
+  } else {
+    space_by_time(measured)
+  }
+
+  blank_stuck_runs(edit made.readings, made.readings_in(stuck_seconds))
+  made
+}
+
+// A step between times that's longer than the interval leaves a gap.
+fn space_by_time(timed: [Row]) -> Record fails Problem {
+  steps = steps_between(timed)
+  usual = usual_step(steps)
+  interval = Interval.of(usual) else fail Problem.bad_interval(usual)
+  var readings: List<Int?> = [timed[0].height]
+  for i, step in steps {
+    slots = slots_in(step, interval)
+    if slots == 0 { fail Problem.too_close(timed[i + 1].line) }
+    if readings.size + slots > most_readings { fail Problem.too_long }
+    readings.grow_by(slots - 1, none)
+    readings.push(timed[i + 1].height)
+  }
+
+  first = time_of(timed[0])
+  clock_start = if first.style == :elapsed { 0 } else { first.micros.floor_mod(micros_per_day) }
+  Record { readings, interval, clock_start: clock_start / micros_per_second }
+}
+
+// Times are often rounded, so this is the mean of all the steps that are near the median.
+fn usual_step(steps: [Int]) -> Int {
+  median = steps.sorted()[(steps.size - 1) / 2]
+  single = steps.filter(step => slots_in(step, median) == 1)
+  single.sum() / single.size
+}
+
+fn slots_in(step: Int, interval: Int) -> Int { (step + interval / 2) / interval }
+
+fn steps_between(timed: [Row]) -> List<Int> fails Problem {
+  var steps = List<Int>()
+  for i in 1..timed.size {
+    (before, now) = (time_of(timed[i - 1]), time_of(timed[i]))
+    var step = now.micros - before.micros
+
+    // A time of day with no date starts again at midnight.
+    if now.style == :clock and step < -micros_per_day / 2 { step += micros_per_day }
+    if step <= 0 { fail Problem.out_of_order(timed[i].line) }
+    steps.push(step)
+  }
+
+  steps
+}
+
+fn time_of(row: Row) -> timestamps.Timestamp { row.time else panic("every row has a time") }
+
+fn blank_stuck_runs(edit readings: [Int?], shortest: Size) {
+  var start = 0
+  for at in 1..=readings.size {
+    if at < readings.size and readings[at] == readings[start] { continue }
+    if at - start >= shortest { readings[start..at].fill(none) }
+    start = at
+  }
+}
