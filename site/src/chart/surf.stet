@@ -1,0 +1,107 @@
+// The close-up chart: the sets and lulls, the surface below them, and then each wave's height.
+import ../rules/spells { Spell }
+import ../rules/waves { Wave }
+import ../session
+import ../wording
+import ./frame { Frame }
+import ./paths
+
+pub view Surf(frame: Frame) {
+  live shown = session.sea.waves.filter(wave => frame.overlaps(wave.start, wave.end))
+
+  // The scale only changes for an unusual wave, so that two stretches can be compared by eye.
+  live scale = max(
+    max(session.significant_height * 3 / 2, session.limit * 6 / 5),
+    @shown.map(wave => wave.height).max() else 0,
+  )
+
+  <div class="surf">
+    <Spells frame={frame}/>
+    <Surface frame={frame} shown={@shown} scale={@scale}/>
+    <Heights frame={frame} shown={@shown} scale={@scale}/>
+    for gap in paths.gaps(session.sea.surface, frame.first(), frame.past()) {
+      <Band class="gap" frame={frame} from={gap.start} to={gap.end}><span>"No data"</span></Band>
+    }
+  </div>
+}
+
+// A box that covers the positions from `from` up to `to`.
+pub view Band(frame: Frame, from: Int, to: Int, children: view(), ...div) {
+  live place = frame.place(from, to)
+
+  <div class="band" style.left="{@place.0}%" style.width="{@place.1}%" ...>children()</div>
+}
+
+view Spells(frame: Frame) {
+  <div class="spells">
+    for spell in session.spells.sets + session.spells.lulls
+        if frame.overlaps(spell.start, spell.end) {
+      <Band
+        class="spell {spell.kind.name}"
+        class.long={spell.kind == :lull and spell.length() >= session.need}
+        frame={frame}
+        from={spell.start}
+        to={spell.end}
+      >
+        <span>{label(spell)}</span>
+      </Band>
+    }
+  </div>
+}
+
+fn label(spell: Spell) -> Text {
+  match spell.kind {
+    :set => "Set of {spell.wave_count()}"
+    :lull => "{wording.length(session.sea.record, spell.length())} lull"
+  }
+}
+
+view Surface(frame: Frame, shown: [Wave], scale: Int) {
+  live reach = scale * 13 / 20
+
+  <svg
+    class="surface"
+    viewBox="{frame.start} {-@reach} {frame.span} {@reach * 2}"
+    preserveAspectRatio="none"
+    aria-hidden="true"
+  >
+    <path class="water" d={paths.area(session.sea.surface, frame.first(), frame.past(), @reach)}/>
+    <path class="mean" d="M{frame.first()},0H{frame.past()}"/>
+    <path class="edge" d={paths.line(session.sea.surface, frame.first(), frame.past())}/>
+    for wave in shown if wave.is_over(session.limit) {
+      <path class="edge big" d={paths.line(session.sea.surface, wave.start, wave.end + 1)}/>
+    }
+  </svg>
+}
+
+view Heights(frame: Frame, shown: [Wave], scale: Int) {
+  <div class="depths">
+    <div class="heights">
+      for wave in shown {
+        <Band
+          class="wave"
+          class.big={wave.is_over(session.limit)}
+          style.height="{percent(wave.height, scale)}%"
+          frame={frame}
+          from={wave.start}
+          to={wave.end}
+        >
+          <span>{wording.in_metres(wave.height)}</span>
+        </Band>
+      }
+      <div class="limit" style.bottom="{percent(session.limit, scale)}%">
+        <span>"Limit {wording.metres(session.limit)}"</span>
+      </div>
+    </div>
+  </div>
+}
+
+fn percent(height: Int, scale: Int) -> F64 { (F64(height) / F64(scale) * 100.0).round_to(2) }
+
+pub view Axis(frame: Frame) {
+  <div class="axis" aria-hidden="true">
+    for tick in frame.ticks(session.sea.record) if 3.0 < tick.across < 97.0 {
+      <span style.left="{tick.across}%">{wording.hour_and_minute(tick.seconds)}</span>
+    }
+  </div>
+}

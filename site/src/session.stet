@@ -1,0 +1,40 @@
+// The record that's open, the instructor's settings, and what follows from them.
+import json { Json }
+import storage
+import ./rules/sea { Sea }
+import ./rules/simulation { Day }
+import ./rules/survey
+
+pub type Limit = Int where 100 <= it <= 3000
+pub type Seconds = Int where 10 <= it <= 180
+
+// `limit` is the manageable height in millimetres, and `seconds` is the time needed to get clear.
+data Settings { limit: Limit = 1000, seconds: Seconds = 45 }
+Settings is Json
+
+live settings = storage.slot("settings", Settings {})
+pub live limit = @settings.value.limit
+pub live seconds = @settings.value.seconds
+
+pub fn set_limit(limit: Limit) { @settings.change(it => it.limit = limit) }
+
+pub fn set_seconds(seconds: Seconds) { @settings.change(it => it.seconds = seconds) }
+
+pub var day = Day.groundswell
+var seed = 1
+pub var sea = Sea(simulation.simulate(:groundswell, 1))
+
+// The time needed to get clear, in readings.
+pub live need = @sea.record.readings_in(@seconds)
+pub live spells = survey.survey(@sea.waves, @limit, @need)
+pub live significant_height = @sea.significant_height() else 0
+
+pub fn simulate(day: Day) {
+  @day = day
+  @sea = Sea(simulation.simulate(day, @seed))
+}
+
+pub fn simulate_another() {
+  @seed += 1
+  simulate(@day)
+}
