@@ -1,5 +1,6 @@
 // The choice of record, and the instructor's two settings.
 import icons { Icon }
+import ./open_record { OpenRecord }
 import ./rules/simulation { Day }
 import ./session
 import ./wording
@@ -39,17 +40,34 @@ pub view Controls() {
 }
 
 view RecordChoice() {
+  var is_opening = false
+  live chosen = if session.source is :simulated(day) { day.name } else { "own" }
+
   <div class="choice">
-    <select aria-label="Record" value={session.day} on.change={session.simulate(value)}>
-      for day in Day.all { <option value={day.name}>{day.title}</option> }
+    <select aria-label="Record" value={@chosen} on.change={choose(value)}>
+      <optgroup label="Simulated">
+        for day in Day.all { <option value={day.name}>{day.title}</option> }
+      </optgroup>
+      if session.own_record is some(own) {
+        <optgroup label="Yours"><option value="own">{own.name}</option></optgroup>
+      }
     </select>
     <button
       class="icon"
       aria-label="Simulate another morning"
       data-tip="Simulate another morning"
+      disabled={session.source == :own}
       on.click={session.simulate_another()}
     >
       <Icon name={icons.dices}/>
     </button>
+    <button on.click={@is_opening = true}>
+      <Icon name={icons.clipboard_paste}/>"Paste a record"
+    </button>
   </div>
+  if @is_opening { <OpenRecord on.close={@is_opening = false}/> }
+}
+
+fn choose(name: Str) {
+  session.choose(if Day.from_name(name) is some(day) { :simulated(day) } else { :own })
 }

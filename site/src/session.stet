@@ -20,21 +20,37 @@ pub fn set_limit(limit: Limit) { @settings.change(it => it.limit = limit) }
 
 pub fn set_seconds(seconds: Seconds) { @settings.change(it => it.seconds = seconds) }
 
-pub var day = Day.groundswell
-var seed = 1
+pub type Source = simulated(Day) | own
+
+pub data OwnRecord { name: Text, sea: Sea }
+
+pub var source = Source.simulated(:groundswell)
 pub var sea = Sea(simulation.simulate(:groundswell, 1))
+var seed = 1
+
+// Her own record is kept while she looks at a simulated one.
+pub var own_record: OwnRecord? = none
 
 // The time needed to get clear, in readings.
 pub live need = @sea.record.readings_in(@seconds)
 pub live spells = survey.survey(@sea.waves, @limit, @need)
 pub live significant_height = @sea.significant_height() else 0
 
-pub fn simulate(day: Day) {
-  @day = day
-  @sea = Sea(simulation.simulate(day, @seed))
+pub fn choose(source: Source) {
+  @sea = match source {
+    :simulated(day) => Sea(simulation.simulate(day, @seed))
+    :own => @own_record?.sea else return
+  }
+
+  @source = source
 }
 
 pub fn simulate_another() {
   @seed += 1
-  simulate(@day)
+  choose(@source)
+}
+
+pub fn open(take record: OwnRecord) {
+  @own_record = record
+  choose(:own)
 }

@@ -54,7 +54,7 @@
 .wave.big span { color: #2a0d05; font-weight: 600; }
 @container (width < 1.6rem) { .wave span { display: none; } }
 
-.limit { position: absolute; inset-inline: 0; border-top: 1px dashed white; }
+.limit { position: absolute; inset-inline: 0; margin-bottom: -1px; border-top: 1px dashed white; }
 .limit span {
   position: absolute;
   bottom: 0.15rem;

@@ -1,0 +1,49 @@
+import test_tabs { BrowserTab, css, open_tab }
+
+// The heights of five minutes of ten-second waves, in centimetres. The 0 is ten missing readings.
+// The waves at each end and on each side of the gap are incomplete, which leaves these spells:
+//
+//     lull 10-30, set 30-60, lull 60-120, set 120-130, lull 130-150, set 150-170, lull 170-200,
+//     lull 230-280, set 280-290
+pub const lesson: List<Int> = [
+  50, 60, 70, 130, 160, 120, 80, 40, 50, 60, 70, 90, 110, 60, 70,
+  140, 150, 90, 60, 50, 60, 0, 50, 60, 70, 80, 30, 60, 180, 50,
+]
+
+// A reading each second from 9:00:00, on a rising tide. Each wave is half a centimetre short, so
+// that it's shown as its height in the list once it has been rounded up.
+pub fn record_of(heights: [Int]) -> Text {
+  shape = [0.4, 0.8, 1.0, 0.8, 0.4, -0.4, -0.8, -1.0, -0.8, -0.4]
+  var text = "time,height\n"
+  for second in 0..heights.size * 10 {
+    if heights[second / 10] == 0 { continue }
+    half = (F64(heights[second / 10]) - 0.5) / 200.0
+    level = 2.0 + F64(second) * 0.0002 + half * shape[second % 10]
+    text.add("09:{(second / 60).zero_pad(2)}:{(second % 60).zero_pad(2)},{level.to_fixed(4)}\n")
+  }
+
+  text
+}
+
+pub fn paste(tab: BrowserTab, text: Str) {
+  tab.click("Paste a record")
+  tab.paste("Readings", text)
+  tab.click("Find the waves")
+}
+
+pub fn open_with(heights: [Int]) -> BrowserTab {
+  tab = open_tab("/")
+  tab.resize(1280, 900)
+  paste(tab, record_of(heights))
+  tab
+}
+
+// The seconds of the lesson that each of these boxes covers, measured on the screen.
+pub fn seconds_under(tab: BrowserTab, selector: Str, chart: Str = ".surf") -> List<(Int, Int)> {
+  whole = tab.bounding_box(css(chart))
+  tab.bounding_boxes(css(selector)).map(box => {
+    left = (box.x - whole.x) / whole.width * 300.0
+    right = left + box.width / whole.width * 300.0
+    (left.round().to_int_clamped(), right.round().to_int_clamped())
+  })
+}

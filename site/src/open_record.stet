@@ -1,0 +1,133 @@
+// The dialog for pasting a record, or opening one from a file.
+import icons { Icon }
+import uploads
+import widgets/dialog
+import ./rules/pasted
+import ./rules/record { Interval, micros_per_second }
+import ./rules/rows { Unit }
+import ./rules/sea { Sea }
+import ./rules/simulation
+import ./session
+
+const most_bytes = 40_000_000
+
+// These outlast the dialog, so that closing it by mistake loses nothing.
+var draft = ""
+var unit = Unit.metres
+var per_second: F64? = 2.0
+
+// Returns what's wrong with the text, if it couldn't be opened.
+fn open(name: Str, text: Str) -> Text? {
+  interval = interval_of(@per_second) else return "Readings per second must be from 0.5 to 50."
+  found = pasted.read(text, @unit, interval) catch problem { return problem.message() }
+  sea = Sea(found)
+  if sea.waves.is_empty() {
+    return "There's no complete wave in these readings. The water has to rise through its mean "
+      + "level twice, with nothing missing in between."
+  }
+
+  session.open(session.OwnRecord { name, sea })
+  none
+}
+
+fn interval_of(rate: F64?) -> Interval? {
+  Interval.of(try (F64(micros_per_second) / (try rate)).round().to_int())
+}
+
+// Ten minutes of a simulated swell, to show the layout.
+fn fill_in_example() {
+  sample = simulation.simulate(:groundswell, 0)
+  @draft = "seconds,height\n"
+  @unit = :metres
+  for at, reading in sample.readings[..sample.readings_in(600)] {
+    if reading is some(height) {
+      @draft.add("{sample.seconds(at).to_fixed(1)},{(F64(height) / 1000.0).to_fixed(3)}\n")
+    }
+  }
+}
+
+pub view OpenRecord(on.close) {
+  var problem: Text? = none
+
+  fn submit() {
+    @problem = open("Pasted record", @draft)
+    if @problem is none { on.close() }
+  }
+
+  action open_file(file: File) {
+    restart if running
+
+    name = Files.name(file)
+    if Files.size(file) > most_bytes {
+      @problem = "{name} is too large. A file can be up to {most_bytes / 1_000_000} MB."
+    } else if await Files.read_bytes(file) is some(bytes) {
+      @problem = open(name, bytes.utf8_lossy()).map(reason => "{name}: {reason}")
+      if @problem is none { await on.close() }
+    } else {
+      @problem = "{name} couldn't be read."
+    }
+  }
+
+  <dialog.Dialog aria-labelledby="open-title" class="open-record" on.close={on.close()}>
+    <uploads.DropZone on.files={if value.first() is some(file) { open_file(file) }}>
+      <form on.submit={submit()}>
+        <h2 id="open-title">"Paste a record"</h2>
+        <p class="muted">
+          "Give one height to a line, or a time and a height. A time can be 12.5, 07:30:12.5 or "
+          "2026-07-01 07:30:12.5. Blanks, NaN, -999 and jumps in time are missing data. Leave the "
+          "tide in. Nothing leaves this device."
+        </p>
+        <textarea
+          aria-label="Readings"
+          autofocus
+          spellcheck="false"
+          placeholder={"seconds,height\n0.0,2.41\n0.5,2.58\n1.0,2.69"}
+          value={edit @draft}
+          on.input={@problem = none}
+        ></textarea>
+        <Measures/>
+        if @problem is some(message) { <p class="alert danger" role="alert">{message}</p> }
+        <footer>
+          <uploads.FileButton
+            accept=".csv,.tsv,.txt,text/*"
+            multiple={false}
+            on.files={if value.first() is some(file) { open_file(file) }}
+          >
+            <Icon name={icons.folder_open}/>
+            "Open a file"
+          </uploads.FileButton>
+          if @draft.is_blank() {
+            <button
+              type="button"
+              class="ghost"
+              on.click={
+                fill_in_example()
+                @problem = none
+              }
+            >
+              "Try an example"
+            </button>
+          }
+          <button type="button" class="ghost end" on.click={on.close()}>"Cancel"</button>
+          <button class="primary">"Find the waves"</button>
+        </footer>
+      </form>
+    </uploads.DropZone>
+  </dialog.Dialog>
+}
+
+view Measures() {
+  <div class="measures">
+    <label>
+      "Heights are in"
+      <select value={edit @unit}>
+        for choice in Unit.all { <option value={choice.name}>{choice.name}</option> }
+      </select>
+    </label>
+    <label>
+      "Readings per second"
+      <input aria-label="Readings per second" inputmode="decimal" value={edit @per_second}/>
+      <small>"Only used if there are no times"</small>
+    </label>
+  </div>
+}
