@@ -19,6 +19,7 @@
   --short-lull: light-dark(#0d546722, #ffffff1c);
   --on-strong: light-dark(#fff, #0a1a20);
 
+  --marker: #ffc233;
   --hatching: repeating-linear-gradient(135deg, #8884 0 2px, transparent 2px 7px);
   --surface-height: 11rem;
 }

@@ -1,12 +1,8 @@
 import widgets/tooltips
-import ./chart/frame
-import ./chart/surf { Axis, Surf }
 import ./controls { Controls }
-import ./session
+import ./launch_panel { LaunchPanel }
 
 view Page() {
-  live shown = frame.around(900.0, session.sea.record.readings_in(300), session.sea.size())
-
   <main>
     <header class="masthead">
       <hgroup>
@@ -17,10 +13,7 @@ view Page() {
       </hgroup>
     </header>
     <Controls/>
-    <section class="panel">
-      <Surf frame={@shown}/>
-      <Axis frame={@shown}/>
-    </section>
+    <LaunchPanel/>
     <tooltips.Tooltips/>
   </main>
 }

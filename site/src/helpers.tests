@@ -47,3 +47,15 @@ pub fn seconds_under(tab: BrowserTab, selector: Str, chart: Str = ".surf") -> Li
     (left.round().to_int_clamped(), right.round().to_int_clamped())
   })
 }
+
+// Holds the pointer over this second of the lesson, on a chart that shows all of it.
+pub fn point_at_second(tab: BrowserTab, second: Int, chart: Str = ".stage") {
+  width = tab.bounding_box(css(chart)).width
+  tab.point_at(css(chart), F64(second) / 300.0 * width, 40.0)
+}
+
+pub fn launch_at(tab: BrowserTab, second: Int) {
+  point_at_second(tab, second)
+  tab.pointer_down()
+  tab.pointer_up()
+}

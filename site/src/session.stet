@@ -28,6 +28,9 @@ pub var source = Source.simulated(:groundswell)
 pub var sea = Sea(simulation.simulate(:groundswell, 1))
 var seed = 1
 
+// This counts the changes of record, for whatever has to start over at each.
+pub var changes = 0
+
 // Her own record is kept while she looks at a simulated one.
 pub var own_record: OwnRecord? = none
 
@@ -43,6 +46,7 @@ pub fn choose(source: Source) {
   }
 
   @source = source
+  @changes += 1
 }
 
 pub fn simulate_another() {

@@ -3,14 +3,8 @@
   overflow: hidden;
   background: linear-gradient(var(--sky-top), var(--sky-low) 55%);
   font-size: 0.75rem;
-  font-variant-numeric: tabular-nums;
-}
-
-.band {
-  position: absolute;
-  container-type: inline-size;
   text-align: center;
-  white-space: nowrap;
+  font-variant-numeric: tabular-nums;
 }
 
 .spells { position: relative; height: 2.25rem; }
@@ -29,6 +23,7 @@
 .spell.long { background-color: var(--calm); color: var(--on-strong); }
 @container (width < 3.6rem) { .spell span, .gap span { display: none; } }
 
+.sea { position: relative; }
 .surface { display: block; width: 100%; height: var(--surface-height); }
 .surface path { vector-effect: non-scaling-stroke; stroke-linejoin: round; }
 .water { fill: var(--water); }

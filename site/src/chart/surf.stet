@@ -3,10 +3,12 @@ import ../rules/spells { Spell }
 import ../rules/waves { Wave }
 import ../session
 import ../wording
+import ./band { Band }
 import ./frame { Frame }
 import ./paths
+import ./trip { Kayak, Trip, LaunchBand }
 
-pub view Surf(frame: Frame) {
+pub view Surf(frame: Frame, trip: Trip?) {
   live shown = session.sea.waves.filter(wave => frame.overlaps(wave.start, wave.end))
 
   // The scale only changes for an unusual wave, so that two stretches can be compared by eye.
@@ -15,21 +17,27 @@ pub view Surf(frame: Frame) {
     @shown.map(wave => wave.height).max() else 0,
   )
 
+  // This is how far the drawing of the surface goes above and below the mean level.
+  live reach = max(@scale * 3 / 5, furthest(frame.first(), frame.past()) * 11 / 10)
+
   <div class="surf">
     <Spells frame={frame}/>
-    <Surface frame={frame} shown={@shown} scale={@scale}/>
+    <div class="sea">
+      <Surface frame={frame} shown={@shown} reach={@reach}/>
+      if trip is some(taken) { <Kayak frame={frame} trip={taken} reach={@reach}/> }
+    </div>
     <Heights frame={frame} shown={@shown} scale={@scale}/>
     for gap in paths.gaps(session.sea.surface, frame.first(), frame.past()) {
       <Band class="gap" frame={frame} from={gap.start} to={gap.end}><span>"No data"</span></Band>
     }
+    if trip is some(taken) { <LaunchBand frame={frame} trip={taken}/> }
   </div>
 }
 
-// A box that covers the positions from `from` up to `to`.
-pub view Band(frame: Frame, from: Int, to: Int, children: view(), ...div) {
-  live place = frame.place(from, to)
-
-  <div class="band" style.left="{@place.0}%" style.width="{@place.1}%" ...>children()</div>
+fn furthest(from: Int, to: Int) -> Int {
+  surface = session.sea.surface
+  readings = surface[min(from, surface.size)..min(to, surface.size)]
+  readings.filter_map(reading => reading.map(height => height.abs())).max() else 0
 }
 
 view Spells(frame: Frame) {
@@ -56,16 +64,14 @@ fn label(spell: Spell) -> Text {
   }
 }
 
-view Surface(frame: Frame, shown: [Wave], scale: Int) {
-  live reach = scale * 13 / 20
-
+view Surface(frame: Frame, shown: [Wave], reach: Int) {
   <svg
     class="surface"
-    viewBox="{frame.start} {-@reach} {frame.span} {@reach * 2}"
+    viewBox="{frame.start} {-reach} {frame.span} {reach * 2}"
     preserveAspectRatio="none"
     aria-hidden="true"
   >
-    <path class="water" d={paths.area(session.sea.surface, frame.first(), frame.past(), @reach)}/>
+    <path class="water" d={paths.area(session.sea.surface, frame.first(), frame.past(), reach)}/>
     <path class="mean" d="M{frame.first()},0H{frame.past()}"/>
     <path class="edge" d={paths.line(session.sea.surface, frame.first(), frame.past())}/>
     for wave in shown if wave.is_over(session.limit) {

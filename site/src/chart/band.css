@@ -1,0 +1,5 @@
+.band {
+  position: absolute;
+  container-type: inline-size;
+  white-space: nowrap;
+}

@@ -1,0 +1,55 @@
+// A launch as it's drawn on the close-up: the time that it takes, and the kayak.
+import ../rules/launch { Verdict }
+import ../session
+import ../wording
+import ./band { Band }
+import ./frame { Frame }
+
+pub data Trip { from: Int, verdict: Verdict }
+
+pub view LaunchBand(frame: Frame, trip: Trip) {
+  if frame.overlaps(trip.from, trip.from + session.need) {
+    <Band
+      class="launch {trip.verdict.name}"
+      frame={frame}
+      from={trip.from}
+      to={trip.from + session.need}
+    >
+      <span class="flag">"{wording.duration(session.seconds)} out"</span>
+    </Band>
+  }
+}
+
+pub view Kayak(frame: Frame, trip: Trip, reach: Int) {
+  live at = F64(trip.from)
+  live second = F64(session.sea.record.readings_in(1))
+  live rise = (level_at(@at + @second) - level_at(@at - @second)) / F64(reach)
+
+  <svg
+    class="kayak"
+    viewBox="-40 -30 80 60"
+    aria-hidden="true"
+    style.left="{frame.across(@at)}%"
+    style.top="{(50.0 - 50.0 * level_at(@at) / F64(reach)).round_to(2)}%"
+    style.rotate="{(-40.0 * @rise).clamp(-35.0, 35.0).round_to(1)}deg"
+  >
+    <path class="jacket" d="M-6 -3 L-4 -15 Q0 -18 4 -14 L5 -3Z"/>
+    <circle class="helmet" cx="1" cy="-21" r="4.2"/>
+    <path class="hull" d="M-38 -6 Q-18 -3 0 -4 Q22 -4 39 -9 Q28 4 0 4 Q-26 4 -38 -6Z"/>
+    <g class="paddle">
+      <path class="shaft" d="M-5 -23 L17 4"/>
+      <path class="blade" d="M-9 -28 L-5 -23 M16 3 L20 8"/>
+    </g>
+  </svg>
+}
+
+// The height of the surface, between two readings if need be. In a gap it's the mean level.
+fn level_at(at: F64) -> F64 {
+  before = at.floor().to_int_clamped()
+  (a, b) = (height_at(before), height_at(before + 1))
+  a + (b - a) * (at - at.floor())
+}
+
+fn height_at(at: Int) -> F64 {
+  if session.sea.surface.get(at) is some(some(height)) { F64(height) } else { 0.0 }
+}

@@ -1,0 +1,14 @@
+header, footer {
+  display: flex;
+  flex-wrap: wrap;
+  gap: 0.5rem 1rem;
+  align-items: center;
+  justify-content: space-between;
+  padding: 0.7rem 1rem;
+}
+footer { padding-top: 0.2rem; }
+
+.tools { display: flex; flex-wrap: wrap; gap: 0.4rem; align-items: center; }
+
+.stage { cursor: ew-resize; touch-action: pan-y; user-select: none; }
+.stage:focus-visible { outline: 2px solid var(--ring); outline-offset: 1px; }
