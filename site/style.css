@@ -42,3 +42,7 @@ main {
   border-radius: 0.9rem;
   background: var(--card);
 }
+
+.legend { display: flex; flex-wrap: wrap; gap: 0.2rem 1rem; margin: 0; padding: 0; list-style: none; }
+.legend li { display: flex; gap: 0.35rem; align-items: center; margin: 0; }
+:where(.legend i) { width: 0.8rem; height: 0.55rem; border-radius: 2px; }

@@ -1,4 +1,5 @@
 import widgets/tooltips
+import ./overview { Overview }
 import ./controls { Controls }
 import ./launch_panel { LaunchPanel }
 
@@ -13,6 +14,7 @@ view Page() {
       </hgroup>
     </header>
     <Controls/>
+    <Overview/>
     <LaunchPanel/>
     <tooltips.Tooltips/>
   </main>
