@@ -20,6 +20,8 @@
   --on-strong: light-dark(#fff, #0a1a20);
 
   --marker: #ffc233;
+  --on-marker: #241a00;
+  --neutral: light-dark(#a9bcc2, #56696f);
   --hatching: repeating-linear-gradient(135deg, #8884 0 2px, transparent 2px 7px);
   --surface-height: 11rem;
 }
@@ -46,3 +48,9 @@ main {
 .legend { display: flex; flex-wrap: wrap; gap: 0.2rem 1rem; margin: 0; padding: 0; list-style: none; }
 .legend li { display: flex; gap: 0.35rem; align-items: center; margin: 0; }
 :where(.legend i) { width: 0.8rem; height: 0.55rem; border-radius: 2px; }
+
+.panel.padded { display: flex; flex-direction: column; gap: 0.9rem; padding: 1rem 1.1rem; }
+.panel hgroup h2 { font-family: var(--font-heading); font-size: 1.35rem; }
+.lede { color: var(--foreground); }
+
+.pair { display: grid; grid-template-columns: repeat(auto-fit, minmax(min(26rem, 100%), 1fr)); gap: 0.75rem; }

@@ -1,4 +1,6 @@
 import widgets/tooltips
+import ./lulls { Lulls }
+import ./sets { Sets }
 import ./overview { Overview }
 import ./controls { Controls }
 import ./launch_panel { LaunchPanel }
@@ -16,6 +18,7 @@ view Page() {
     <Controls/>
     <Overview/>
     <LaunchPanel/>
+    <div class="pair"><Lulls/><Sets/></div>
     <tooltips.Tooltips/>
   </main>
 }

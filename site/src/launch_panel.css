@@ -10,5 +10,5 @@ footer { padding-top: 0.2rem; }
 
 .tools { display: flex; flex-wrap: wrap; gap: 0.4rem; align-items: center; }
 
-.stage { cursor: ew-resize; touch-action: pan-y; user-select: none; }
+.stage { scroll-margin-top: 16rem; cursor: ew-resize; touch-action: pan-y; user-select: none; }
 .stage:focus-visible { outline: 2px solid var(--ring); outline-offset: 1px; }

@@ -14,6 +14,7 @@ pub view LaunchPanel() {
       <Tools/>
     </header>
     <div
+      id="launch-marker"
       class="stage"
       role="slider"
       tabindex="0"

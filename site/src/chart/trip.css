@@ -15,7 +15,7 @@
   padding: 0.1rem 0.45rem;
   border-radius: 0 0.35rem 0.35rem 0;
   background: var(--marker);
-  color: #241a00;
+  color: var(--on-marker);
   font-weight: 700;
 }
 

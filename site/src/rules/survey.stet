@@ -1,4 +1,5 @@
 // The sets and lulls of a whole record, for one paddler's limit and speed.
+import ./record { Record }
 import ./spells { Spell }
 import ./waves { Wave }
 
@@ -49,4 +50,20 @@ pub fn Survey.biggest_sets(self, all: [Wave], count: Size) -> List<Spell> {
   var ranked = @sets.sorted_by(set => -set.highest(all))
   ranked.truncate(count)
   ranked
+}
+
+// The lulls that last from `from` seconds up to the next bin's, by whether they're long enough.
+pub data Bin { key from: Int, short: Int, long: Int }
+
+// The last of the `count` bins also takes every lull that's longer.
+pub fn Survey.bins(self, record: Record, seconds_each: Int, count: Size) -> List<Bin> {
+  List.filled_by(count, index => {
+    lulls = @lulls.count(lull => bin_of(lull, record, seconds_each, count) == index)
+    long = @windows.count(lull => bin_of(lull, record, seconds_each, count) == index)
+    Bin { from: index * seconds_each, short: lulls - long, long }
+  })
+}
+
+fn bin_of(lull: Spell, record: Record, seconds_each: Int, count: Int) -> Int {
+  min(record.whole_seconds(lull.length()) / seconds_each, count - 1)
 }

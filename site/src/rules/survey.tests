@@ -24,3 +24,12 @@ test "a sea that's all calm has no sets, and one that's all rough has no lulls" 
   rough = survey(all, 100, 20)
   expect rough.window_spacing() is none and rough.longest_lull() is none
 }
+
+test "each lull is in one bin, and the last bin has no upper end" {
+  record = Record { readings: [], interval: 2_000_000 }
+  expect survey(all, 1000, 25).bins(record, 20, 3) == [
+    Bin { from: 0, short: 0, long: 0 },
+    Bin { from: 20, short: 2, long: 0 },
+    Bin { from: 40, short: 1, long: 1 },
+  ]
+}

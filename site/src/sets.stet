@@ -1,0 +1,73 @@
+// How often the sets come, and a table of them.
+import fields
+import extra/data_table
+import ./marker
+import ./rules/spells { Spell }
+import ./session
+import ./wording
+
+data SetRow { start: Int, waves: Int, length: Int, highest: Int }
+SetRow is fields.Fields
+
+const columns = [
+  data_table.column("start", "Begins"),
+  data_table.column("waves", "Waves"),
+  data_table.column("length", "Lasts"),
+  data_table.column("highest", "Highest"),
+]
+
+pub view Sets() {
+  <section class="panel padded" aria-labelledby="sets-title">
+    <hgroup>
+      <h2 id="sets-title">"The sets"</h2>
+      <p class="lede">{summary()}</p>
+    </hgroup>
+    if not session.spells.sets.is_empty() { <SetTable/> }
+  </section>
+}
+
+fn summary() -> Text {
+  found = session.spells
+  spacing = found.set_spacing() else return "There are none, since no wave is over your limit."
+  big = found.big_wave_count()
+  "{big.with_commas()} of {session.sea.waves.size.with_noun("wave", "waves")} "
+    + "{if big == 1 { "is" } else { "are" }} over your limit, in {found.sets.size.with_noun("set", "sets")}. "
+    + "That's one in every {wording.length(session.sea.record, spacing)}, on average."
+}
+
+fn row_of(set: Spell) -> SetRow {
+  SetRow {
+    start: set.start,
+    waves: set.wave_count(),
+    length: set.length(),
+    highest: set.highest(session.sea.waves),
+  }
+}
+
+view SetTable() {
+  live table = data_table.table(
+    session.spells.sets.map(set => row_of(set)),
+    row => "{row.start}",
+    columns,
+    default_sort: "-highest",
+    is_paged: false,
+  )
+
+  <data_table.Table table={@table} label="Sets" cards={false} style.max-height="16.5rem">
+    view cell(row, field) {
+      match field {
+        "start" => <button class="link" data-tip="Launch into this set" on.click={show(row.start)}>
+          {wording.clock(session.sea.record, row.start)}
+        </button>
+        "waves" => "{row.waves}"
+        "length" => "{wording.length(session.sea.record, row.length)}"
+        else => "{wording.metres(row.highest)}"
+      }
+    }
+  </data_table.Table>
+}
+
+fn show(start: Int) {
+  marker.jump_to(start)
+  Window.focus("launch-marker")
+}
