@@ -3,6 +3,7 @@ import ./lulls { Lulls }
 import ./sets { Sets }
 import ./overview { Overview }
 import ./controls { Controls }
+import ./habit_table { Habits }
 import ./launch_panel { LaunchPanel }
 
 view Page() {
@@ -18,6 +19,7 @@ view Page() {
     <Controls/>
     <Overview/>
     <LaunchPanel/>
+    <Habits/>
     <div class="pair"><Lulls/><Sets/></div>
     <tooltips.Tooltips/>
   </main>

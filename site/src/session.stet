@@ -1,6 +1,9 @@
 // The record that's open, the instructor's settings, and what follows from them.
 import json { Json }
 import storage
+import ./rules/trial { Attempt }
+import ./rules/comparison
+import ./rules/habits { Count, Habit, Watcher }
 import ./rules/sea { Sea }
 import ./rules/simulation { Day }
 import ./rules/survey
@@ -38,6 +41,17 @@ pub var own_record: OwnRecord? = none
 pub live need = @sea.record.readings_in(@seconds)
 pub live spells = survey.survey(@sea.waves, @limit, @need)
 pub live significant_height = @sea.significant_height() else 0
+
+// How many small waves the counting habit waits for.
+pub var count: Count = 3
+live timing = comparison.timing(@sea, @seconds)
+pub live scores = comparison.compare(@sea, @limit, @count, @timing)
+
+pub fn set_count(count: Count) { @count = count }
+
+pub fn attempt(habit: Habit, arrival: Size) -> Attempt {
+  trial.attempt(Watcher { habit, limit: @limit, count: @count }, @sea.waves, arrival, @timing)
+}
 
 pub fn choose(source: Source) {
   @sea = match source {

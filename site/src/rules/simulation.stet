@@ -8,7 +8,6 @@ import ./record { Record }
 const hours = 4
 const readings_per_second = 2
 const reading_count = hours * 3600 * readings_per_second
-const ripples_per_train = 80
 
 pub table Day | title: Str            | story: Str {
   groundswell | "Long Pacific swell"  | "Slow, even waves from a distant storm, with well-marked sets."
@@ -17,17 +16,18 @@ pub table Day | title: Str            | story: Str {
   rising_gale | "Rising gale"         | "The sea builds all morning, and the gauge drops out now and then."
 }
 
-// `height` is the significant height in metres, and `spread` is how much the ripples' frequencies
-// differ, as a fraction of their mean.
-data Train { height: F64, period: F64, spread: F64 }
+// A train is a sum of sine waves, or ripples. `height` is its significant height in metres, and
+// `spread` is how much the ripples' frequencies differ, as a fraction of their mean.
+data Train { height: F64, period: F64, spread: F64, ripples: Int = 80 }
 
 fn trains_of(day: Day) -> List<Train> {
   breeze = Train { height: 0.15, period: 5.0, spread: 0.15 }
   match day {
     :groundswell => [Train { height: 1.35, period: 13.0, spread: 0.06 }, breeze]
     :two_swells => [
-      Train { height: 1.0, period: 11.0, spread: 0.008 },
-      Train { height: 1.0, period: 12.0, spread: 0.008 },
+      Train { height: 1.05, period: 11.0, spread: 0.0, ripples: 1 },
+      Train { height: 1.05, period: 12.0, spread: 0.0, ripples: 1 },
+      Train { height: 0.45, period: 11.5, spread: 0.05 },
       breeze,
     ]
     :wind_chop => [Train { height: 1.15, period: 6.5, spread: 0.22 }]
@@ -64,8 +64,8 @@ fn tide_at(hour: F64) -> F64 {
 
 fn add_train(edit swell: [F64], train: Train, edit rng: random.Rng) {
   // A sea's significant height is four times its standard deviation.
-  amplitude = train.height / 4.0 * (2.0 / F64(ripples_per_train)).sqrt()
-  for _ in 0..ripples_per_train {
+  amplitude = train.height / 4.0 * (2.0 / F64(train.ripples)).sqrt()
+  for _ in 0..train.ripples {
     frequency = (train.spread * rng.normal()).exp() / train.period
     add_ripple(edit swell, amplitude, tau * frequency / F64(readings_per_second), tau * rng.float())
   }

@@ -1,0 +1,136 @@
+// The summary that compares the habits of waiting.
+import fields
+import extra/data_table
+import ./habit_words { Fate }
+import ./marker
+import ./rules/comparison { Score }
+import ./rules/habits { Habit }
+import ./session
+import ./wording
+
+data HabitRow {
+  habit: Habit,
+  percent: Int?,
+  clear: Int,
+  launches: Int,
+  wait: Int?,
+  gave_up: Int,
+  unknown: Int,
+}
+
+HabitRow is fields.Fields
+
+fn row_of(score: Score) -> HabitRow {
+  tally = score.tally
+  HabitRow {
+    habit: score.habit,
+    percent: tally.percent_clear(),
+    clear: tally.clear,
+    launches: tally.launches(),
+    wait: tally.mean_wait(),
+    gave_up: tally.gave_up,
+    unknown: tally.unknown,
+  }
+}
+
+pub view Habits() {
+  <section class="panel padded" aria-labelledby="habits-title">
+    <header>
+      <hgroup>
+        <h2 id="habits-title">"Which habit of waiting works?"</h2>
+        <p class="lede">{finding()}</p>
+      </hgroup>
+      <div class="counter">
+        <label for="count">"Small waves to count"</label>
+        <input
+          id="count"
+          type="range"
+          min="1"
+          max="12"
+          value={session.count}
+          on.input={session.set_count(value)}
+        />
+        <strong>{session.count}</strong>
+      </div>
+    </header>
+    <HabitTable/>
+    <p class="method">
+      "Each habit is tried by someone arriving every {comparison.seconds_between_arrivals} s, who "
+      "sees only the waves that have passed since, and gives up after {comparison.patience_minutes} min. "
+      "A try is unknown if a gap or the record's end hides how it ends. Neighbouring tries share their waves, so a few "
+      "points either way is luck."
+    </p>
+  </section>
+}
+
+fn finding() -> Text {
+  (some(best), some(rash)) = (comparison.best(session.scores), percent_for(:just_go))
+    else return "This record has too little unbroken data to compare them."
+  percent = best.tally.percent_clear() else panic("the best habit has launches")
+  verdict = if percent == 0 {
+    "It's a day to stay on the beach. No habit can be counted on to get you clear."
+  } else if percent <= rash {
+    "Waiting gains little here. Just going is clear {rash}% of the time."
+  } else {
+    "“{habit_words.title(best.habit)}” does best here, with {percent}% of launches clear, "
+      + "against {rash}% for just going."
+  }
+
+  shy = session.scores.first_where(score => (score.tally.percent_clear() else 0) > percent)
+    else return verdict
+  "{verdict} “{habit_words.title(shy.habit)}” scores higher, but gives up at least half the time."
+}
+
+fn percent_for(habit: Habit) -> Int? {
+  (try session.scores.first_where(score => score.habit == habit)).tally.percent_clear()
+}
+
+const columns = [
+  data_table.column("habit", "Habit", sortable: false, cell_class: "wrap"),
+  data_table.column("percent", "Launches that got clear"),
+  data_table.column("wait", "Average wait"),
+  data_table.column("gave_up", "Gave up"),
+  data_table.column("unknown", "Unknown"),
+  data_table.column("fate", "Arriving at the marker", width: 240, has_data: false),
+]
+
+view HabitTable() {
+  live table = data_table.table(
+    session.scores.map(score => row_of(score)),
+    row => row.habit.name,
+    columns,
+    default_sort: "-percent",
+  )
+
+  <data_table.Table table={@table} label="Habits" class="in-pane">
+    view cell(row, field) {
+      match field {
+        "habit" => <div class="habit">
+          <strong>{habit_words.title(row.habit)}</strong>
+          <small>{habit_words.rule(row.habit)}</small>
+        </div>
+        "percent" => <Rate row={row}/>
+        "wait" => if row.wait is some(wait) {
+          "{wording.length(session.sea.record, wait)}"
+        } else {
+          "–"
+        }
+        "gave_up" => "{row.gave_up.with_commas()}"
+        "unknown" => "{row.unknown.with_commas()}"
+        else => <Fate habit={row.habit} arrival={marker.position}/>
+      }
+    }
+  </data_table.Table>
+}
+
+view Rate(row: HabitRow) {
+  if row.percent is some(percent) {
+    <div class="rate">
+      <div class="meter"><div class="fill" style.width="{percent}%"></div></div>
+      <strong>"{percent}%"</strong>
+      <small>"{row.clear.with_commas()} of {row.launches.with_commas()}"</small>
+    </div>
+  } else {
+    <span class="muted">"No launches"</span>
+  }
+}

@@ -1,0 +1,79 @@
+import test_tabs { BrowserTab, css }
+import ./helpers { launch_at, lesson, open_with }
+
+with test_tabs
+
+fn lede(tab: BrowserTab) -> Text { tab.texts(css("#habits-title + p")).join("") }
+
+fn cells(tab: BrowserTab, selector: Str) -> List<Text> {
+  tab.texts(css("[aria-labelledby=habits-title] tbody {selector}"))
+}
+
+// The lesson has 30 arrivals, one at the start of each wave. With 30 s needed, a launch is clear
+// from 60, 70, 80, 90, 170, 230, 240 and 250.
+fn open_lesson() -> BrowserTab {
+  tab = open_with(lesson)
+  tab.type("Time to get clear", "30")
+  tab
+}
+
+// These figures come from a separate model, which steps through the list of heights.
+test "each habit is scored, and the best is named" {
+  tab = open_lesson()
+  expect cells(tab, ".habit strong") == [
+    "Wait for a flat one",
+    "Count 3 small waves",
+    "Go after a set",
+    "Just go",
+    "Trust the seventh wave",
+  ]
+  expect cells(tab, ".rate small") == ["8 of 12", "6 of 12", "5 of 12", "8 of 23", "1 of 10"]
+  expect cells(tab, ".rate strong") == ["66%", "50%", "41%", "34%", "10%"]
+  expect cells(tab, "td:nth-child(3)") == ["32 s", "42 s", "45 s", "0 s", "88 s"]
+  expect cells(tab, "td:nth-child(4)") == ["0", "0", "0", "0", "0"]
+  expect cells(tab, "td:nth-child(5)") == ["18", "18", "18", "7", "20"]
+  expect lede(tab)
+    == "“Wait for a flat one” does best here, with 66% of launches clear, against 34% for just going."
+  whole = tab.bounding_boxes(css(".meter"))[0].width
+  expect (tab.bounding_boxes(css(".fill"))[0].width / whole).is_near(0.66, 0.01)
+}
+
+test "it says what each habit would do on arriving at the marker" {
+  tab = open_lesson()
+  launch_at(tab, 30)
+  expect cells(tab, ".status") == [
+    "Waits 50 s, gets clear",
+    "Waits 60 s, gets clear",
+    "Waits 40 s, gets clear",
+    "Goes at once, is caught",
+    "Waits 100 s, is caught",
+  ]
+  launch_at(tab, 190)
+  expect cells(tab, ".status") == List.filled(5, "The record can't tell")
+}
+
+test "she can change how many small waves are counted" {
+  tab = open_lesson()
+  tab.type("Small waves to count", "1")
+  expect cells(tab, ".habit strong")[1] == "Count 1 small wave"
+  expect cells(tab, ".rate small")[1] == "8 of 19"
+}
+
+test "in a sea with no sets, waiting for one means giving up" {
+  tab = open_with(List.filled(70, 60))
+  launch_at(tab, 15)
+  expect lede(tab) == "Waiting gains little here. Just going is clear 100% of the time."
+
+  // The waves run from 10 s to 690 s, so those who arrive from 10 s to 90 s see all ten minutes.
+  expect cells(tab, "tr:last-child td")[1..]
+    == ["No launches", "–", "9", "61", "Gives up after 10 min"]
+}
+
+test "a hopeless day and a record that's too short are each called what they are" {
+  tab = open_with(lesson)
+  tab.type("Manageable height", "100")
+  expect lede(tab).starts_with("It's a day to stay on the beach.")
+  short = open_with([60, 60, 60])
+  short.type("Manageable height", "1000")
+  expect lede(short) == "This record has too little unbroken data to compare them."
+}
