@@ -1,8 +1,8 @@
 // The close-up with its launch marker, and what a launch from there would meet.
 import icons { Icon }
 import ./chart/surf { Axis, Surf }
-import ./chart/trip { Trip }
 import ./marker
+import ./replay
 import ./session
 import ./verdict { Headline, WavesMet }
 import ./wording
@@ -32,7 +32,7 @@ pub view LaunchPanel() {
       on.pointercancel={marker.cancel_drag()}
       on.keydown={press(event)}
     >
-      <Surf frame={marker.shown} trip={Trip { from: marker.position, verdict: marker.verdict }}/>
+      <Surf frame={marker.shown} trip={replay.trip}/>
     </div>
     <Axis frame={marker.shown}/>
     <footer>
@@ -67,6 +67,7 @@ fn press(event: KeyEvent) {
 
 view Tools() {
   <div class="tools">
+    <button on.click={replay.play()}><Icon name={icons.play}/>"Paddle out"</button>
     <div class="segmented" role="group" aria-label="Minutes shown">
       for minutes in [2, 5, 15] {
         <button

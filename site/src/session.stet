@@ -72,3 +72,8 @@ pub fn open(take record: OwnRecord) {
   @own_record = record
   choose(:own)
 }
+
+// How far an animation moves in one frame. A hidden tab gets no frames, so a long one is cut short.
+pub fn readings_played(milliseconds: F64, speed: F64) -> F64 {
+  min(milliseconds, 250.0) / 1000.0 * speed / @sea.record.seconds(1)
+}

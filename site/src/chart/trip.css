@@ -32,3 +32,12 @@
 .helmet { fill: white; stroke: #123; stroke-width: 0.8; }
 .shaft { stroke: #1a2630; stroke-width: 1.6; }
 .blade { stroke: white; stroke-width: 4.5; stroke-linecap: round; }
+
+.boat { transition: rotate 600ms ease-in, translate 600ms; }
+.capsized .boat { rotate: -180deg; translate: 0 4px; }
+
+.paddle { transform-origin: 6px -10px; }
+@media (prefers-reduced-motion: no-preference) {
+  .paddling .paddle { animation: stroke 450ms ease-in-out infinite alternate; }
+}
+@keyframes stroke { to { rotate: 75deg; } }

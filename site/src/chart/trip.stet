@@ -5,12 +5,28 @@ import ../wording
 import ./band { Band }
 import ./frame { Frame }
 
-pub data Trip { from: Int, verdict: Verdict }
+// The kayak pushed off at `from`, and has got as far as `at`. There's no verdict while it's a
+// secret.
+pub data Trip { from: Int, at: F64, verdict: Verdict?, stage: Stage = :afloat }
+
+pub type Stage = afloat | paddling | capsized
+
+// A trip ends at the crest of the first wave that's too big, or else once it's clear.
+pub fn last_position(from: Int) -> Int {
+  to = from + session.need
+  wave = launch.waves_met(session.sea.waves, from, to).first_where(it => it.is_over(session.limit))
+    else return min(to, session.sea.size() - 1)
+  heights = session.sea.surface[wave.start..wave.end].filter_map(reading => reading)
+  crest = heights.find(heights.max() else 0) else panic("a wave has a crest")
+  (wave.start + crest).clamp(from, to)
+}
 
 pub view LaunchBand(frame: Frame, trip: Trip) {
   if frame.overlaps(trip.from, trip.from + session.need) {
     <Band
-      class="launch {trip.verdict.name}"
+      class="launch"
+      class.clear={trip.verdict == :clear}
+      class.caught={trip.verdict == :caught}
       frame={frame}
       from={trip.from}
       to={trip.from + session.need}
@@ -21,24 +37,25 @@ pub view LaunchBand(frame: Frame, trip: Trip) {
 }
 
 pub view Kayak(frame: Frame, trip: Trip, reach: Int) {
-  live at = F64(trip.from)
   live second = F64(session.sea.record.readings_in(1))
-  live rise = (level_at(@at + @second) - level_at(@at - @second)) / F64(reach)
+  live rise = (level_at(trip.at + @second) - level_at(trip.at - @second)) / F64(reach)
 
   <svg
-    class="kayak"
+    class="kayak {trip.stage.name}"
     viewBox="-40 -30 80 60"
     aria-hidden="true"
-    style.left="{frame.across(@at)}%"
-    style.top="{(50.0 - 50.0 * level_at(@at) / F64(reach)).round_to(2)}%"
+    style.left="{frame.across(trip.at)}%"
+    style.top="{(50.0 - 50.0 * level_at(trip.at) / F64(reach)).round_to(2)}%"
     style.rotate="{(-40.0 * @rise).clamp(-35.0, 35.0).round_to(1)}deg"
   >
-    <path class="jacket" d="M-6 -3 L-4 -15 Q0 -18 4 -14 L5 -3Z"/>
-    <circle class="helmet" cx="1" cy="-21" r="4.2"/>
-    <path class="hull" d="M-38 -6 Q-18 -3 0 -4 Q22 -4 39 -9 Q28 4 0 4 Q-26 4 -38 -6Z"/>
-    <g class="paddle">
-      <path class="shaft" d="M-5 -23 L17 4"/>
-      <path class="blade" d="M-9 -28 L-5 -23 M16 3 L20 8"/>
+    <g class="boat">
+      <path class="jacket" d="M-6 -3 L-4 -15 Q0 -18 4 -14 L5 -3Z"/>
+      <circle class="helmet" cx="1" cy="-21" r="4.2"/>
+      <path class="hull" d="M-38 -6 Q-18 -3 0 -4 Q22 -4 39 -9 Q28 4 0 4 Q-26 4 -38 -6Z"/>
+      <g class="paddle">
+        <path class="shaft" d="M-5 -23 L17 4"/>
+        <path class="blade" d="M-9 -28 L-5 -23 M16 3 L20 8"/>
+      </g>
     </g>
   </svg>
 }
