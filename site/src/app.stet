@@ -1,10 +1,13 @@
+import icons { Icon }
 import widgets/tooltips
-import ./lulls { Lulls }
-import ./sets { Sets }
-import ./overview { Overview }
 import ./controls { Controls }
+import ./game
 import ./habit_table { Habits }
 import ./launch_panel { LaunchPanel }
+import ./lulls { Lulls }
+import ./overview { Overview }
+import ./practice { Practice }
+import ./sets { Sets }
 
 view Page() {
   <main>
@@ -15,12 +18,16 @@ view Page() {
           "Big waves come in groups. How often is the gap between them long enough to launch a kayak?"
         </p>
       </hgroup>
+      <button class="primary" on.click={game.begin()}>
+        <Icon name={icons.kayak}/>"Call it yourself"
+      </button>
     </header>
     <Controls/>
     <Overview/>
     <LaunchPanel/>
     <Habits/>
     <div class="pair"><Lulls/><Sets/></div>
+    if game.is_open { <Practice/> }
     <tooltips.Tooltips/>
   </main>
 }

@@ -72,3 +72,14 @@
 
 .axis { position: relative; height: 1.5rem; color: var(--muted-foreground); font-size: 0.75rem; }
 .axis span { position: absolute; top: 0.2rem; translate: -50%; }
+
+.future {
+  position: absolute;
+  inset: 0 0 0 auto;
+  display: grid;
+  place-items: center;
+  background: linear-gradient(light-dark(#e6edf0, #1b2a35), light-dark(#b9cbd2, #101c25));
+  color: light-dark(#44585f, #9fb4bb);
+  font-size: 0.9rem;
+  font-style: italic;
+}

@@ -8,8 +8,13 @@ import ./frame { Frame }
 import ./paths
 import ./trip { Kayak, Trip, LaunchBand }
 
-pub view Surf(frame: Frame, trip: Trip?) {
-  live shown = session.sea.waves.filter(wave => frame.overlaps(wave.start, wave.end))
+// If there's a `now`, it shows only what someone on the beach could know by then. That leaves out
+// the sets and lulls, and the height of the wave that's still passing.
+pub view Surf(frame: Frame, trip: Trip?, now: F64? = none) {
+  live past = if now is some(moment) { moment.ceil().to_int_clamped(0) + 1 } else { frame.past() }
+  live shown = session.sea.waves.filter(wave => {
+    frame.overlaps(wave.start, wave.end) and F64(wave.end) <= (now else F64.infinity())
+  })
 
   // The scale only changes for an unusual wave, so that two stretches can be compared by eye.
   live scale = max(
@@ -18,17 +23,22 @@ pub view Surf(frame: Frame, trip: Trip?) {
   )
 
   // This is how far the drawing of the surface goes above and below the mean level.
-  live reach = max(@scale * 3 / 5, furthest(frame.first(), frame.past()) * 11 / 10)
+  live reach = max(@scale * 3 / 5, furthest(frame.first(), @past) * 11 / 10)
 
   <div class="surf">
-    <Spells frame={frame}/>
+    <div class="spells">
+      if now is none { <Spells frame={frame}/> }
+    </div>
     <div class="sea">
-      <Surface frame={frame} shown={@shown} reach={@reach}/>
+      <Surface frame={frame} past={@past} shown={@shown} reach={@reach}/>
       if trip is some(taken) { <Kayak frame={frame} trip={taken} reach={@reach}/> }
     </div>
     <Heights frame={frame} shown={@shown} scale={@scale}/>
-    for gap in paths.gaps(session.sea.surface, frame.first(), frame.past()) {
+    for gap in paths.gaps(session.sea.surface, frame.first(), @past) {
       <Band class="gap" frame={frame} from={gap.start} to={gap.end}><span>"No data"</span></Band>
+    }
+    if now is some(moment) {
+      <div class="future" style.left="{frame.across(moment)}%">"Still to come"</div>
     }
     if trip is some(taken) { <LaunchBand frame={frame} trip={taken}/> }
   </div>
@@ -41,20 +51,18 @@ fn furthest(from: Int, to: Int) -> Int {
 }
 
 view Spells(frame: Frame) {
-  <div class="spells">
-    for spell in session.spells.sets + session.spells.lulls
-        if frame.overlaps(spell.start, spell.end) {
-      <Band
-        class="spell {spell.kind.name}"
-        class.long={spell.kind == :lull and spell.length() >= session.need}
-        frame={frame}
-        from={spell.start}
-        to={spell.end}
-      >
-        <span>{label(spell)}</span>
-      </Band>
-    }
-  </div>
+  for spell in session.spells.sets + session.spells.lulls
+      if frame.overlaps(spell.start, spell.end) {
+    <Band
+      class="spell {spell.kind.name}"
+      class.long={spell.kind == :lull and spell.length() >= session.need}
+      frame={frame}
+      from={spell.start}
+      to={spell.end}
+    >
+      <span>{label(spell)}</span>
+    </Band>
+  }
 }
 
 fn label(spell: Spell) -> Text {
@@ -64,16 +72,16 @@ fn label(spell: Spell) -> Text {
   }
 }
 
-view Surface(frame: Frame, shown: [Wave], reach: Int) {
+view Surface(frame: Frame, past: Int, shown: [Wave], reach: Int) {
   <svg
     class="surface"
     viewBox="{frame.start} {-reach} {frame.span} {reach * 2}"
     preserveAspectRatio="none"
     aria-hidden="true"
   >
-    <path class="water" d={paths.area(session.sea.surface, frame.first(), frame.past(), reach)}/>
+    <path class="water" d={paths.area(session.sea.surface, frame.first(), past, reach)}/>
     <path class="mean" d="M{frame.first()},0H{frame.past()}"/>
-    <path class="edge" d={paths.line(session.sea.surface, frame.first(), frame.past())}/>
+    <path class="edge" d={paths.line(session.sea.surface, frame.first(), past)}/>
     for wave in shown if wave.is_over(session.limit) {
       <path class="edge big" d={paths.line(session.sea.surface, wave.start, wave.end + 1)}/>
     }

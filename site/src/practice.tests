@@ -1,0 +1,95 @@
+import test_tabs { BrowserTab, css, open_tab, role, wait }
+import ./helpers { open_with }
+
+with test_tabs
+
+// The complete waves run from 10 s to 120 s, which leaves room for just one round. It starts at 10
+// s.
+const one_round: List<Int> = [50, 60, 130, 140, 40, 50, 60, 70, 80, 90, 150, 60, 50]
+
+fn start_watching() -> BrowserTab {
+  tab = open_with(one_round)
+  tab.set_frame_rate(5)
+  tab.click("Call it yourself")
+  tab.click("Start watching")
+  tab
+}
+
+fn commentary(tab: BrowserTab) -> List<Text> { tab.texts(css(".commentary :is(h2, h3, p)")) }
+
+test "nothing is shown of a wave's height until it has passed, or of the water that's to come" {
+  tab = start_watching()
+  wait(5s)
+  expect tab.texts(css("dialog .wave")) == ["0.60", "1.30"]
+  expect tab.count(css("dialog .spell")) == 0 and tab.count(css("dialog .edge.big")) == 1
+  line = tab.attribute(css("dialog .edge:not(.big)"), "d") else ""
+  expect line.contains(" 33,") and not line.contains(" 37,")
+}
+
+test "a good call gets clear, and is then compared with the habits" {
+  tab = start_watching()
+  wait(7s)
+  tab.click("Go now!")
+  wait(2s)
+  expect commentary(tab)[0] == "Paddle!"
+    and tab.count(css("dialog .launch:is(.clear, .caught)")) == 0
+  wait(8s)
+  expect commentary(tab)[1] == "The biggest wave that you meet is 0.80 m."
+  expect tab.texts(css(".score")) == ["1 of 1 clear"] and tab.count(css("dialog .spell")) > 0
+  expect tab.texts(css(".rivals dd")) == [
+    "Goes at once, is caught",
+    "Waits 60 s, is caught",
+    "Waits 40 s, gets clear",
+    "Waits 40 s, gets clear",
+    "The record can't tell",  // It goes at 110 s, and the waves run out at 120 s.
+  ]
+}
+
+test "a bad call capsizes, and the score adds up over rounds" {
+  tab = start_watching()
+  wait(1s)
+  tab.press("space")
+
+  // Pressing again while paddling does nothing.
+  tab.press("space")
+  wait(3s)
+  expect tab.count(css("dialog .kayak.capsized")) == 1
+    and tab.texts(css(".score")) == ["0 of 1 clear"]
+  tab.click("Try again")
+  wait(7s)
+  tab.click("Go now!")
+  wait(10s)
+  expect tab.texts(css(".score")) == ["1 of 2 clear"]
+}
+
+test "waiting out the round doesn't count, and it goes by at the chosen speed" {
+  tab = start_watching()
+  tab.click("10×")
+  wait(5s)
+  expect commentary(tab)[0] == "Watch the waves"
+  wait(2s)
+  expect commentary(tab)[0] == "You stayed ashore" and tab.count(css(".score")) == 0
+}
+
+test "closing in the middle of a launch abandons it" {
+  tab = start_watching()
+  tab.click("Go now!")
+  tab.press("escape")
+  wait(10s)
+  expect tab.count(role(:dialog)) == 0
+  tab.click("Call it yourself")
+  expect commentary(tab)[0] == "You're on the beach" and tab.count(css(".score")) == 0
+}
+
+test "a double click starts the waves without launching" {
+  tab = open_tab("/")
+  tab.click("Call it yourself")
+  tab.double_click("Start watching")
+  expect tab.is_visible("Go now!")
+}
+
+test "a record with no room for a round says so" {
+  tab = open_with([60, 60, 60, 60])
+  tab.click("Call it yourself")
+  expect tab.has_text(role(:dialog), "no unbroken stretch") and not tab.is_visible("Start watching")
+}

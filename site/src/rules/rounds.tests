@@ -1,0 +1,18 @@
+import ./record { Record }
+
+// Four-second waves, with one reading a second.
+fn steady(seconds: Int) -> List<Int?> {
+  List.filled_by(seconds, at => if at % 4 < 2 { some(500) } else { some(-500) })
+}
+
+test "a round lasts ten minutes where there's room, and ends in time to get clear" {
+  sea = Sea(Record { readings: steady(670), interval: 1_000_000 })
+  expect playable(sea, 45)
+    == [Round { arrival: 10, deadline: 610 }, Round { arrival: 20, deadline: 620 }]
+}
+
+test "a broken record has shorter rounds, which keep out of its gaps" {
+  sea = Sea(Record { readings: steady(120) + [none] + steady(100), interval: 1_000_000 })
+  expect playable(sea, 45) == [Round { arrival: 10, deadline: 70 }]
+  expect playable(sea, 50) == []
+}
