@@ -1,5 +1,7 @@
 .open-record { width: min(38rem, 100vw - 2rem); max-width: none; }
 
+form p { margin-bottom: 0; }
+
 textarea {
   height: 10rem;
   field-sizing: fixed;

@@ -18,8 +18,10 @@ var per_second: F64? = 2.0
 
 // Returns what's wrong with the text, if it couldn't be opened.
 fn open(name: Str, text: Str) -> Text? {
-  interval = interval_of(@per_second) else return "Readings per second must be from 0.5 to 50."
-  found = pasted.read(text, @unit, interval) catch problem { return problem.message() }
+  found = pasted.read(text, @unit, interval_of(@per_second)) catch problem {
+    return problem.message()
+  }
+
   sea = Sea(found)
   if sea.waves.is_empty() {
     return "There's no complete wave in these readings. The water has to rise through its mean "
@@ -73,9 +75,9 @@ pub view OpenRecord(on.close) {
       <form on.submit={submit()}>
         <h2 id="open-title">"Paste a record"</h2>
         <p class="muted">
-          "Give one height to a line, or a time and a height. A time can be 12.5, 07:30:12.5 or "
-          "2026-07-01 07:30:12.5. Blanks, NaN, -999 and jumps in time are missing data. Leave the "
-          "tide in. Nothing leaves this device."
+          "Give one height to a line, or a time and a height. A time is in seconds, or like "
+          "07:30:12.5, with or without an ISO date. Blanks, NaN, -999 and jumps in time count as "
+          "missing data. There's no need to remove the tide, and nothing leaves this device."
         </p>
         <textarea
           aria-label="Readings"
@@ -106,6 +108,10 @@ pub view OpenRecord(on.close) {
               }
             >
               "Try an example"
+            </button>
+          } else {
+            <button type="button" class="ghost" on.click={(@draft, @problem) = ("", none)}>
+              "Clear"
             </button>
           }
           <button type="button" class="ghost end" on.click={on.close()}>"Cancel"</button>

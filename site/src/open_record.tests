@@ -27,7 +27,8 @@ test "a single column is read in the unit and at the rate that she gives" {
   tab.type("Heights are in", "feet")
   tab.type("Readings per second", "0")
   tab.click("Find the waves")
-  expect tab.texts(role(:alert)) == ["Readings per second must be from 0.5 to 50."]
+  expect tab.texts(role(:alert))
+    == ["These readings have no times, so give from 0.5 to 50 readings per second."]
   tab.type("Readings per second", "4")
   tab.click("Find the waves")
   expect tab.texts(css(".spell")) == ["28 s lull"]
@@ -62,4 +63,21 @@ test "her own record is still there after a look at a simulated one" {
   expect tab.count(css(".wave")) > 35
   tab.type("Record", "own")
   expect tab.count(css(".wave")) == 25
+}
+
+test "readings that have times don't need a rate" {
+  tab = open_tab("/")
+  tab.click("Paste a record")
+  tab.type("Readings per second", "")
+  tab.paste("Readings", record_of(lesson))
+  tab.click("Find the waves")
+  expect tab.value("Record") == "own"
+}
+
+test "the last text is there to correct, or to clear for another" {
+  tab = open_with(lesson)
+  tab.click("Paste a record")
+  expect tab.value("Readings") == record_of(lesson)
+  tab.click("Clear")
+  expect tab.value("Readings") == ""
 }

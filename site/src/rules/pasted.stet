@@ -17,6 +17,7 @@ pub type Problem =
   | out_of_order(line: Int)
   | too_close(line: Int)
   | bad_interval(micros: Int)
+  | no_interval
   | too_long
 
 pub fn Problem.message(self) -> Text {
@@ -29,12 +30,13 @@ pub fn Problem.message(self) -> Text {
     :too_close(line) =>
       "Line {line} comes too soon after the one before it. Readings must be evenly spaced."
     :bad_interval(micros) => "These readings are {F64(micros) / 1e6} s apart. To show waves, they must be 0.02 to 2 s apart."
+    :no_interval => "These readings have no times, so give from 0.5 to 50 readings per second."
     :too_long => "This record is too long. It can have up to {most_readings.with_commas()} readings, counting the gaps."
   }
 }
 
 // `interval` is only used if the text has no times.
-pub fn read(text: Str, unit: Unit, interval: Interval) -> Record fails Problem {
+pub fn read(text: Str, unit: Unit, interval: Interval?) -> Record fails Problem {
   found = rows.parse(text, unit) catch bad { fail Problem.unreadable(bad.line, bad.text) }
   last = found.find_last_where(row => row.height is not none) else fail Problem.empty
   measured = found[..last + 1]
@@ -44,7 +46,10 @@ pub fn read(text: Str, unit: Unit, interval: Interval) -> Record fails Problem {
   }
 
   var made = if measured[0].time is none or measured.size == 1 {
-    Record { readings: measured.map(row => row.height), interval }
+    Record {
+      readings: measured.map(row => row.height),
+      interval: interval else fail Problem.no_interval,
+    }
   } else {
     space_by_time(measured)
   }
