@@ -51,6 +51,7 @@ main {
 
 .panel.padded { display: flex; flex-direction: column; gap: 0.9rem; padding: 1rem 1.1rem; }
 .panel hgroup h2 { font-family: var(--font-heading); font-size: 1.35rem; }
+.panel.padded tr { --row-background: var(--card); }
 .lede { color: var(--foreground); }
 
 .pair { display: grid; grid-template-columns: repeat(auto-fit, minmax(min(26rem, 100%), 1fr)); gap: 0.75rem; }

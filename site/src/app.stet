@@ -5,6 +5,7 @@ import ./game
 import ./habit_table { Habits }
 import ./launch_panel { LaunchPanel }
 import ./lulls { Lulls }
+import ./method { Method }
 import ./overview { Overview }
 import ./practice { Practice }
 import ./sets { Sets }
@@ -19,7 +20,7 @@ view Page() {
         </p>
       </hgroup>
       <button class="primary" on.click={game.begin()}>
-        <Icon name={icons.kayak}/>"Call it yourself"
+        <Icon name={icons.kayak}/>"Practise launching"
       </button>
     </header>
     <Controls/>
@@ -27,6 +28,7 @@ view Page() {
     <LaunchPanel/>
     <Habits/>
     <div class="pair"><Lulls/><Sets/></div>
+    <Method/>
     if game.is_open { <Practice/> }
     <tooltips.Tooltips/>
   </main>

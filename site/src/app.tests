@@ -21,3 +21,19 @@ test "another morning has other waves" {
   tab.click("Simulate another morning")
   expect tab.texts(css(".wave")) != before
 }
+
+test "nothing is cut off on a phone" {
+  tab = open_tab("/")
+  tab.resize(375, 800)
+  expect not tab.overflows_horizontally(css("html"))
+  for box in tab.bounding_boxes(css(".rate small, .set-table th, .tools button, .status")) {
+    expect box.x + box.width <= 375.0 - 12.0
+  }
+}
+
+test "no run of clicks and keys breaks the page" {
+  set_time_limit(3m)
+  tab = open_tab("/")
+  tab.set_frame_rate(4)
+  tab.run_random_steps(80)
+}

@@ -5,7 +5,7 @@ header { display: flex; flex-wrap: wrap; gap: 0.5rem 2rem; align-items: end; jus
 .counter strong { min-width: 2ch; }
 
 .habit { display: grid; }
-.habit small, .rate small, .method { color: var(--muted-foreground); }
+.habit small, .rate small, .method { color: var(--muted-foreground); font-weight: 400; }
 .method { font-size: 0.8125rem; }
 
 .rate {
@@ -14,6 +14,7 @@ header { display: flex; flex-wrap: wrap; gap: 0.5rem 2rem; align-items: end; jus
   gap: 0.5rem;
   align-items: center;
   width: clamp(14rem, 26vw, 22rem);
+  max-width: 100%;
   margin-left: auto;
   text-align: right;
 }
@@ -21,3 +22,8 @@ header { display: flex; flex-wrap: wrap; gap: 0.5rem 2rem; align-items: end; jus
 
 .meter { overflow: hidden; height: 0.8rem; border-radius: 0.25rem; background: light-dark(#f6c3b4, #6d3526); }
 .fill { height: 100%; background: var(--calm); transition: width 150ms; }
+
+@media (width < 40rem) {
+  .rate { grid-template-columns: minmax(0, 1fr) auto; gap: 0 0.5rem; width: 100%; }
+  .rate small { grid-column: 1 / -1; text-align: left; }
+}

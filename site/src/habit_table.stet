@@ -87,7 +87,7 @@ fn percent_for(habit: Habit) -> Int? {
 
 const columns = [
   data_table.column("habit", "Habit", sortable: false, cell_class: "wrap"),
-  data_table.column("percent", "Launches that got clear"),
+  data_table.column("percent", "Got clear"),
   data_table.column("wait", "Average wait"),
   data_table.column("gave_up", "Gave up"),
   data_table.column("unknown", "Unknown"),
@@ -99,7 +99,7 @@ view HabitTable() {
     session.scores.map(score => row_of(score)),
     row => row.habit.name,
     columns,
-    default_sort: "-percent",
+    default_sort: "-percent,wait",
   )
 
   <data_table.Table table={@table} label="Habits" class="in-pane">

@@ -12,3 +12,9 @@ footer { padding-top: 0.2rem; }
 
 .stage { scroll-margin-top: 16rem; cursor: ew-resize; touch-action: pan-y; user-select: none; }
 .stage:focus-visible { outline: 2px solid var(--ring); outline-offset: 1px; }
+
+@media (width < 30rem) {
+  header, footer { padding-inline: 0.6rem; }
+  .tools { flex: 1; gap: 0.25rem; justify-content: space-between; }
+  .tools button:not(.icon) { padding-inline: 0.45rem; font-size: 0.8125rem; }
+}

@@ -21,8 +21,7 @@ test "a second later she's caught, until she can manage more or paddle faster" {
   tab = open_with(lesson)
   launch_at(tab, 75)
   tab.press_in("Launch marker", "right")
-  expect says(tab)
-    == ["Caught by launching at 9:01:16", "A 1.10 m wave arrives 44 s after you push off."]
+  expect says(tab) == ["Caught out at 9:01:16", "A 1.10 m wave arrives 44 s after you push off."]
   expect tab.texts(css(".met li.big")) == ["1.10 m"]
   tab.type("Manageable height", "1100")
   expect says(tab)[0] == "A clear launch at 9:01:16"

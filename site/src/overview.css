@@ -8,6 +8,8 @@ header {
   font-size: 0.8125rem;
 }
 
+.facts { margin: 0; }
+
 i.tide { height: 2px; background: var(--foreground); }
 i.window { background: var(--calm); }
 

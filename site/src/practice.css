@@ -1,5 +1,5 @@
 /* It's pinned near the top, so that the button stays put when the results appear below it. */
-.practice { width: min(62rem, 100vw - 1.5rem); max-width: none; margin-top: min(4rem, 5vh); }
+.practice { width: min(62rem, 100vw - 1.5rem); max-width: none; max-height: 92dvh; margin-top: 4dvh; }
 .practice::backdrop { backdrop-filter: blur(10px); }
 
 header { display: flex; gap: 0.75rem; align-items: center; }

@@ -16,7 +16,7 @@ import ./wording
 pub view Practice() {
   <dialog.Dialog aria-labelledby="practice-title" class="practice" on.close={game.end()}>
     <header>
-      <h2 id="practice-title">"Call it yourself"</h2>
+      <h2 id="practice-title">"Practise launching"</h2>
       if not game.results.is_empty() {
         <span class="badge score">
           "{game.results.count(it => it == :clear)} of {game.results.size} clear"

@@ -10,7 +10,7 @@ const one_round: List<Int> = [50, 60, 130, 140, 40, 50, 60, 70, 80, 90, 150, 60,
 fn start_watching() -> BrowserTab {
   tab = open_with(one_round)
   tab.set_frame_rate(5)
-  tab.click("Call it yourself")
+  tab.click("Practise launching")
   tab.click("Start watching")
   tab
 }
@@ -77,19 +77,19 @@ test "closing in the middle of a launch abandons it" {
   tab.press("escape")
   wait(10s)
   expect tab.count(role(:dialog)) == 0
-  tab.click("Call it yourself")
+  tab.click("Practise launching")
   expect commentary(tab)[0] == "You're on the beach" and tab.count(css(".score")) == 0
 }
 
 test "a double click starts the waves without launching" {
   tab = open_tab("/")
-  tab.click("Call it yourself")
+  tab.click("Practise launching")
   tab.double_click("Start watching")
   expect tab.is_visible("Go now!")
 }
 
 test "a record with no room for a round says so" {
   tab = open_with([60, 60, 60, 60])
-  tab.click("Call it yourself")
+  tab.click("Practise launching")
   expect tab.has_text(role(:dialog), "no unbroken stretch") and not tab.is_visible("Start watching")
 }

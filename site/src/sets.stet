@@ -53,7 +53,13 @@ view SetTable() {
     is_paged: false,
   )
 
-  <data_table.Table table={@table} label="Sets" cards={false} style.max-height="16.5rem">
+  <data_table.Table
+    table={@table}
+    label="Sets"
+    class="set-table"
+    cards={false}
+    style.max-height="16.5rem"
+  >
     view cell(row, field) {
       match field {
         "start" => <button class="link" data-tip="Launch into this set" on.click={show(row.start)}>

@@ -24,7 +24,7 @@ test "the sets are measured and listed, biggest first" {
 test "choosing a set puts the marker at its start" {
   tab = open_with(lesson)
   tab.click("9:02:30")
-  expect tab.texts(css(".headline h2")) == ["Caught by launching at 9:02:30"]
+  expect tab.texts(css(".headline h2")) == ["Caught out at 9:02:30"]
   expect tab.is_focused("Launch marker")
 }
 

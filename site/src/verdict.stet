@@ -19,7 +19,7 @@ pub view Headline(verdict: Verdict, from: Int, met: [Wave]) {
 
 table title(verdict: Verdict) -> Str {
   :clear   => "A clear launch"
-  :caught  => "Caught by launching"
+  :caught  => "Caught out"
   :unknown => "No telling"
 }
 

@@ -1,0 +1,30 @@
+// How the page measures things, and what it can't tell.
+import ./session
+import ./wording
+
+pub view Method() {
+  <footer class="method">
+    <div>
+      <h2>"Waves"</h2>
+      <p>
+        "The tide is the mean level over the nearest few minutes, and is taken away first. A wave "
+        "runs from one upward crossing of that level to the next, and is measured from crest to "
+        "trough."
+      </p>
+    </div>
+    <div>
+      <h2>"Sets and lulls"</h2>
+      <p>
+        "A set is a run of waves over your limit of {wording.metres(session.limit)}, and a lull is "
+        "a run with none. Missing data ends a lull, since a big wave could be hiding in it."
+      </p>
+    </div>
+    <div>
+      <h2>"On a real beach"</h2>
+      <p>
+        "This is for teaching, and isn't a forecast. A gauge measures one spot, and waves grow and "
+        "steepen as they reach the shallows."
+      </p>
+    </div>
+  </footer>
+}
