@@ -1,4 +1,4 @@
-import test_tabs { css, open_tab }
+import test_tabs { becomes_true, css, open_tab }
 
 with test_tabs
 
@@ -36,4 +36,23 @@ test "no run of clicks and keys breaks the page" {
   tab = open_tab("/")
   tab.set_frame_rate(4)
   tab.run_random_steps(80)
+}
+
+test "a whole day at four readings a second can be opened and used" {
+  set_time_limit(3m)
+
+  // In every 100 seconds there are seven waves of 0.5 m and then three of 1.5 m.
+  day = List.filled_by(345_600, at => {
+    half = if at / 40 % 10 < 7 { "0.25" } else { "0.75" }
+    "{F64(at) / 4.0},{if at % 40 < 20 { "" } else { "-" }}{half}"
+  })
+
+  tab = open_tab("/")
+  tab.add_file("day.csv", "text/csv", day.join("\n").bytes)
+  tab.click("Paste a record")
+  tab.drop_files(css(".drop-zone"), ["day.csv"])
+  expect becomes_true(10s, () => tab.value("Record") == "own")
+  expect tab.has_text(css("#lulls-title + p"), "864 of 864 last the 45 s")
+  tab.type("Time to get clear", "65")
+  expect tab.has_text(css("#lulls-title + p"), "863 of 864 last the 65 s")
 }
