@@ -1,10 +1,10 @@
 // The state of a game of practice, in which the waves come one at a time and the player says when.
 import ./chart/trip
-import ./rules/launch { Verdict }
+import ./rules/launch { Launch, Verdict }
 import ./rules/rounds { Round }
 import ./session
 
-pub type Phase = ready | watching | paddling(from: Int) | finished(from: Int) | timed_out
+pub type Phase = ready | watching | paddling(Launch) | finished(Launch) | timed_out
 
 pub var is_open = false
 pub var phase = Phase.ready
@@ -19,10 +19,6 @@ live playable = rounds.playable(session.sea, session.need)
 
 pub live is_running = @phase is :watching | :paddling(_)
 pub live moment = @now.floor().to_int_clamped(0)
-
-pub fn verdict_at(from: Int) -> Verdict {
-  launch.judge(session.sea.waves, session.limit, from, from + session.need)
-}
 
 pub fn set_speed(speed: Int) { @speed = speed }
 
@@ -45,7 +41,7 @@ fn deal() {
 pub fn press() {
   match @phase {
     :ready => @phase = :watching
-    :watching => @phase = :paddling(@moment)
+    :watching => @phase = :paddling(session.launch_at(@moment))
     :paddling(_) => return
     :finished(_) | :timed_out => {
       deal()
@@ -69,12 +65,12 @@ fn advance(readings: F64) {
   if @phase == :watching and @round is some(round) {
     @now = min(@now + readings, F64(round.deadline))
     if @moment == round.deadline { @phase = :timed_out }
-  } else if @phase is :paddling(from) {
-    last = trip.last_position(from)
+  } else if @phase is :paddling(taken) {
+    last = trip.last_position(taken)
     @now = min(@now + readings, F64(last))
     if @moment == last {
-      @results.push(verdict_at(from))
-      @phase = :finished(from)
+      @results.push(taken.verdict)
+      @phase = :finished(taken)
     }
   }
 }

@@ -10,7 +10,7 @@ import ./wording
 pub view LaunchPanel() {
   <section class="panel" aria-label="Launch">
     <header>
-      <Headline verdict={marker.verdict} from={marker.position} met={marker.met}/>
+      <Headline launch={marker.launch}/>
       <Tools/>
     </header>
     <div
@@ -36,7 +36,7 @@ pub view LaunchPanel() {
     </div>
     <Axis frame={marker.shown}/>
     <footer>
-      <WavesMet met={marker.met}/>
+      <WavesMet met={marker.launch.met}/>
       <p class="muted">"Click or drag on the waves to launch anywhere."</p>
     </footer>
   </section>

@@ -1,7 +1,5 @@
 // The launch marker, and the stretch of the record that's shown around it.
 import ./chart/frame
-import ./rules/launch
-import ./rules/waves
 import ./session
 
 pub var position = 0
@@ -10,16 +8,13 @@ pub var position = 0
 var middle = 0
 pub var minutes_shown = if Window.size().0 < 640 { 2 } else { 5 }
 
-pub live end = @position + session.need
+pub live launch = session.launch_at(@position)
 
 pub live shown = frame.around(
   F64(@middle),
   session.sea.record.readings_in(@minutes_shown * 60),
   session.sea.size(),
 )
-
-pub live met: List<waves.Wave> = launch.waves_met(session.sea.waves, @position, @end)
-pub live verdict = launch.judge(session.sea.waves, session.limit, @position, @end)
 
 // These are the nearest lulls on each side that are long enough.
 pub live earlier_window = session.spells.windows.last_where(lull => lull.start < @position)
@@ -57,7 +52,7 @@ pub fn show_minutes(minutes: Int) {
 
 // Moves the close-up if the launch runs off it, or is hard against its left edge.
 pub fn keep_in_view() {
-  if @shown.across(F64(@position)) < 2.0 or F64(@end) > @shown.end() { centre() }
+  if @shown.across(F64(@position)) < 2.0 or F64(@launch.to) > @shown.end() { centre() }
 }
 
 // If the whole launch won't fit, its start is what has to be seen.

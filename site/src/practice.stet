@@ -7,7 +7,6 @@ import ./chart/trip { Trip }
 import ./game
 import ./habit_words { Fate }
 import ./rules/habits { Habit }
-import ./rules/launch
 import ./rules/rounds { Round }
 import ./session
 import ./verdict { Headline }
@@ -68,15 +67,12 @@ view Beach(round: Round) {
 
 fn trip_so_far() -> Trip? {
   match game.phase {
-    :paddling(from) => Trip { from, at: game.now, verdict: none, stage: :paddling }
-    :finished(from) => {
-      verdict = game.verdict_at(from)
-      Trip {
-        from,
-        at: game.now,
-        verdict,
-        stage: if verdict == :caught { :capsized } else { :afloat },
-      }
+    :paddling(taken) => Trip { from: taken.from, at: game.now, verdict: none, stage: :paddling }
+    :finished(taken) => Trip {
+      from: taken.from,
+      at: game.now,
+      verdict: taken.verdict,
+      stage: trip.last_stage(taken),
     }
     else => none
   }
@@ -91,14 +87,10 @@ view Commentary(round: Round) {
     :watching => <Prompt title="Watch the waves">
       "You've waited {wording.length(session.sea.record, game.moment - round.arrival)}."
     </Prompt>
-    :paddling(from) => <Prompt title="Paddle!">
-      "{wording.length(session.sea.record, from + session.need - game.moment)} to go."
+    :paddling(taken) => <Prompt title="Paddle!">
+      "{wording.length(session.sea.record, taken.to - game.moment)} to go."
     </Prompt>
-    :finished(from) => <Headline
-      verdict={game.verdict_at(from)}
-      from={from}
-      met={launch.waves_met(session.sea.waves, from, from + session.need)}
-    />
+    :finished(taken) => <Headline launch={taken}/>
     :timed_out => <Prompt title="You stayed ashore">
       "That's sometimes the right call, and it doesn't count against you."
     </Prompt>

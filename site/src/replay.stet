@@ -12,7 +12,7 @@ var stage = Stage.afloat
 pub live trip = Trip {
   from: marker.position,
   at: F64(marker.position) + @progress,
-  verdict: marker.verdict,
+  verdict: marker.launch.verdict,
   stage: @stage,
 }
 
@@ -20,7 +20,7 @@ pub action play() {
   restart if running
 
   marker.keep_in_view()
-  length = F64(trip.last_position(marker.position) - marker.position)
+  length = F64(trip.last_position(marker.launch) - marker.position)
   (@progress, @stage) = (0.0, :paddling)
   var last_frame = await Window.next_frame()
   while @progress < length {
@@ -29,7 +29,7 @@ pub action play() {
     last_frame = now
   }
 
-  @stage = if marker.verdict == :caught { :capsized } else { :afloat }
+  @stage = trip.last_stage(marker.launch)
 }
 
 // Any change makes it another launch, so the kayak goes back to the marker.

@@ -1,12 +1,13 @@
 // The record that's open, the instructor's settings, and what follows from them.
 import json { Json }
 import storage
-import ./rules/trial { Attempt }
 import ./rules/comparison
 import ./rules/habits { Count, Habit, Watcher }
+import ./rules/launch { Launch }
 import ./rules/sea { Sea }
 import ./rules/simulation { Day }
 import ./rules/survey
+import ./rules/trial { Attempt }
 
 pub type Limit = Int where 100 <= it <= 3000
 pub type Seconds = Int where 10 <= it <= 180
@@ -48,6 +49,8 @@ live timing = comparison.timing(@sea, @seconds)
 pub live scores = comparison.compare(@sea, @limit, @count, @timing)
 
 pub fn set_count(count: Count) { @count = count }
+
+pub fn launch_at(from: Int) -> Launch { launch.make(@sea, @limit, from, @need) }
 
 pub fn attempt(habit: Habit, arrival: Size) -> Attempt {
   trial.attempt(Watcher { habit, limit: @limit, count: @count }, @sea.waves, arrival, @timing)

@@ -1,19 +1,19 @@
 // How a launch turns out, in words.
 import icons { Icon }
-import ./rules/launch { Verdict }
+import ./rules/launch { Launch, Verdict }
 import ./rules/waves { Wave }
 import ./session
 import ./wording
 
-pub view Headline(verdict: Verdict, from: Int, met: [Wave]) {
-  <div class="headline {verdict.name}" role="status">
-    match verdict {
+pub view Headline(launch: Launch) {
+  <div class="headline {launch.verdict.name}" role="status">
+    match launch.verdict {
       :clear => <Icon name={icons.circle_check}/>
       :caught => <Icon name={icons.triangle_alert}/>
       :unknown => <Icon name={icons.circle_dashed}/>
     }
-    <h2>"{title(verdict)} at {wording.clock(session.sea.record, from)}"</h2>
-    <p>{reason(verdict, from, met)}</p>
+    <h2>"{title(launch.verdict)} at {wording.clock(session.sea.record, launch.from)}"</h2>
+    <p>{reason(launch)}</p>
   </div>
 }
 
@@ -23,14 +23,15 @@ table title(verdict: Verdict) -> Str {
   :unknown => "No telling"
 }
 
-fn reason(verdict: Verdict, from: Int, met: [Wave]) -> Text {
-  if met.first_where(wave => wave.is_over(session.limit)) is some(wave) {
+fn reason(launch: Launch) -> Text {
+  if launch.stopper is some(wave) {
     height = wording.metres(wave.height)
-    if wave.start <= from { return "You push off straight into a {height} wave." }
-    return "A {height} wave arrives {wording.length(session.sea.record, wave.start - from)} after you push off."
+    if wave.start <= launch.from { return "You push off straight into a {height} wave." }
+    delay = wording.length(session.sea.record, wave.start - launch.from)
+    return "A {height} wave arrives {delay} after you push off."
   }
 
-  if verdict == :clear and met.max_by(wave => wave.height) is some(biggest) {
+  if launch.verdict == :clear and launch.met.max_by(wave => wave.height) is some(biggest) {
     return "The biggest wave that you meet is {wording.metres(biggest.height)}."
   }
 

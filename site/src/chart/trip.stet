@@ -1,5 +1,5 @@
 // A launch as it's drawn on the close-up: the time that it takes, and the kayak.
-import ../rules/launch { Verdict }
+import ../rules/launch { Launch, Verdict }
 import ../session
 import ../wording
 import ./band { Band }
@@ -12,13 +12,15 @@ pub data Trip { from: Int, at: F64, verdict: Verdict?, stage: Stage = :afloat }
 pub type Stage = afloat | paddling | capsized
 
 // A trip ends at the crest of the first wave that's too big, or else once it's clear.
-pub fn last_position(from: Int) -> Int {
-  to = from + session.need
-  wave = launch.waves_met(session.sea.waves, from, to).first_where(it => it.is_over(session.limit))
-    else return min(to, session.sea.size() - 1)
+pub fn last_position(taken: Launch) -> Int {
+  wave = taken.stopper else return min(taken.to, session.sea.size() - 1)
   heights = session.sea.surface[wave.start..wave.end].filter_map(reading => reading)
   crest = heights.find(heights.max() else 0) else panic("a wave has a crest")
-  (wave.start + crest).clamp(from, to)
+  (wave.start + crest).clamp(taken.from, taken.to)
+}
+
+pub fn last_stage(taken: Launch) -> Stage {
+  if taken.verdict == :caught { :capsized } else { :afloat }
 }
 
 pub view LaunchBand(frame: Frame, trip: Trip) {

@@ -1,4 +1,5 @@
 // What a paddler meets between pushing off at `from` and getting clear at `to`.
+import ./sea { Sea }
 import ./spells { Spell }
 import ./waves { Wave }
 
@@ -69,6 +70,22 @@ pub fn judge(all: [Wave], limit: Int, from: Int, to: Int) -> Verdict {
 
   if waves_met(all, from, to).any(wave => wave.is_over(limit)) { return :caught }
   if is_recorded(all, from, to) { :clear } else { :unknown }
+}
+
+// All that the page says about one launch. `stopper` is the first wave that's too big, if any is.
+pub data Launch { from: Int, to: Int, met: List<Wave>, verdict: Verdict, stopper: Wave? }
+
+pub fn make(sea: Sea, limit: Int, from: Int, need: Size) -> Launch {
+  require need > 0
+  claim result.from == from and result.to == from + need
+  claim result.met == waves_met(sea.waves, from, result.to)
+  claim result.verdict == judge(sea.waves, limit, from, result.to)
+  claim (result.stopper is none) == (result.verdict != :caught)
+
+  to = from + need
+  met = waves_met(sea.waves, from, to)
+  verdict = judge(sea.waves, limit, from, to)
+  Launch { from, to, met, verdict, stopper: met.first_where(wave => wave.is_over(limit)) }
 }
 
 // The page never shows a lull as long enough, and then says that a launch within it goes wrong.
