@@ -19,6 +19,7 @@ pub type Sea {
 pub fn Sea.new(take record: Record) -> Sea {
   claim result.record == old record
   claim result.waves == waves.cut(result.surface)
+  claim result.surface == tide.remove(result.record.readings, result.mean_level)
 
   mean_level = tide.mean_level(record.readings, record.readings_in(tide_reach))
   surface = tide.remove(record.readings, mean_level)

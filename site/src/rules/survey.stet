@@ -14,6 +14,8 @@ pub data Survey {
 }
 
 pub fn survey(all: [Wave], limit: Int, need: Size) -> Survey {
+  claim result.sets == spells.group(all, limit).filter(spell => spell.kind == :set)
+  claim result.lulls == spells.group(all, limit).filter(spell => spell.kind == :lull)
   claim every set in result.sets { set.kind == :set and spells.is_spell(set, all, limit) }
   claim every lull in result.lulls { lull.kind == :lull and spells.is_spell(lull, all, limit) }
   claim every lull in result.windows { result.lulls.has(lull) and lull.end - lull.start >= need }

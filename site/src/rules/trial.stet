@@ -13,19 +13,19 @@ pub data Attempt { outcome: Outcome, launched_at: Int? = none }
 // If the record has a hole while she's waiting, there's no telling what she saw or did.
 pub fn attempt(watcher: Watcher, all: [Wave], arrival: Size, timing: Timing) -> Attempt {
   proved require waves.are_in_order(all)
-  claim if result.launched_at is some(time) {
-    watcher.launch_time(all, arrival, arrival + timing.patience) == time
+  spec chosen = watcher.launch_time(all, arrival, arrival + timing.patience)
+  spec saw_it_all = every at in arrival..(chosen else arrival + timing.patience) {
+    waves.is_in_a_wave(all, at)
   }
 
-  claim if result.outcome == :clear {
-    result.launched_at is some(time)
-      and launch.judge(all, watcher.limit, time, time + timing.need) == :clear
-  }
-
-  claim if result.outcome == :caught {
-    result.launched_at is some(time)
-      and launch.judge(all, watcher.limit, time, time + timing.need) == :caught
-  }
+  claim result.launched_at == if saw_it_all { chosen } else { none }
+  claim (result.outcome == :gave_up) == (saw_it_all and chosen is none)
+  claim (result.outcome == :clear)
+    == (result.launched_at is some(time)
+      and launch.judge(all, watcher.limit, time, time + timing.need) == :clear)
+  claim (result.outcome == :caught)
+    == (result.launched_at is some(time)
+      and launch.judge(all, watcher.limit, time, time + timing.need) == :caught)
 
   deadline = arrival + timing.patience
   decision = watcher.launch_time(all, arrival, deadline)
@@ -54,8 +54,6 @@ pub data Tally {
 }
 
 pub fn Tally.launches(self) -> Int { @clear + @caught }
-
-pub fn Tally.arrivals(self) -> Int { @clear + @caught + @gave_up + @unknown }
 
 // It rounds down, so 100% means that no launch was caught.
 pub fn Tally.percent_clear(self) -> Int? {
