@@ -9,7 +9,13 @@ pub view Method() {
       <p>
         "The tide is the mean level over the nearest few minutes, and is taken away first. A wave "
         "runs from one upward crossing of that level to the next, and is measured from crest to "
-        "trough."
+        "trough. "
+        if session.sea.mean_period() is some(period) {
+          <span class="swell">
+            "Here one comes every {period.to_fixed(1)} s, and the highest third average "
+            "{wording.metres(session.significant_height)}."
+          </span>
+        }
       </p>
     </div>
     <div>
