@@ -77,3 +77,12 @@ test "a hopeless day and a record that's too short are each called what they are
   short.type("Manageable height", "1000")
   expect lede(short) == "This record has too little unbroken data to compare them."
 }
+
+test "a habit that scores well by seldom going isn't called the best" {
+  // The one flat wave comes early, and after the calm behind it every fifth wave is big.
+  tab = open_with(
+    [60, 40] + List.filled(6, 60) + List.filled_by(70, i => if i % 5 == 0 { 150 } else { 60 })
+  )
+  expect lede(tab)
+    .ends_with("“Wait for a flat one” scores higher, but gives up at least half the time.")
+}

@@ -1,7 +1,8 @@
 import test_tabs { BrowserTab, css, open_tab }
 
-// The heights of five minutes of ten-second waves, in centimetres. The 0 is ten missing readings.
-// The waves at each end and on each side of the gap are incomplete, which leaves these spells:
+// The heights of five minutes of ten-second waves, in centimetres. The 0 is ten seconds that are
+// missing. The waves at each end and on each side of the gap are incomplete, which leaves these
+// spells:
 //
 //     lull 10-30, set 30-60, lull 60-120, set 120-130, lull 130-150, set 150-170, lull 170-200,
 //     lull 230-280, set 280-290
@@ -10,16 +11,18 @@ pub const lesson: List<Int> = [
   140, 150, 90, 60, 50, 60, 0, 50, 60, 70, 80, 30, 60, 180, 50,
 ]
 
-// A reading each second from 9:00:00, on a rising tide. Each wave is half a centimetre short, so
+// Two readings a second from 9:00:00, on a rising tide, so that a count of readings can't pass for
+// a count of seconds. Each wave has its crest after two seconds. It's half a centimetre short, so
 // that it's shown as its height in the list once it has been rounded up.
 pub fn record_of(heights: [Int]) -> Text {
-  shape = [0.4, 0.8, 1.0, 0.8, 0.4, -0.4, -0.8, -1.0, -0.8, -0.4]
+  crest = [0.4, 0.6, 0.8, 0.9, 1.0, 0.9, 0.8, 0.6, 0.5, 0.4]
   var text = "time,height\n"
-  for second in 0..heights.size * 10 {
-    if heights[second / 10] == 0 { continue }
-    half = (F64(heights[second / 10]) - 0.5) / 200.0
-    level = 2.0 + F64(second) * 0.0002 + half * shape[second % 10]
-    text.add("09:{(second / 60).zero_pad(2)}:{(second % 60).zero_pad(2)},{level.to_fixed(4)}\n")
+  for at in 0..heights.size * 20 {
+    if heights[at / 20] == 0 { continue }
+    half = (F64(heights[at / 20]) - 0.5) / if at % 20 < 10 { 200.0 } else { -200.0 }
+    level = 2.0 + F64(at) * 0.0001 + half * crest[at % 10]
+    clock = "09:{(at / 120).zero_pad(2)}:{(at / 2 % 60).zero_pad(2)}.{at % 2 * 5}"
+    text.add("{clock},{level.to_fixed(4)}\n")
   }
 
   text

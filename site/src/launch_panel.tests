@@ -103,3 +103,15 @@ test "the launch stays in view through zooming, stepping and a change of record"
   helpers.paste(tab, helpers.record_of(lesson))
   expect time(tab) == "9:03:50" and tab.count(css(".launch")) == 1
 }
+
+test "a launch that's dropped at the edge of the close-up is brought into view" {
+  tab = open_with(lesson)
+  tab.click("Previous long lull")
+  tab.click("2 min")
+
+  // The close-up runs from 22.5 s to 142.5 s, and this is nine tenths of the way across it.
+  launch_at(tab, 270)
+  expect time(tab) == "9:02:10" and met(tab).size == 5
+  share = tab.bounding_box(css(".launch")).width / tab.bounding_box(css(".surf")).width
+  expect share.is_near(45.0 / 120.0, 0.01)
+}

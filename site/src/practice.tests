@@ -23,7 +23,7 @@ test "nothing is shown of a wave's height until it has passed, or of the water t
   expect tab.texts(css("dialog .wave")) == ["0.60", "1.30"]
   expect tab.count(css("dialog .spell")) == 0 and tab.count(css("dialog .edge.big")) == 1
   line = tab.attribute(css("dialog .edge:not(.big)"), "d") else ""
-  expect line.contains(" 33,") and not line.contains(" 37,")
+  expect line.contains(" 66,") and not line.contains(" 74,")
 }
 
 test "a good call gets clear, and is then compared with the habits" {
@@ -60,6 +60,9 @@ test "a bad call capsizes, and the score adds up over rounds" {
   tab.click("Go now!")
   wait(10s)
   expect tab.texts(css(".score")) == ["1 of 2 clear"]
+  tab.click("Close")
+  tab.click("Practise launching")
+  expect tab.count(css(".score")) == 0
 }
 
 test "waiting out the round doesn't count, and it goes by at the chosen speed" {

@@ -40,3 +40,13 @@ test "moving the marker stops a launch that's playing" {
   wait(5s)
   expect kayak_at(tab) == 60 and tab.count(css(".kayak.afloat")) == 1
 }
+
+test "the kayak sits high on a crest and low in a trough" {
+  tab = open_with(lesson)
+  surface = tab.bounding_box(css(".surface"))
+  mean_level = surface.y + surface.height / 2.0
+  launch_at(tab, 42)
+  on_crest = tab.bounding_box(css(".hull"))
+  launch_at(tab, 47)
+  expect on_crest.y + on_crest.height < mean_level < tab.bounding_box(css(".hull")).y
+}

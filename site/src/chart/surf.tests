@@ -41,6 +41,7 @@ test "the surface is drawn about the mean level, crests upward" {
   line = tab.attribute(css(".edge:not(.big)"), "d") else ""
 
   // The 1.60 m wave has its crest at 42 seconds.
-  crest = (line.cut_text(" 42,").1 else "").cut(' ').0.to_int() else 0
+  crest = (line.cut_text(" 84,").1 else "").cut(' ').0.to_int() else 0
   expect -820 < crest < -780
+  expect (tab.attribute(css(".surface .water"), "d") else "").contains(" 84,{crest} ")
 }
