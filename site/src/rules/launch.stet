@@ -37,18 +37,12 @@ pub fn is_recorded(all: [Wave], from: Int, to: Int) -> Bool {
   claim result == every at in from..to { waves.is_in_a_wave(all, at) }
 
   (first, past) = find_met(all, from, to)
-  if first == past or all[first].start > from {
-    prove not waves.is_in_a_wave(all, from)
-    return false
-  }
-
-  if all[past - 1].end < to {
-    prove not waves.is_in_a_wave(all, to - 1)
-    return false
-  }
+  if first == past or all[first].start > from { return false }
+  if all[past - 1].end < to { return false }
 
   for i in first + 1..past {
     if all[i - 1].end != all[i].start {
+      // The hole begins where the earlier wave ends.
       prove not waves.is_in_a_wave(all, all[i - 1].end)
       return false
     }

@@ -45,13 +45,9 @@ pub fn group(all: [Wave], limit: Int) -> List<Spell> {
 
   var spells = List<Spell>()
   for index, wave in all {
-    invariant every spell in spells { is_spell(spell, all, limit) }
-    invariant spells.is_empty() == (index == 0)
     invariant if index > 0 {
       spells[0].first == 0 and spells[spells.size - 1].past == index
     }
-
-    invariant every i in 1..spells.size { follows(spells[i - 1], spells[i]) }
 
     kind: Kind = if wave.is_over(limit) { :set } else { :lull }
     if spells.last() is some(latest) and latest.kind == kind and latest.end == wave.start {

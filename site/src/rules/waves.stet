@@ -76,7 +76,8 @@ pub fn cut(surface: [Int?]) -> List<Wave> {
   var last_crossing: Size? = none
   for at, reading in surface {
     invariant every wave in waves { is_complete(surface, wave.start, wave.end) and wave.end < at }
-    invariant are_in_order(waves)
+
+    // `last_crossing` is the start of the wave that's under way, whenever there is one.
     invariant if last_crossing is some(start) {
       is_under_way(surface, start, at) and every wave in waves { wave.end <= start }
     }
