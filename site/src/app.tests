@@ -22,12 +22,14 @@ test "another morning has other waves" {
   expect tab.texts(css(".wave")) != before
 }
 
-test "nothing is cut off on a phone" {
+test "nothing is cut off on a phone or a tablet" {
   tab = open_tab("/")
-  tab.resize(375, 800)
-  expect not tab.overflows_horizontally(css("html"))
-  for box in tab.bounding_boxes(css(".rate small, .set-table th, .tools button, .status")) {
-    expect box.x + box.width <= 375.0 - 12.0
+  for width in [375, 640, 768, 830, 850, 900, 1024, 1160] {
+    tab.resize(width, 800)
+    expect not tab.overflows_horizontally(css("html"))
+    for box in tab.bounding_boxes(css(".rate small, .set-table th, .tools button, .status")) {
+      expect box.x + box.width <= F64(width) - 12.0
+    }
   }
 }
 

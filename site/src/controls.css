@@ -1,6 +1,6 @@
 .controls {
   display: grid;
-  grid-template-columns: minmax(0, 1.5fr) 1fr 1fr;
+  grid-template-columns: minmax(25rem, 1.5fr) 1fr 1fr;
   gap: 0.75rem 2.5rem;
   align-items: center;
   padding-block: 0.6rem;

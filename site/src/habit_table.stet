@@ -91,18 +91,19 @@ const columns = [
   data_table.column("wait", "Average wait"),
   data_table.column("gave_up", "Gave up"),
   data_table.column("unknown", "Unknown"),
-  data_table.column("fate", "Arriving at the marker", width: 240, has_data: false),
+  data_table.column("fate", "Arriving at the marker", cell_class: "wrap", has_data: false),
 ]
 
 view HabitTable() {
+  // The rows start in order of waiting, so that a tie is settled as it is for the best habit.
   live table = data_table.table(
-    session.scores.map(score => row_of(score)),
+    session.scores.map(score => row_of(score)).sorted_by(row => row.wait else 0),
     row => row.habit.name,
     columns,
-    default_sort: "-percent,wait",
+    default_sort: "-percent",
   )
 
-  <data_table.Table table={@table} label="Habits" class="in-pane">
+  <data_table.Table table={@table} label="Habits" class="in-pane habit-table">
     view cell(row, field) {
       match field {
         "habit" => <div class="habit">

@@ -86,3 +86,9 @@ test "a habit that scores well by seldom going isn't called the best" {
   expect lede(tab)
     .ends_with("“Wait for a flat one” scores higher, but gives up at least half the time.")
 }
+
+test "of the habits that tie, the one with the shortest wait is listed first" {
+  tab = open_with(List.filled(30, 40))
+  expect cells(tab, ".habit strong")[..3]
+    == ["Just go", "Wait for a flat one", "Count 3 small waves"]
+}

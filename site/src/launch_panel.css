@@ -8,6 +8,9 @@ header, footer {
 }
 footer { padding-top: 0.2rem; }
 
+/* Whether the tools wrap mustn't depend on the verdict, or the chart would jump during a drag. */
+header > :global(.headline) { flex: 1 1 24rem; }
+
 .tools { display: flex; flex-wrap: wrap; gap: 0.4rem; align-items: center; }
 
 .stage { scroll-margin-top: 16rem; cursor: ew-resize; touch-action: pan-y; user-select: none; }
