@@ -1,4 +1,4 @@
-import test_tabs { css, open_tab, role, wait }
+import test_tabs { BrowserTab, css, open_tab, role, wait }
 import ./helpers { lesson, open_with, paste, record_of }
 
 with test_tabs
@@ -80,4 +80,66 @@ test "the last text is there to correct, or to clear for another" {
   expect tab.value("Readings") == record_of(lesson)
   tab.click("Clear")
   expect tab.value("Readings") == ""
+}
+
+// Ten minutes of ten-second waves about a level of 2 m. In every 100 seconds, seven are 0.5 m high
+// and then three are 1.5 m. `line` writes a reading, given its milliseconds and centimetres.
+fn ten_minutes(per_second: Int, line: fn(Int, Int) -> Text) -> List<Text> {
+  List.filled_by(600 * per_second + 1, at => {
+    second = at / per_second
+    half = if second % 100 < 70 { 25 } else { 75 }
+    line(at * 1000 / per_second, if second % 10 < 5 { 200 + half } else { 200 - half })
+  })
+}
+
+fn rounded_to_tenths(milliseconds: Int, centimetres: Int) -> Text {
+  tenths = (milliseconds + 50) / 100
+  "{tenths / 10}.{tenths % 10},{F64(centimetres) / 100.0}"
+}
+
+fn clock_cut_to_tenths(milliseconds: Int, centimetres: Int) -> Text {
+  (second, tenth) = (milliseconds / 1000, milliseconds / 100 % 10)
+  "07:{(second / 60).zero_pad(2)}:{(second % 60).zero_pad(2)}.{tenth},{F64(centimetres) / 100.0}"
+}
+
+fn expect_figures(tab: BrowserTab, gaps: Str, waves: Str, lulls: Str) {
+  expect tab.texts(role(:alert)) == []
+  expect tab.has_text(css(".facts"), "with {gaps} and")
+  expect tab.has_text(css("#sets-title + p"), "{waves} waves are over your limit, in 6 sets.")
+  expect tab.has_text(css("#lulls-title + p"), "{lulls} last the 45 s")
+}
+
+test "four readings a second open with their times in tenths, however many lines there are" {
+  tab = open_tab("/")
+  lines = ten_minutes(4, rounded_to_tenths)
+  paste(tab, lines.join("\n"))
+  expect_figures(tab, gaps: "no gaps", waves: "18 of 59", lulls: "6 of 6")
+  for count in [2398, 2399, 2400] {
+    paste(tab, lines[..count].join("\n"))
+    expect_figures(tab, gaps: "no gaps", waves: "17 of 58", lulls: "6 of 6")
+  }
+}
+
+test "times of day may be cut short to tenths" {
+  tab = open_tab("/")
+  paste(tab, ten_minutes(4, clock_cut_to_tenths).join("\n"))
+  expect_figures(tab, gaps: "no gaps", waves: "18 of 59", lulls: "6 of 6")
+}
+
+test "one reading that's lost among rounded times is still a gap" {
+  for (lines, lost, launch) in [
+    (ten_minutes(4, rounded_to_tenths), "235.3,", "0:03:30"),
+    (ten_minutes(4, clock_cut_to_tenths), "07:03:55.2,", "7:03:30"),
+  ] {
+    tab = open_tab("/")
+    paste(tab, lines.filter(line => not line.starts_with(lost)).join("\n"))
+    expect_figures(tab, gaps: "1 gap", waves: "18 of 58", lulls: "5 of 7")
+    tab.press_in("Launch marker", "home")
+    for _ in 0..3 {
+      tab.press_in("Launch marker", "pageup")
+      tab.press_in("Launch marker", "shift+right")
+    }
+
+    expect tab.texts(css(".headline h2")) == ["No telling at {launch}"]
+  }
 }
