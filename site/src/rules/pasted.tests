@@ -55,3 +55,118 @@ test "every reading lands at its own time, whichever rows were left out" (is_kep
 test "no text makes it panic" (text: Text, unit: Unit) {
   _ = read(text, unit, 500_000) catch _ { return }
 }
+
+type Rounding = half_up | half_even | cut_short
+
+// How a gauge's times are written. `start` is the first of them, in milliseconds after 23:59:00, so
+// that most records pass midnight.
+data Writing { style: timestamps.Style, rounding: Rounding, start: u16 }
+
+fn Writing.time(self, micros: Int, tick: Int) -> Text {
+  exact = 86_340_000_000 + Int(@start) * 1000 + micros
+  goes_up = match @rounding {
+    :half_up => exact % tick * 2 >= tick
+    :half_even => exact % tick * 2 + exact / tick % 2 > tick
+    :cut_short => false
+  }
+
+  shown = (exact / tick + if goes_up { 1 } else { 0 }) * tick
+  (second, fraction) = (shown / 1_000_000, (shown % 1_000_000).zero_pad(6))
+  clock = "{second / 3600 % 24}:{second / 60 % 60}:{(second % 60).zero_pad(2)}.{fraction}"
+  match @style {
+    :elapsed => "{second}.{fraction}"
+    :clock => clock
+    :dated => "2026-07-0{1 + second / 86_400} {clock}"
+  }
+}
+
+// A gauge that takes this many readings in this many seconds.
+data Rate { readings: Int, seconds: Int }
+
+// The text of a record whose times are rounded to `tick` microseconds.
+fn written(readings: [Int?], rate: Rate, writing: Writing, tick: Int) -> Text {
+  var text = ""
+  for at, reading in readings {
+    time = writing.time(at * rate.seconds * 1_000_000 / rate.readings, tick)
+    if reading is some(height) { text.add("{time},{height / 1000}\n") }
+  }
+
+  text
+}
+
+fn readings_where(is_kept: [Bool]) -> List<Int?> {
+  List.filled_by(is_kept.size, at => if is_kept[at] { some(at % 7 * 1000) } else { none })
+}
+
+type Lost = Int where 1 <= it <= 40
+type Kept = Int where 4 <= it <= 60
+type Outages = List<(Lost, Kept)> where it.size <= 8
+
+// There's one good stretch, since it takes that to tell a rate from those next to it.
+fn readings_with(outages: Outages) -> List<Int?> {
+  var is_kept = List.filled(300, true)
+  for (lost, kept) in outages {
+    is_kept += List.filled(lost, false) + List.filled(kept, true)
+  }
+
+  readings_where(is_kept)
+}
+
+// The coarsest last digit that README.md allows: there are at least two and a half to a step.
+fn coarsest_tick(rate: Rate) -> Int {
+  [100_000, 10_000].first_where(tick => tick * 5 * rate.readings <= rate.seconds * 2_000_000)
+    else 1000
+}
+
+test "rounded times give the very record that exact times do" (outages: Outages, writing: Writing) {
+  readings = readings_with(outages)
+  for (count, seconds) in [
+    (1, 2), (1, 1), (32, 25), (2, 1), (64, 25), (3, 1), (7, 2), (15, 4), (4, 1), (8, 1), (32, 1),
+    (40, 1), (50, 1),
+  ] {
+    rate = Rate { readings: count, seconds }
+    exact = in_metres(written(readings, rate, writing, 1))
+    rounded = in_metres(written(readings, rate, writing, coarsest_tick(rate)))
+    expect exact.readings == readings and exact.interval == seconds * 1_000_000 / count
+    expect rounded.readings == readings and rounded.interval == exact.interval
+    expect (rounded.clock_start - exact.clock_start + 1).floor_mod(86_400) <= 2
+  }
+}
+
+// These are the intervals, in microseconds, at which rounding to tenths does the most.
+type Awkward = Int where 250_000 <= it <= 450_000
+
+test "at any rate, rounding neither makes a gap nor hides one" (
+  interval: Awkward,
+  outages: Outages,
+  writing: Writing,
+) {
+  readings = readings_with(outages)
+  rate = Rate { readings: 1_000_000, seconds: interval }
+  found = in_metres(written(readings, rate, writing, 100_000))
+  expect found.readings == readings
+  expect (found.interval - interval).abs() * readings.size < 1_000_000
+}
+
+test "four readings a second in tenths are right at every length, whichever one is lost" {
+  rate = Rate { readings: 4, seconds: 1 }
+  writing = Writing { style: :elapsed, rounding: each(Rounding.all), start: each(0, 250, 500, 750) }
+  for size in 4..30 {
+    // No reading is lost when `lost` is 0.
+    for lost in 0..if size < 8 { 1 } else { size - 1 } {
+      readings = readings_where(List.filled_by(size, at => at == 0 or at != lost))
+      expect in_metres(written(readings, rate, writing, 100_000))
+        == Record { readings, interval: 250_000 }
+    }
+  }
+}
+
+test "readings that are lost again and again aren't taken for a slower gauge" {
+  rate = Rate { readings: 4, seconds: 1 }
+  writing = Writing { style: :elapsed, rounding: each(Rounding.all), start: each(0, 250, 500, 750) }
+  for period in 5..=20 {
+    readings = readings_where(List.filled_by(20 * period, at => at % period != 1))
+    expect in_metres(written(readings, rate, writing, 100_000))
+      == Record { readings, interval: 250_000 }
+  }
+}
