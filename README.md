@@ -24,6 +24,12 @@ A record has a height on each line, or a time and a height, in metres, centimetr
 seconds, `07:30:12.5` or `2026-07-01 07:30:12.5`. It can have 0.5 to 50 readings a second, and 400,000
 in all. It's forgotten when the page is reloaded.
 
+Times may be rounded or cut short, if **readings are at least 2½ times as far apart as the last digit is
+worth**. So tenths will do for up to 4 readings a second, and hundredths for up to 40. Such times give the
+same gaps as exact ones, and one lost reading is still a gap. The rate is taken to be the plainest that
+fits them, such as 4 a second and not 3.9997. No rule can see a loss that's so regular that it looks like
+a slower gauge, such as every other reading.
+
 ## The rules, and what's proved
 
 `stet prove` proves these for every record and setting. They're in site/src/rules.
@@ -39,6 +45,8 @@ in all. It's forgotten when the page is reloaded.
   the first moment that its rule allows. (habits.stet)
 - A launch is called caught exactly when it meets a wave above the limit, and clear exactly when it
   meets none and all of it is recorded. Any launch that fits inside a lull is clear. (launch.stet)
+- Given the true time between readings, rounding within the limit above never changes how many readings
+  a step between two times stands for. Finding that time is only tested. (spacing.stet)
 
 **These are only tested:** finding the mean level, reading pasted text and spotting what's missing in
 it, the simulator, each habit's own rule, the counts, rates and averages, and all that's drawn or

@@ -110,13 +110,12 @@ fn expect_figures(tab: BrowserTab, gaps: Str, waves: Str, lulls: Str) {
 }
 
 test "four readings a second open with their times in tenths, however many lines there are" {
-  tab = open_tab("/")
   lines = ten_minutes(4, rounded_to_tenths)
-  paste(tab, lines.join("\n"))
-  expect_figures(tab, gaps: "no gaps", waves: "18 of 59", lulls: "6 of 6")
-  for count in [2398, 2399, 2400] {
+  for count in [2401, 2400, 2399, 2398] {
+    tab = open_tab("/")
     paste(tab, lines[..count].join("\n"))
-    expect_figures(tab, gaps: "no gaps", waves: "17 of 58", lulls: "6 of 6")
+    waves = if count == 2401 { "18 of 59" } else { "17 of 58" }
+    expect_figures(tab, gaps: "no gaps", waves: waves, lulls: "6 of 6")
   }
 }
 

@@ -2,6 +2,7 @@
 // has a gap, so that it's never mistaken for calm water.
 import ./record { Interval, Record, micros_per_second }
 import ./rows { Row, Unit }
+import ./spacing
 import ./timestamps { micros_per_day }
 
 // This is a little over a day, at four readings a second.
@@ -61,11 +62,11 @@ pub fn read(text: Str, unit: Unit, interval: Interval?) -> Record fails Problem 
 // A step between times that's longer than the interval leaves a gap.
 fn space_by_time(timed: [Row]) -> Record fails Problem {
   steps = steps_between(timed)
-  usual = usual_step(steps)
+  usual = spacing.find_interval(steps)
   interval = Interval.of(usual) else fail Problem.bad_interval(usual)
   var readings: List<Int?> = [timed[0].height]
   for i, step in steps {
-    slots = slots_in(step, interval)
+    slots = spacing.slots_in(step, interval)
     if slots == 0 { fail Problem.too_close(timed[i + 1].line) }
     if readings.size + slots > most_readings { fail Problem.too_long }
     readings.grow_by(slots - 1, none)
@@ -76,15 +77,6 @@ fn space_by_time(timed: [Row]) -> Record fails Problem {
   clock_start = if first.style == :elapsed { 0 } else { first.micros.floor_mod(micros_per_day) }
   Record { readings, interval, clock_start: clock_start / micros_per_second }
 }
-
-// Times are often rounded, so this is the mean of all the steps that are near the median.
-fn usual_step(steps: [Int]) -> Int {
-  median = steps.sorted()[(steps.size - 1) / 2]
-  single = steps.filter(step => slots_in(step, median) == 1)
-  single.sum() / single.size
-}
-
-fn slots_in(step: Int, interval: Int) -> Int { (step + interval / 2) / interval }
 
 fn steps_between(timed: [Row]) -> List<Int> fails Problem {
   var steps = List<Int>()

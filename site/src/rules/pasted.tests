@@ -1,3 +1,5 @@
+import random
+
 fn in_metres(text: Str) -> Record fails Problem { read(text, :metres, 250_000) }
 
 test "a single column takes the interval that it's given, and ends at its last reading" {
@@ -169,4 +171,30 @@ test "readings that are lost again and again aren't taken for a slower gauge" {
     expect in_metres(written(readings, rate, writing, 100_000))
       == Record { readings, interval: 250_000 }
   }
+}
+
+fn timed(times: [Int]) -> Text {
+  List.filled_by(times.size, at => "{F64(times[at]) / 1000.0},{at % 7}").join("\n")
+}
+
+test "among exact times, a lone step of one and a half is still a gap" {
+  for interval in [100, 200, 400, 1000, 2000] {
+    found = in_metres(
+      timed(List.filled_by(100, at => at * interval + if at < 50 { 0 } else { interval / 2 }))
+    )
+    expect found.interval == interval * 1000 and found.gap_count() == 1
+  }
+}
+
+test "a gauge may start again on another beat after an outage" {
+  times = List.filled_by(200, at => at * 250 + if at < 100 { 0 } else { 60_110 })
+  found = in_metres(timed(times.map(time => time / 100 * 100)))
+  expect found.interval == 250_000 and found.gap_count() == 1
+}
+
+test "times that wobble may be rounded too" (seed: u32) {
+  var rng = random.new(seed)
+  times = List.filled_by(400, at => (1000 + at * 250 + rng.below(21) - 10) / 100 * 100)
+  expect in_metres(timed(times)).gap_count() == 0
+  expect in_metres(timed(times[..200] + times[201..])).gap_count() == 1
 }

@@ -1,0 +1,94 @@
+// Finds the time between a gauge's readings from the steps between their times, which may have been
+// rounded or cut short. Everything here is in microseconds.
+//
+// A tick is what the last digit of the times is worth. Rounding moves a step by up to one tick.
+import ./record { micros_per_second }
+
+// After a gap of more readings than this, the gauge may have started again on another beat.
+const longest_skip = 16
+
+// Rounded times need two and a half ticks to a reading, as tenths have at four readings a second.
+fn least_interval(tick: Int) -> Int { (tick * 5).ceil_div(2) }
+
+// How many intervals a step lasts. If it's more than one, readings were lost.
+pub fn slots_in(step: Int, interval: Int) -> Int { (step + interval / 2) / interval }
+
+// Within that limit, no rounding makes a step look a reading longer or shorter than it is.
+pub proof fn rounding_keeps_the_count(step: Size, slots: Size, interval: Size, tick: Size) {
+  require tick > 0 and interval >= least_interval(tick)
+  require slots * interval - tick <= step <= slots * interval + tick
+
+  claim slots_in(step, interval) == slots
+}
+
+// Every step has to be positive, and there has to be at least one.
+pub fn find_interval(steps: [Int]) -> Int {
+  tick = tick_of(steps)
+  sorted = steps.sorted()
+  (shortest, median) = (sorted[0], sorted[(sorted.size - 1) / 2])
+
+  // Rounding splits a steady gauge's steps between two lengths, a tick apart.
+  if median <= shortest + tick and sorted.has(shortest + tick) {
+    if steady_interval(steps, shortest + tick / 2, tick) is some(interval) { return interval }
+  }
+
+  // Otherwise the times are exact, or they wobble.
+  middle = middle_of(sorted.filter(step => step * 2 <= median * 3), tick) else median
+  single = steps.filter(step => slots_in(step, middle) == 1)
+  mean = single.sum() / single.size
+  if single.all(step => step == mean) { return mean }
+  steady_interval(steps, mean, tick) else mean
+}
+
+// The length between two large groups of steps, if rounding could have split them. The median would
+// fall in one group, and from there the other can look like lost readings.
+fn middle_of(sorted: [Int], tick: Int) -> Int? {
+  third = (sorted.size - 1) / 3
+  (low, high) = (sorted[third], sorted[sorted.size - 1 - third])
+  if 0 < high - low <= 2 * tick { (low + high) / 2 } else { none }
+}
+
+// This goes by the values, since a spreadsheet may drop zeros or add them.
+fn tick_of(steps: [Int]) -> Int {
+  var tick = micros_per_second
+  while steps.any(step => step % tick != 0) { tick /= 10 }
+
+  tick
+}
+
+// The interval of a steady gauge whose times would round to these, if there is one. A mean won't
+// do, since it's a little off, and then 45 s takes one reading more than it does with exact times.
+fn steady_interval(steps: [Int], rough: Int, tick: Int) -> Int? {
+  // Each time narrows the range that the interval can be in.
+  var low = least_interval(tick), high = low + rough
+  var elapsed = 0, count = 0
+  for step in steps {
+    slots = slots_in(step, rough.clamp(low, high))
+    if slots == 0 { return none }
+    if slots > longest_skip + 1 {
+      (elapsed, count) = (0, 0)
+      continue
+    }
+
+    (elapsed, count) = (elapsed + step, count + slots)
+    (low, high) = (max(low, (elapsed - tick) / count), min(high, (elapsed + tick) / count))
+    if low > high { return none }
+  }
+
+  simplest_between(low, high)
+}
+
+// Gauges are set to plain rates, so this is the interval that takes the fewest readings to come to
+// a whole number of seconds.
+fn simplest_between(low: Int, high: Int) -> Int {
+  require 0 < low <= high
+  claim low <= result <= high
+
+  for count in 1..micros_per_second {
+    seconds = (low * count).ceil_div(micros_per_second)
+    interval = seconds * micros_per_second / count
+    if interval <= high { return interval }
+  }
+
+  low
+}
