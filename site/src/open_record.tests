@@ -142,3 +142,23 @@ test "one reading that's lost among rounded times is still a gap" {
     expect tab.texts(css(".headline h2")) == ["No telling at {launch}"]
   }
 }
+
+test "eight readings a second in tenths are refused, and the times are blamed" {
+  tab = open_tab("/")
+  paste(tab, ten_minutes(8, rounded_to_tenths).join("\n"))
+  expect tab.has_text(role(:alert), "times are uneven or too coarse, or many readings are missing")
+  expect tab.value("Record") == "groundswell"
+}
+
+test "if times that may be too coarse leave no wave, the message says both" {
+  tab = open_tab("/")
+  paste(tab, ten_minutes(8, rounded_to_tenths)[..20].join("\n"))
+  expect tab.has_text(role(:alert), "no complete wave") and tab.has_text(role(:alert), "too coarse")
+  for text in ["0,1\n1,2\n2,3\n4,4\n5,5", "1\nNaN\n".repeat(50)] {
+    tab.type("Readings", text)
+    tab.click("Find the waves")
+    expect tab.texts(role(:alert)) == [
+      "There's no complete wave in these readings. The water has to rise through its mean level twice, with nothing missing in between.",
+    ]
+  }
+}
