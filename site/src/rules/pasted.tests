@@ -2,6 +2,11 @@ import random
 
 fn in_metres(text: Str) -> Record fails Problem { read(text, :metres, 250_000) }
 
+fn message_for(text: Str, unit: Unit = :metres) -> Text {
+  _ = read(text, unit, 250_000) catch problem { return problem.message() }
+  "It opens."
+}
+
 test "a single column takes the interval that it's given, and ends at its last reading" {
   expect in_metres("1.5\n\n-0.25\n\n\n")
     == Record { readings: [1500, none, -250], interval: 250_000 }
@@ -197,4 +202,32 @@ test "times that wobble may be rounded too" (seed: u32) {
   times = List.filled_by(400, at => (1000 + at * 250 + rng.below(21) - 10) / 100 * 100)
   expect in_metres(timed(times)).gap_count() == 0
   expect in_metres(timed(times[..200] + times[201..])).gap_count() == 1
+}
+
+test "times that are too coarse are refused as that, and never guessed at" (
+  outages: Outages,
+  writing: Writing,
+) {
+  readings = readings_with(outages)
+  for (tick, rates) in [
+    (1_000_000, [(2, 3), (3, 4), (9, 10), (32, 25), (2, 1), (4, 1)]),
+    (100_000, [(9, 2), (6, 1), (7, 1), (8, 1), (9, 1), (11, 1)]),
+    (100_000, [(12, 1), (64, 5), (16, 1), (20, 1), (32, 1), (50, 1)]),
+  ] {
+    for (count, seconds) in rates {
+      text = written(readings, Rate { readings: count, seconds }, writing, tick)
+      expect message_for(text).contains("too coarse")
+    }
+  }
+}
+
+test "times that are exact need no digit to spare" (outages: Outages, writing: Writing) {
+  readings = readings_with(outages)
+  for (count, seconds, tick) in [
+    (1, 2, 1_000_000), (1, 1, 1_000_000), (5, 1, 100_000), (10, 1, 100_000), (50, 1, 10_000),
+  ] {
+    on_the_second = Writing { ..writing, start: writing.start / 1000 * 1000 }
+    found = in_metres(written(readings, Rate { readings: count, seconds }, on_the_second, tick))
+    expect found.readings == readings and found.interval == seconds * 1_000_000 / count
+  }
 }
