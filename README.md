@@ -30,6 +30,10 @@ same gaps as exact ones, and one lost reading is still a gap. The rate is taken 
 fits them, such as 4 a second and not 3.9997. No rule can see a loss that's so regular that it looks like
 a slower gauge, such as every other reading.
 
+Coarser times can't tell rounding from a lost reading, so they have to be exact, as whole seconds are at
+one reading a second. A longer step among them is a gap. They're refused as uneven or too coarse if they
+slip a dozen times and never keep step for a dozen readings, or if a dozen of them repeat.
+
 ## The rules, and what's proved
 
 `stet prove` proves these for every record and setting. They're in site/src/rules.

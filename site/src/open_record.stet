@@ -22,10 +22,12 @@ fn open(name: Str, text: Str) -> Text? {
     return problem.message()
   }
 
-  sea = Sea(found)
+  sea = Sea(found.record)
   if sea.waves.is_empty() {
-    return "There's no complete wave in these readings. The water has to rise through its mean "
+    no_wave = "There's no complete wave in these readings. The water has to rise through its mean "
       + "level twice, with nothing missing in between."
+    if not found.has_doubtful_gaps { return no_wave }
+    return "{no_wave} {pasted.Problem.too_coarse.message()}"
   }
 
   session.open(session.OwnRecord { name, sea })

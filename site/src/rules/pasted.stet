@@ -17,6 +17,7 @@ pub type Problem =
   | unlike_the_first(line: Int)
   | out_of_order(line: Int)
   | too_close(line: Int)
+  | too_coarse
   | bad_interval(micros: Int)
   | no_interval
   | too_long
@@ -30,14 +31,20 @@ pub fn Problem.message(self) -> Text {
     :out_of_order(line) => "The time on line {line} isn't later than the one before it."
     :too_close(line) =>
       "Line {line} comes too soon after the one before it. Readings must be evenly spaced."
+    :too_coarse =>
+      "These times are uneven or too coarse, or many readings are missing. Tenths of a "
+        + "second will do for up to 4 readings a second, and hundredths for up to 40."
     :bad_interval(micros) => "These readings are {F64(micros) / 1e6} s apart. To show waves, they must be 0.02 to 2 s apart."
     :no_interval => "These readings have no times, so give from 0.5 to 50 readings per second."
     :too_long => "This record is too long. It can have up to {most_readings.with_commas()} readings, counting the gaps."
   }
 }
 
+// `has_doubtful_gaps` says that several of its gaps might only come from rounding the times.
+pub data Pasted { record: Record, has_doubtful_gaps: Bool = false }
+
 // `interval` is only used if the text has no times.
-pub fn read(text: Str, unit: Unit, interval: Interval?) -> Record fails Problem {
+pub fn read(text: Str, unit: Unit, interval: Interval?) -> Pasted fails Problem {
   found = rows.parse(text, unit) catch bad { fail Problem.unreadable(bad.line, bad.text) }
   last = found.find_last_where(row => row.height is not none) else fail Problem.empty
   measured = found[..last + 1]
@@ -47,23 +54,27 @@ pub fn read(text: Str, unit: Unit, interval: Interval?) -> Record fails Problem 
   }
 
   var made = if measured[0].time is none or measured.size == 1 {
-    Record {
-      readings: measured.map(row => row.height),
-      interval: interval else fail Problem.no_interval,
-    }
+    readings = measured.map(row => row.height)
+    Pasted { record: Record { readings, interval: interval else fail Problem.no_interval } }
   } else {
     space_by_time(measured)
   }
 
-  blank_stuck_runs(edit made.readings, made.readings_in(stuck_seconds))
+  blank_stuck_runs(edit made.record.readings, made.record.readings_in(stuck_seconds))
   made
 }
 
 // A step between times that's longer than the interval leaves a gap.
-fn space_by_time(timed: [Row]) -> Record fails Problem {
+fn space_by_time(timed: [Row]) -> Pasted fails Problem {
   steps = steps_between(timed)
+  if steps.find_where(step => step <= 0) is some(i) {
+    if spacing.is_faster_than_its_times(steps) { fail Problem.too_coarse }
+    fail Problem.out_of_order(timed[i + 1].line)
+  }
+
   usual = spacing.find_interval(steps)
   interval = Interval.of(usual) else fail Problem.bad_interval(usual)
+  if spacing.is_too_coarse(steps, interval) { fail Problem.too_coarse }
   var readings: List<Int?> = [timed[0].height]
   for i, step in steps {
     slots = spacing.slots_in(step, interval)
@@ -75,10 +86,13 @@ fn space_by_time(timed: [Row]) -> Record fails Problem {
 
   first = time_of(timed[0])
   clock_start = if first.style == :elapsed { 0 } else { first.micros.floor_mod(micros_per_day) }
-  Record { readings, interval, clock_start: clock_start / micros_per_second }
+  Pasted {
+    record: Record { readings, interval, clock_start: clock_start / micros_per_second },
+    has_doubtful_gaps: spacing.doubtful_count(steps, interval) > 1,
+  }
 }
 
-fn steps_between(timed: [Row]) -> List<Int> fails Problem {
+fn steps_between(timed: [Row]) -> List<Int> {
   var steps = List<Int>()
   for i in 1..timed.size {
     (before, now) = (time_of(timed[i - 1]), time_of(timed[i]))
@@ -86,7 +100,6 @@ fn steps_between(timed: [Row]) -> List<Int> fails Problem {
 
     // A time of day with no date starts again at midnight.
     if now.style == :clock and step < -micros_per_day / 2 { step += micros_per_day }
-    if step <= 0 { fail Problem.out_of_order(timed[i].line) }
     steps.push(step)
   }
 

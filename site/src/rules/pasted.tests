@@ -1,6 +1,6 @@
 import random
 
-fn in_metres(text: Str) -> Record fails Problem { read(text, :metres, 250_000) }
+fn in_metres(text: Str) -> Record fails Problem { read(text, :metres, 250_000).record }
 
 fn message_for(text: Str, unit: Unit = :metres) -> Text {
   _ = read(text, unit, 250_000) catch problem { return problem.message() }
@@ -230,4 +230,10 @@ test "times that are exact need no digit to spare" (outages: Outages, writing: W
     found = in_metres(written(readings, Rate { readings: count, seconds }, on_the_second, tick))
     expect found.readings == readings and found.interval == seconds * 1_000_000 / count
   }
+}
+
+test "a line that's there twice isn't blamed on coarse times" {
+  seconds = List.filled_by(100, at => at * 1000)
+  expect in_metres(timed(seconds[..50] + seconds[49..])) fails Problem.out_of_order(51)
+  expect in_metres(timed(List.filled_by(100, at => at / 2 * 500))) fails Problem.out_of_order(2)
 }

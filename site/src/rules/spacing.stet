@@ -7,6 +7,9 @@ import ./record { micros_per_second }
 // After a gap of more readings than this, the gauge may have started again on another beat.
 const longest_skip = 16
 
+// A slip in the times is a pattern, and not an accident, once it has happened this often.
+const often = 12
+
 // Rounded times need two and a half ticks to a reading, as tenths have at four readings a second.
 fn least_interval(tick: Int) -> Int { (tick * 5).ceil_div(2) }
 
@@ -38,6 +41,28 @@ pub fn find_interval(steps: [Int]) -> Int {
   mean = single.sum() / single.size
   if single.all(step => step == mean) { return mean }
   steady_interval(steps, mean, tick) else mean
+}
+
+// How many steps could come either from rounding or from a lost reading. There are none if the
+// times have a digit to spare.
+pub fn doubtful_count(steps: [Int], interval: Int) -> Int {
+  tick = tick_of(steps)
+  if interval > 2 * tick { return 0 }
+  usual = slots_in(interval, tick) * tick
+  steps.count(step => step != usual and step <= 3 * tick)
+}
+
+// Rounding shows from end to end. Times that keep step for a stretch are taken to be exact.
+pub fn is_too_coarse(steps: [Int], interval: Int) -> Bool {
+  doubtful_count(steps, interval) >= often
+    and steps.chunks_by(step => step).all(stretch => stretch.size < often)
+}
+
+// Readings that are less than a tick apart share their times, again and again.
+pub fn is_faster_than_its_times(steps: [Int]) -> Bool {
+  steps.all(step => step >= 0)
+    and steps.count(step => step == 0) >= often
+    and steps.has(tick_of(steps))
 }
 
 // The length between two large groups of steps, if rounding could have split them. The median would
