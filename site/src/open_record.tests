@@ -162,3 +162,23 @@ test "if times that may be too coarse leave no wave, the message says both" {
     ]
   }
 }
+
+test "centimetres that are read as metres are refused as too large, until the unit is changed" {
+  tab = open_tab("/")
+  text = ten_minutes(4, (time, centimetres) => "{F64(time) / 1000.0},{centimetres}").join("\n")
+  paste(tab, text)
+  expect tab.texts(role(:alert))
+    == ["These heights are too large for metres. Check the unit under “Heights are in”."]
+  expect tab.value("Record") == "groundswell" and tab.value("Readings") == text
+  expect tab.value("Heights are in") == "metres"
+  tab.type("Heights are in", "centimetres")
+  tab.click("Find the waves")
+  expect_figures(tab, gaps: "no gaps", waves: "18 of 59", lulls: "6 of 6")
+}
+
+test "text with nothing but missing heights has no readings" {
+  tab = open_tab("/")
+  paste(tab, "0,NaN\n1,-999\n2,")
+  expect tab.texts(role(:alert))
+    == ["There are no readings here. Paste one height to a line, or a time and a height."]
+}
