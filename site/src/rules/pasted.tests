@@ -237,3 +237,42 @@ test "a line that's there twice isn't blamed on coarse times" {
   expect in_metres(timed(seconds[..50] + seconds[49..])) fails Problem.out_of_order(51)
   expect in_metres(timed(List.filled_by(100, at => at / 2 * 500))) fails Problem.out_of_order(2)
 }
+
+type Excess = Int where 0 <= it <= 100_000
+
+// The ways that a height can be left out. A large one is this far past 99 m, or 99 ft.
+type Dropped = blank | word | code | large(Excess) | large_below(Excess)
+
+test "a record with no height that can be used is refused for the true reason" (
+  heights: List<Dropped>,
+  unit: Unit,
+  has_times: Bool,
+) {
+  (limit, name) = match unit {
+    :metres => (99, "metres")
+    :centimetres => (9900, "centimetres")
+    :feet => (99, "feet")
+  }
+
+  var text = ""
+  for second, height in heights {
+    if has_times { text.add("{second},") }
+    text.add(match height {
+      :blank => "\n"
+      :word => "NaN\n"
+      :code => "-999\n"
+      :large(excess) => "{limit + excess}\n"
+      :large_below(excess) => "-{limit + excess}.5\n"
+    })
+  }
+
+  if heights.any(height => height is :large(_) | :large_below(_)) {
+    expect message_for(text, unit: unit).contains("too large for {name}.")
+  } else {
+    expect message_for(text, unit: unit).starts_with("There are no readings here.")
+  }
+
+  // One good height is enough to make the rest gaps.
+  text.add(if has_times { "{heights.size},2" } else { "2" })
+  expect message_for(text, unit: unit) == "It opens."
+}
