@@ -70,7 +70,8 @@ later wave, but the level from which the earlier ones were measured does draw on
 - The incomplete waves at each end of the record and beside a gap are treated as missing data. A
   launch that runs into them is unknown, unless it also meets a big wave.
 - Missing data is a blank, a word such as NaN, -999, a height of 99 m (or 99 ft) or more, a jump in
-  the times, or 30 seconds of the very same reading, which is taken for a stuck gauge.
+  the times, or 30 seconds of the very same reading, which is taken for a stuck gauge. If that
+  leaves nothing, and some height other than -999 was too large, the message says to check the unit.
 - Each habit is tried from an arrival every 10 seconds. It sees only whole waves since then, and gives
   up after 10 minutes. Its score is out of the launches whose end is known.
 - Rounding leans to caution: heights are rounded up, and lulls and scores down.

@@ -13,6 +13,7 @@ const stuck_seconds = 30
 
 pub type Problem =
   | empty
+  | too_large(Unit)
   | unreadable(line: Int, text: Text)
   | unlike_the_first(line: Int)
   | out_of_order(line: Int)
@@ -25,6 +26,8 @@ pub type Problem =
 pub fn Problem.message(self) -> Text {
   match self {
     :empty => "There are no readings here. Paste one height to a line, or a time and a height."
+    :too_large(unit) =>
+      "These heights are too large for {unit.name}. Check the unit under “Heights are in”."
     :unreadable(line, text) =>
       "Line {line} should be a height, or a time and a height, but it says “{text}”."
     :unlike_the_first(line) => "Line {line} isn't laid out like the first reading."
@@ -46,7 +49,11 @@ pub data Pasted { record: Record, has_doubtful_gaps: Bool = false }
 // `interval` is only used if the text has no times.
 pub fn read(text: Str, unit: Unit, interval: Interval?) -> Pasted fails Problem {
   found = rows.parse(text, unit) catch bad { fail Problem.unreadable(bad.line, bad.text) }
-  last = found.find_last_where(row => row.height is not none) else fail Problem.empty
+  has_large = found.any(row => row.height == :too_large)
+  last = found.find_last_where(row => row.height is :measured(_)) else {
+    fail if has_large { Problem.too_large(unit) } else { Problem.empty }
+  }
+
   measured = found[..last + 1]
   if measured.size > most_readings { fail Problem.too_long }
   if measured.first_where(row => row.time?.style != measured[0].time?.style) is some(odd) {
@@ -54,13 +61,14 @@ pub fn read(text: Str, unit: Unit, interval: Interval?) -> Pasted fails Problem 
   }
 
   var made = if measured[0].time is none or measured.size == 1 {
-    readings = measured.map(row => row.height)
+    readings = measured.map(row => row.height.reading())
     Pasted { record: Record { readings, interval: interval else fail Problem.no_interval } }
   } else {
     space_by_time(measured)
   }
 
   blank_stuck_runs(edit made.record.readings, made.record.readings_in(stuck_seconds))
+  if has_large and made.record.readings.all(it => it is none) { fail Problem.too_large(unit) }
   made
 }
 
@@ -75,13 +83,13 @@ fn space_by_time(timed: [Row]) -> Pasted fails Problem {
   usual = spacing.find_interval(steps)
   interval = Interval.of(usual) else fail Problem.bad_interval(usual)
   if spacing.is_too_coarse(steps, interval) { fail Problem.too_coarse }
-  var readings: List<Int?> = [timed[0].height]
+  var readings: List<Int?> = [timed[0].height.reading()]
   for i, step in steps {
     slots = spacing.slots_in(step, interval)
     if slots == 0 { fail Problem.too_close(timed[i + 1].line) }
     if readings.size + slots > most_readings { fail Problem.too_long }
     readings.grow_by(slots - 1, none)
-    readings.push(timed[i + 1].height)
+    readings.push(timed[i + 1].height.reading())
   }
 
   first = time_of(timed[0])

@@ -276,3 +276,7 @@ test "a record with no height that can be used is refused for the true reason" (
   text.add(if has_times { "{heights.size},2" } else { "2" })
   expect message_for(text, unit: unit) == "It opens."
 }
+
+test "a stuck gauge doesn't hide that the other heights are too large" {
+  expect in_metres("0\n".repeat(120) + "225\n175") fails Problem.too_large(:metres)
+}

@@ -9,7 +9,14 @@ pub table Unit | millimetres: F64 | missing_from: F64 {
   feet         | 304.8            | 99.0
 }
 
-pub data Row { line: Int, time: Timestamp?, height: Int? }
+// A height that's too large may be a logger's code, or may be in another unit.
+pub type Height = measured(millimetres: Int) | missing | too_large
+
+pub fn Height.reading(self) -> Int? {
+  if self is :measured(millimetres) { millimetres } else { none }
+}
+
+pub data Row { line: Int, time: Timestamp?, height: Height }
 
 pub data Unreadable { line: Int, text: Text }
 
@@ -58,10 +65,11 @@ fn with_commas(line: Str) -> Text {
   line.replace(",", ".").replace("\t", ",").replace(";", ",")
 }
 
-// It's none if the text isn't a height, and some(none) if it says that the reading is missing.
-fn parse_height(text: Str, unit: Unit) -> Int?? {
-  if words_for_missing.has(text.lower_ascii()) { return some(none) }
+// It's none if the text isn't a height.
+fn parse_height(text: Str, unit: Unit) -> Height? {
+  if words_for_missing.has(text.lower_ascii()) { return :missing }
   value = try text.to_float()
-  if value == -999.0 or not value.abs() < unit.missing_from { return some(none) }
-  some((value * unit.millimetres).round().to_int())
+  if value == -999.0 { return :missing }
+  if value.abs() >= unit.missing_from { return :too_large }
+  :measured(try (value * unit.millimetres).round().to_int())
 }

@@ -1,11 +1,11 @@
 fn heights(text: Str, unit: Unit = :metres) -> List<Int?> {
-  parse(text, unit).map(row => row.height)
+  parse(text, unit).map(row => row.height.reading())
 }
 
 test "columns may be set apart by a comma, a tab, a semicolon or spaces" {
   for line in ["0.5,1.25", "0.5\t1.25", "0,5;1,25", "  0.5   1.25 ", `"0.5", "1.25"`] {
     [row] = parse(line, :metres) else panic("there's one row")
-    expect row.time?.micros == 500_000 and row.height == 1250
+    expect row.time?.micros == 500_000 and row.height.reading() == 1250
   }
 }
 
