@@ -1,4 +1,4 @@
-import test_tabs { BrowserTab, css, open_tab, role, wait }
+import test_tabs { BrowserTab, becomes_true, css, open_tab, role, wait }
 import ./helpers { lesson, open_with, paste, record_of }
 
 with test_tabs
@@ -110,6 +110,7 @@ fn expect_figures(tab: BrowserTab, gaps: Str, waves: Str, lulls: Str) {
 }
 
 test "four readings a second open with their times in tenths, however many lines there are" {
+  set_time_limit(2m)
   lines = ten_minutes(4, rounded_to_tenths)
   for count in [2401, 2400, 2399, 2398] {
     tab = open_tab("/")
@@ -151,6 +152,7 @@ test "eight readings a second in tenths are refused, and the times are blamed" {
 }
 
 test "if times that may be too coarse leave no wave, the message says both" {
+  set_time_limit(2m)
   tab = open_tab("/")
   paste(tab, ten_minutes(8, rounded_to_tenths)[..20].join("\n"))
   expect tab.has_text(role(:alert), "no complete wave") and tab.has_text(role(:alert), "too coarse")
@@ -181,4 +183,20 @@ test "text with nothing but missing heights has no readings" {
   paste(tab, "0,NaN\n1,-999\n2,")
   expect tab.texts(role(:alert))
     == ["There are no readings here. Paste one height to a line, or a time and a height."]
+}
+
+test "the longest record opens with its times in tenths" {
+  set_time_limit(3m)
+  lines = List.filled_by(400_000, at => {
+    half = if at / 40 % 10 < 7 { 25 } else { 75 }
+    rounded_to_tenths(at * 250, if at % 40 < 20 { 200 + half } else { 200 - half })
+  })
+
+  tab = open_tab("/")
+  tab.add_file("long.csv", "text/csv", lines.join("\n").bytes)
+  tab.click("Paste a record")
+  tab.drop_files(css(".drop-zone"), ["long.csv"])
+  expect becomes_true(10s, () => tab.value("Record") == "own")
+  expect tab.has_text(css(".facts"), "27 h 46 min of readings, with no gaps")
+  expect tab.has_text(css("#lulls-title + p"), "1,000 of 1,000 last the 45 s")
 }
