@@ -150,7 +150,13 @@ test "at any rate, rounding neither makes a gap nor hides one" (
 ) {
   readings = readings_with(outages)
   rate = Rate { readings: 1_000_000, seconds: interval }
-  found = in_metres(written(readings, rate, writing, 100_000))
+  text = written(readings, rate, writing, 100_000)
+
+  // Here every time is a tie that goes to an even tenth, which README.md counts as fifths. A
+  // test below expects it to be refused.
+  if interval == 300_000 and writing.rounding == :half_even and writing.start % 100 == 50 { return }
+
+  found = in_metres(text)
   expect found.readings == readings
   expect (found.interval - interval).abs() * readings.size < 1_000_000
 }
@@ -279,4 +285,21 @@ test "a record with no height that can be used is refused for the true reason" (
 
 test "a stuck gauge doesn't hide that the other heights are too large" {
   expect in_metres("0\n".repeat(120) + "225\n175") fails Problem.too_large(:metres)
+}
+
+test "ties that all round to an even tenth are as coarse as fifths of a second" {
+  // These steps of 0.2 s and 0.4 s are also five readings a second, with every third one lost.
+  writing = Writing { style: :elapsed, rounding: :half_even, start: 50 }
+  readings = readings_where(List.filled(each(100, 101, 102, 103), true))
+  text = written(readings, Rate { readings: 10, seconds: 3 }, writing, 100_000)
+  expect message_for(text).contains("too coarse")
+}
+
+test "ties may round either way, as they do when a time is a float" {
+  interval = each(0.25, 0.3, 0.5)
+  for size in 400..404 {
+    lines = List.filled_by(size, at => "{(0.05 + F64(at) * interval).to_fixed(1)},{at % 7}")
+    found = in_metres(lines.join("\n"))
+    expect found.readings.size == size and found.seconds(1) == interval
+  }
 }

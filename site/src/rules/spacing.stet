@@ -46,7 +46,10 @@ pub fn find_interval(steps: [Int]) -> Int {
 // How many steps could come either from rounding or from a lost reading. There are none if the
 // times have a digit to spare.
 pub fn doubtful_count(steps: [Int], interval: Int) -> Int {
-  tick = tick_of(steps)
+  var tick = tick_of(steps)
+
+  // A fraction that's always even says no more than one that's twice as coarse.
+  if tick < micros_per_second and steps.all(step => step % (2 * tick) == 0) { tick *= 2 }
   if interval > 2 * tick { return 0 }
   usual = slots_in(interval, tick) * tick
   steps.count(step => step != usual and step <= 3 * tick)
