@@ -16,9 +16,9 @@ fn least_interval(tick: Int) -> Int { (tick * 5).ceil_div(2) }
 // How many intervals a step lasts. If it's more than one, readings were lost.
 pub fn slots_in(step: Int, interval: Int) -> Int { (step + interval / 2) / interval }
 
-// Within that limit, no rounding makes a step look a reading longer or shorter than it is.
+// Within the limit in README.md, rounding never makes a step look a reading longer or shorter.
 pub proof fn rounding_keeps_the_count(step: Size, slots: Size, interval: Size, tick: Size) {
-  require tick > 0 and interval >= least_interval(tick)
+  require tick > 0 and interval * 2 >= tick * 5
   require slots * interval - tick <= step <= slots * interval + tick
 
   claim slots_in(step, interval) == slots
