@@ -46,29 +46,54 @@ pub fn attempt(watcher: Watcher, all: [Wave], arrival: Size, timing: Timing) -> 
 
 // `waited` adds up the waits before the launches that were clear or caught.
 pub data Tally {
-  clear: Int = 0,
-  caught: Int = 0,
-  gave_up: Int = 0,
-  unknown: Int = 0,
-  waited: Int = 0,
+  clear: Size = 0,
+  caught: Size = 0,
+  gave_up: Size = 0,
+  unknown: Size = 0,
+  waited: Size = 0,
 }
 
 pub fn Tally.launches(self) -> Int { @clear + @caught }
 
 // It rounds down, so 100% means that no launch was caught.
 pub fn Tally.percent_clear(self) -> Int? {
+  spec known = @clear + @caught
+  claim (result is none) == (known == 0)
+  claim if result is some(percent) { percent * known <= @clear * 100 < (percent + 1) * known }
+  claim (result == 100) == (@clear > 0 and @caught == 0)
+
   if @launches() == 0 { return none }
   @clear * 100 / @launches()
 }
 
 pub fn Tally.mean_wait(self) -> Int? {
+  spec known = @clear + @caught
+  claim (result is none) == (known == 0)
+  claim if result is some(wait) { wait * known <= @waited < (wait + 1) * known }
+
   if @launches() == 0 { return none }
   @waited / @launches()
+}
+
+// How long she waited, if she made a launch whose end is known.
+pub spec fn counted_wait(tried: Attempt, arrival: Int) -> Int {
+  if tried.outcome is :clear | :caught and tried.launched_at is some(time) {
+    time - arrival
+  } else {
+    0
+  }
 }
 
 pub fn tally(watcher: Watcher, all: [Wave], arrivals: [Size], timing: Timing) -> Tally {
   proved require waves.are_in_order(all)
   claim result.clear + result.caught + result.gave_up + result.unknown == arrivals.size
+  claim result.clear == arrivals.count(at => attempt(watcher, all, at, timing).outcome == :clear)
+  claim result.caught == arrivals.count(at => attempt(watcher, all, at, timing).outcome == :caught)
+  claim result.gave_up
+    == arrivals.count(at => attempt(watcher, all, at, timing).outcome == :gave_up)
+  claim result.unknown
+    == arrivals.count(at => attempt(watcher, all, at, timing).outcome == :unknown)
+  claim result.waited == arrivals.sum(at => counted_wait(attempt(watcher, all, at, timing), at))
 
   var sums = Tally {}
   for arrival in arrivals {
