@@ -13,6 +13,11 @@ pub data Record {
   clock_start: Int = 0,
 }
 
+// `count` readings last this long, and one fewer wouldn't.
+pub spec fn Record.just_covers(self, count: Int, seconds: Int) -> Bool {
+  (count - 1) * @interval < seconds * micros_per_second <= count * @interval
+}
+
 // The fewest readings that last this long. It rounds up, so a paddler is never left short of time.
 pub fn Record.readings_in(self, seconds: Size) -> Size {
   claim result * @interval >= seconds * micros_per_second
