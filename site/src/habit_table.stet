@@ -3,6 +3,7 @@ import fields
 import extra/data_table
 import ./habit_words { Fate }
 import ./marker
+import ./rules/advice
 import ./rules/comparison { Score }
 import ./rules/habits { Habit }
 import ./session
@@ -64,25 +65,19 @@ pub view Habits() {
 }
 
 fn finding() -> Text {
-  (some(best), some(rash)) = (comparison.best(session.scores), percent_for(:just_go))
+  given = advice.advise(session.scores)
     else return "This record has too little unbroken data to compare them."
-  percent = best.tally.percent_clear() else panic("the best habit has launches")
-  verdict = if percent == 0 {
-    "It's a day to stay on the beach. No habit can be counted on to get you clear."
-  } else if percent <= rash {
-    "Waiting gains little here. Just going is clear {rash}% of the time."
-  } else {
-    "“{habit_words.title(best.habit)}” does best here, with {percent}% of launches clear, "
-      + "against {rash}% for just going."
+  verdict = match given.course {
+    :stay_ashore => "It's a day to stay on the beach. No habit can be counted on to get you clear."
+    :just_go =>
+      "Waiting gains little here. Just going is clear {given.without_waiting}% of the time."
+    :wait =>
+      "“{habit_words.title(given.best)}” does best here, with {given.percent}% of launches clear, "
+        + "against {given.without_waiting}% for just going."
   }
 
-  shy = session.scores.first_where(score => (score.tally.percent_clear() else 0) > percent)
-    else return verdict
-  "{verdict} “{habit_words.title(shy.habit)}” scores higher, but gives up at least half the time."
-}
-
-fn percent_for(habit: Habit) -> Int? {
-  (try session.scores.first_where(score => score.habit == habit)).tally.percent_clear()
+  shy = given.shy else return verdict
+  "{verdict} “{habit_words.title(shy)}” scores higher, but gives up at least half the time."
 }
 
 const columns = [
