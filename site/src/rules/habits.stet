@@ -10,12 +10,24 @@ pub data Watcher { habit: Habit, limit: Int, count: Count }
 
 // `seen` is all that a habit is ever told: the waves that have passed since she arrived.
 pub fn Watcher.says_go(self, seen: [Wave]) -> Bool {
+  // These are the rules as the page words them.
+  spec last = seen.size - 1
+  claim result == match @habit {
+    :just_go => true
+    :count_small => seen.size >= @count
+      and every i in seen.size - @count..=last { seen[i].height <= @limit }
+    :after_set => seen.size >= 2 and seen[last].height <= @limit < seen[last - 1].height
+    :flat_one => seen.size >= 1 and seen[last].height * 2 <= @limit
+    :seventh_wave => seen.size >= 7
+      and every i in last - 6..last { seen[i].height <= seen[last].height }
+  }
+
   match @habit {
     :just_go => true
     :count_small => latest(seen, @count) is some(run) and not run.any(wave => wave.is_over(@limit))
     :after_set =>
       latest(seen, 2) is some([big, small]) and big.is_over(@limit) and not small.is_over(@limit)
-    :flat_one => seen.last() is some(wave) and wave.height <= @limit / 2
+    :flat_one => seen.last() is some(wave) and wave.height * 2 <= @limit
     :seventh_wave => latest(seen, 7) is some(run) and run.all(wave => wave.height <= run[6].height)
   }
 }

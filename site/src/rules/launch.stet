@@ -75,6 +75,12 @@ pub fn make(sea: Sea, limit: Int, from: Int, need: Size) -> Launch {
   claim result.met == waves_met(sea.waves, from, result.to)
   claim result.verdict == judge(sea.waves, limit, from, result.to)
   claim (result.stopper is none) == (result.verdict != :caught)
+  claim if result.stopper is some(stopper) {
+    sea.waves.has(stopper)
+      and is_met(stopper, from, result.to)
+      and stopper.height > limit
+      and every wave in result.met { wave.start >= stopper.start or wave.height <= limit }
+  }
 
   to = from + need
   met = waves_met(sea.waves, from, to)
