@@ -26,6 +26,13 @@ pub fn Record.readings_in(self, seconds: Size) -> Size {
   (seconds * micros_per_second).ceil_div(@interval)
 }
 
+// The most readings that fit in this time.
+pub fn Record.readings_within(self, seconds: Size) -> Size {
+  claim result * @interval <= seconds * micros_per_second < (result + 1) * @interval
+
+  seconds * micros_per_second / @interval
+}
+
 // How long this many readings last. It rounds down, so a lull never sounds longer than it is.
 pub fn Record.whole_seconds(self, count: Int) -> Int {
   (count * @interval).floor_div(micros_per_second)

@@ -21,7 +21,7 @@ pub fn Sea.new(take record: Record) -> Sea {
   claim result.waves == waves.cut(result.surface)
   claim result.surface == tide.remove(result.record.readings, result.mean_level)
 
-  mean_level = tide.mean_level(record.readings, record.readings_in(tide_reach))
+  mean_level = tide.mean_level(record.readings, record.readings_within(tide_reach))
   surface = tide.remove(record.readings, mean_level)
   Sea { waves: waves.cut(surface), record, mean_level, surface }
 }

@@ -17,3 +17,13 @@ test "a record with no waves has no figures" {
   expect sea.significant_height() is none and sea.mean_period() is none
   expect sea.tide_range() is none
 }
+
+test "the mean level draws on no reading more than three minutes away, at any rate" {
+  // Each case is an interval, and how many readings on each side should feel a spike.
+  (interval, reach) = each((500_000, 360), (781_250, 230), (333_333, 540), (1_999_999, 90))
+  var readings: List<Int?> = List.filled(2001, some(0))
+  readings[1000] = 1_000_000
+  levels = Sea(Record { readings, interval }).mean_level
+  expect levels.find_where(level => level != 0) == 1000 - reach
+  expect levels.find_last_where(level => level != 0) == 1000 + reach
+}
