@@ -6,6 +6,12 @@ import ./waves { Wave }
 // The tide is averaged over this many seconds on each side of a reading, twice.
 const tide_reach = 90
 
+// What README.md means by the mean level: the mean of the 90 seconds on each side, taken twice.
+pub spec fn mean_level_of(record: Record) -> [Int?] {
+  reach = 90_000_000 / record.interval
+  tide.averaged(tide.averaged(record.readings, reach), reach)
+}
+
 pub type Sea {
   pub readonly record: Record,
   pub readonly mean_level: List<Int?>,
@@ -13,8 +19,18 @@ pub type Sea {
   pub readonly waves: List<Wave>,
 }
   claim tide.has_same_gaps(@surface, @record.readings)
+  claim @mean_level == mean_level_of(@record)
+  claim every at, height in @surface {
+    if height is some(above) {
+      @mean_level[at] is some(level) and @record.readings[at] == some(level + above)
+    }
+  }
   claim waves.are_in_order(@waves)
   claim every wave in @waves { waves.is_complete(@surface, wave.start, wave.end) }
+  claim every wave in @waves {
+    waves.is_range_of(@surface[wave.start..wave.end], wave.height)
+  }
+  claim waves.leave_none_out(@waves, @surface)
 
 pub fn Sea.new(take record: Record) -> Sea {
   claim result.record == old record

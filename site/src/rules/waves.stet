@@ -29,6 +29,16 @@ pub spec fn is_complete(surface: [Int?], start: Int, end: Int) -> Bool {
   is_under_way(surface, start, end) and crosses_upward(surface, end)
 }
 
+pub spec fn leave_none_out(waves: [Wave], surface: [Int?]) -> Bool {
+  every end in 0..surface.size {
+    every start in 0..end {
+      if is_complete(surface, start, end) {
+        any wave in waves { wave.start == start and wave.end == end }
+      }
+    }
+  }
+}
+
 // Each wave ends before the next begins, so no moment belongs to two of them.
 pub spec fn are_in_order(waves: [Wave]) -> Bool {
   every later in 0..waves.size {
@@ -61,14 +71,7 @@ pub spec fn is_range_of(readings: [Int?], height: Int) -> Bool {
 pub fn cut(surface: [Int?]) -> List<Wave> {
   // Only complete waves are counted, none is left out, and none is counted twice.
   claim every wave in result { is_complete(surface, wave.start, wave.end) }
-  claim every end in 0..surface.size {
-    every start in 0..end {
-      if is_complete(surface, start, end) {
-        any wave in result { wave.start == start and wave.end == end }
-      }
-    }
-  }
-
+  claim leave_none_out(result, surface)
   claim are_in_order(result)
   claim every wave in result { is_range_of(surface[wave.start..wave.end], wave.height) }
 
