@@ -96,7 +96,11 @@ pub fn tally(watcher: Watcher, all: [Wave], arrivals: [Size], timing: Timing) ->
   claim result.waited == arrivals.sum(at => counted_wait(attempt(watcher, all, at, timing), at))
 
   var sums = Tally {}
-  for arrival in arrivals {
+  for done, arrival in arrivals {
+    // Without this, the proof takes a long search.
+    invariant sums.waited
+      == arrivals[..done].sum(at => counted_wait(attempt(watcher, all, at, timing), at))
+
     tried = attempt(watcher, all, arrival, timing)
     match tried.outcome {
       :clear => sums.clear += 1
