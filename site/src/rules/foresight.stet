@@ -1,0 +1,113 @@
+// How far ahead a habit's decision can be swayed from. It sees no later wave, but the mean level
+// from which the earlier ones are measured draws on later readings.
+import ./habits { Watcher }
+import ./record { micros_per_second }
+import ./sea { Sea }
+import ./tide
+import ./waves
+
+// Take two records whose first `shared` readings are the same, so that they only part more than
+// three minutes after `now`. If she has gone by then in one, she went at the same moment in the
+// other.
+pub proof fn later_readings_are_ignored(
+  watcher: Watcher,
+  one: Sea,
+  other: Sea,
+  shared: Size,
+  arrival: Int,
+  now: Size,
+  deadline: Int,
+) {
+  require one.record.interval == other.record.interval and arrival <= deadline
+  require begin_alike(one.record.readings, other.record.readings, shared)
+  require (shared - now) * one.record.interval > 3 * 60 * micros_per_second
+
+  claim if watcher.launch_time(one.waves, arrival, deadline) is some(time) and time <= now {
+    watcher.launch_time(other.waves, arrival, deadline) == time
+  }
+
+  surfaces_agree(one, other, shared, now)
+  passed = passed_by(one.waves, now)
+  prove every i in 0..passed { i < other.waves.size and one.waves[i] == other.waves[i] } by {
+    waves_agree(one, other, now, i)
+  }
+
+  prove passed <= other.waves.size by {
+    if passed > 0 { waves_agree(one, other, now, passed - 1) }
+  }
+
+  prove every i in passed..other.waves.size { other.waves[i].end > now } by {
+    if other.waves[i].end <= now { waves_agree(other, one, now, i) }
+  }
+
+  habits.the_future_is_ignored(watcher, one.waves, other.waves, passed, arrival, now, deadline)
+}
+
+pub spec fn begin_alike(one: [Int?], other: [Int?], count: Int) -> Bool {
+  count <= one.size and count <= other.size and every at in 0..count { one[at] == other[at] }
+}
+
+// How many of the waves have ended by `now`.
+spec fn passed_by(all: [waves.Wave], now: Int) -> Int {
+  require waves.are_in_order(all)
+  claim 0 <= result <= all.size
+  claim every i, wave in all { (i < result) == (wave.end <= now) }
+
+  all.find_where(wave => wave.end > now) else all.size
+}
+
+// Each averaging brings a difference `reach` readings nearer.
+proof fn averages_agree(one: [Int?], other: [Int?], shared: Int, reach: Int) {
+  require reach >= 0 and begin_alike(one, other, shared)
+
+  claim begin_alike(tide.averaged(one, reach), tide.averaged(other, reach), shared - reach)
+
+  prove every at in 0..shared - reach {
+    tide.mean_near(one, at, reach) == tide.mean_near(other, at, reach)
+  } by {
+    prove one[max(at - reach, 0)..at + reach + 1] == other[max(at - reach, 0)..at + reach + 1]
+  }
+}
+
+proof fn surfaces_agree(one: Sea, other: Sea, shared: Int, now: Int) {
+  require one.record.interval == other.record.interval
+  require begin_alike(one.record.readings, other.record.readings, shared)
+  require (shared - now) * one.record.interval > 3 * 60 * micros_per_second
+
+  claim begin_alike(one.surface, other.surface, now + 1)
+
+  reach = 90 * micros_per_second / one.record.interval
+  (readings, others) = (one.record.readings, other.record.readings)
+  prove now < shared - 2 * reach
+  averages_agree(readings, others, shared, reach)
+  averages_agree(
+    tide.averaged(readings, reach),
+    tide.averaged(others, reach),
+    shared - reach,
+    reach,
+  )
+}
+
+// A wave that has ended by `now` in one sea is in the other too, at the same index.
+proof fn waves_agree(one: Sea, other: Sea, now: Int, index: Int) {
+  require begin_alike(one.surface, other.surface, now + 1)
+  require 0 <= index < one.waves.size and one.waves[index].end <= now
+
+  claim index < other.waves.size and other.waves[index] == one.waves[index]
+
+  if index > 0 { waves_agree(one, other, now, index - 1) }
+  wave_is_shared(one, other, now, index)
+  prove index < other.waves.size and other.waves[index].end <= one.waves[index].end
+  wave_is_shared(other, one, now, index)
+}
+
+proof fn wave_is_shared(one: Sea, other: Sea, now: Int, index: Int) {
+  require begin_alike(one.surface, other.surface, now + 1)
+  require 0 <= index < one.waves.size and one.waves[index].end <= now
+
+  claim other.waves.has(one.waves[index])
+
+  wave = one.waves[index]
+  prove waves.is_complete(other.surface, wave.start, wave.end)
+  prove one.surface[wave.start..wave.end] == other.surface[wave.start..wave.end]
+}
