@@ -116,11 +116,58 @@ fn steps_between(timed: [Row]) -> List<Int> {
 
 fn time_of(row: Row) -> timestamps.Timestamp { row.time else panic("every row has a time") }
 
+// At least `shortest` readings in a row are the very same, and this is one of them.
+pub spec fn is_stuck(readings: [Int?], at: Int, shortest: Int) -> Bool {
+  require 0 <= at < readings.size
+
+  any from in 0..=at {
+    any to in at + 1..=readings.size { to - from >= shortest and is_flat(readings, from, to) }
+  }
+}
+
+pub spec fn is_flat(readings: [Int?], from: Int, to: Int) -> Bool {
+  require 0 <= from and to <= readings.size
+
+  every at in from..to { readings[at] == readings[from] }
+}
+
+// Every stuck reading has become a gap, and all else is as it was.
+pub spec fn is_unstuck(after: [Int?], before: [Int?], shortest: Int) -> Bool {
+  after.size == before.size and every at, reading in after {
+    reading == if is_stuck(before, at, shortest) { none } else { before[at] }
+  }
+}
+
 fn blank_stuck_runs(edit readings: [Int?], shortest: Size) {
+  claim is_unstuck(readings, old readings, shortest)
+
+  spec before = readings
   var start = 0
-  for at in 1..=readings.size {
+  for at in 1..readings.size + 1 {
+    invariant readings.size == before.size
+      and 0 <= start < at
+      and (at <= before.size or start == before.size)
+    invariant is_flat(before, start, min(at, before.size))
+    invariant start == 0 or start == before.size or before[start - 1] != before[start]
+    invariant every i in start..before.size { readings[i] == before[i] }
+    invariant every i in 0..start {
+      readings[i] == if is_stuck(before, i, shortest) { none } else { before[i] }
+    }
+
     if at < readings.size and readings[at] == readings[start] { continue }
+    prove every i in start..at { is_stuck(before, i, shortest) == (at - start >= shortest) } by {
+      a_run_is_stuck_if_long(before, start, at, i, shortest)
+    }
+
     if at - start >= shortest { readings[start..at].fill(none) }
     start = at
   }
+}
+
+proof fn a_run_is_stuck_if_long(readings: [Int?], from: Int, to: Int, at: Int, shortest: Int) {
+  require 0 <= from <= at < to <= readings.size and is_flat(readings, from, to)
+  require from == 0 or readings[from - 1] != readings[from]
+  require to == readings.size or readings[to] != readings[from]
+
+  claim is_stuck(readings, at, shortest) == (to - from >= shortest)
 }
