@@ -22,16 +22,18 @@ pub data Unreadable { line: Int, text: Text }
 
 const words_for_missing: List<Text> = ["", "-", "na", "n/a", "nan", "null", "mm"]
 
-// Comments and a heading are skipped. In a single column, a blank line is a missing reading.
+// Comments and a heading are skipped. In a single column, a blank line is a missing reading, and so
+// is a spreadsheet's error, though it begins as a comment does.
 pub fn parse(text: Str, unit: Unit) -> List<Row> fails Unreadable {
   var found = List<Row>()
   for index, written in text.replace("\u{feff}", "").replace("\"", "").lines() {
     line = written.trim()
-    if line.starts_with("#") { continue }
-    if line.is_empty() and (found.is_empty() or found[0].time is not none) { continue }
+    is_void = line.is_empty() or is_spreadsheet_error(line)
+    if line.starts_with("#") and not is_void { continue }
+    if is_void and (found.is_empty() or found[0].time is not none) { continue }
 
     // The line isn't trimmed here, since a tab at its end comes before a blank height.
-    if parse_row(if line.is_empty() { line } else { written }, index + 1, unit) is some(row) {
+    if parse_row(if is_void { line } else { written }, index + 1, unit) is some(row) {
       found.push(row)
     } else if not (found.is_empty() and is_heading(line)) {
       fail Unreadable { line: index + 1, text: line.first_bytes(40) }
@@ -39,6 +41,14 @@ pub fn parse(text: Str, unit: Unit) -> List<Row> fails Unreadable {
   }
 
   found
+}
+
+// Such as #N/A, #DIV/0! and #NAME?, or the ##### of a cell that's too narrow for its number.
+fn is_spreadsheet_error(text: Str) -> Bool {
+  name = text.strip_prefix("#") else return false
+  if name == "N/A" or (name.size > 1 and name.bytes.all(byte => byte == '#')) { return true }
+  word = (name.strip_suffix("!") else name.strip_suffix("?")) else return false
+  word.bytes.all(byte => byte is 'A'..='Z' | '/' | '0')
 }
 
 fn is_heading(line: Str) -> Bool { not (line[0].is_digit() or line[0] is '-' | '+' | '.') }
@@ -67,7 +77,7 @@ fn with_commas(line: Str) -> Text {
 
 // It's none if the text isn't a height.
 fn parse_height(text: Str, unit: Unit) -> Height? {
-  if words_for_missing.has(text.lower_ascii()) { return :missing }
+  if words_for_missing.has(text.lower_ascii()) or is_spreadsheet_error(text) { return :missing }
   value = try text.to_float()
   if value == -999.0 { return :missing }
   if value.abs() >= unit.missing_from { return :too_large }

@@ -29,3 +29,56 @@ test "a line that can't be read is named, and never skipped" {
   expect parse("height\n1\noops\n2", :metres) fails Unreadable { line: 3, text: "oops" }
   expect parse("0,1,7", :metres) fails Unreadable { line: 1, text: "0,1,7" }
 }
+
+test "a spreadsheet's error is a missing reading, and not a comment" {
+  error = each("#N/A", "#VALUE!", "#DIV/0!", "#REF!", "#NAME?", "#NUM!", "#VALEUR!", "#####")
+  expect heights("1\n{error}\n2") == [1000, none, 2000]
+  expect heights("0,1\n1,{error}\n2,2") == [1000, none, 2000]
+
+  // Here there's nothing before it to be parted from, or the times show what was lost.
+  expect heights("{error}\nheight\n1") == [1000]
+  expect heights("{error}\n0,1\n{error}\n2,2") == [1000, 2000]
+}
+
+// The lines that can stand among a column of heights.
+table Filler    | text: Str    | is_reading: Bool {
+  blank         | ""           | true
+  spaces        | " \t"        | true
+  empty_cell    | `""`         | true
+  dash          | "-"          | true
+  not_available | "N/A"        | true
+  null          | "NULL"       | true
+  not_a_number  | " NaN "      | true
+  code          | "-999.0"     | true
+  too_high      | "9900"       | true
+  too_low       | "-9900"      | true
+  error         | "#N/A"       | true
+  bare_comment  | "#"          | false
+  comment       | "#checked"   | false
+  loud_comment  | "# BIG SET!" | false
+}
+
+type Centimetres = Int where -9899 <= it <= 9899
+type Line = height(Centimetres) | filler(Filler)
+
+test "in a single column, every line but a comment is one reading" (
+  lines: List<Line>,
+  is_windows: Bool,
+) {
+  var written: List<Text> = ["0"], expected: List<Int?> = [0]
+  for line in lines {
+    match line {
+      :height(centimetres) => {
+        written.push("{centimetres}")
+        expected.push(centimetres * 10)
+      }
+      :filler(filler) => {
+        written.push(filler.text)
+        if filler.is_reading { expected.push(none) }
+      }
+    }
+  }
+
+  ending = if is_windows { "\r\n" } else { "\n" }
+  expect heights(written.join(ending) + ending, unit: :centimetres) == expected
+}
