@@ -106,6 +106,9 @@ fn steps_between(timed: [Row]) -> List<Int> {
     (before, now) = (time_of(timed[i - 1]), time_of(timed[i]))
     var step = now.micros - before.micros
 
+    // No time passes when the clocks are put forward or back.
+    if now.zone is some(zone) and before.zone is some(earlier) { step -= zone - earlier }
+
     // A time of day with no date starts again at midnight.
     if now.style == :clock and step < -micros_per_day / 2 { step += micros_per_day }
     steps.push(step)

@@ -29,6 +29,19 @@ test "a clock is kept, and may pass midnight" {
   expect in_metres("2026-07-01 06:00:00 1\n2026-07-01 06:00:01 2").clock_start == 6 * 3600
 }
 
+fn on_a_day_of_change(clocks: [Str]) -> Record fails Problem {
+  in_metres(List.filled_by(clocks.size, i => "2025-11-02T{clocks[i]},{i}").join("\n"))
+}
+
+test "a change of time zone neither hides a gap nor makes one" {
+  an_hour_lost = on_a_day_of_change(["01:29:58-07:00", "01:29:59-07:00", "01:30:00-08:00"])
+  expect an_hour_lost.readings.count(it => it is none) == 3600
+  for changed in ["01:00:00-08:00", "03:00:00-06:00"] {
+    expect on_a_day_of_change(["01:59:58-07:00", "01:59:59-07:00", changed])
+      == Record { readings: [0, 1000, 2000], interval: 1_000_000, clock_start: 7198 }
+  }
+}
+
 test "a gauge that's stuck for 30 seconds isn't a calm sea" {
   expect in_metres("1\n" + "2\n".repeat(119) + "1").gap_count() == 0
   expect in_metres("1\n" + "2\n".repeat(120) + "1").readings.count(it => it is none) == 120

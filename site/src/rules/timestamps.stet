@@ -7,7 +7,8 @@ pub const micros_per_day = 86_400 * micros_per_second
 // A timestamp is a number of seconds, a time of day, or a date with a time of day.
 pub type Style = elapsed | clock | dated
 
-pub data Timestamp { style: Style, micros: Int }
+// `micros` is the time as it was written. `zone` is how far that's ahead of UTC, if it says.
+pub data Timestamp { style: Style, micros: Int, zone: Int? = none }
 
 pub fn parse(text: Str) -> Timestamp? {
   if not text.has(':') {
@@ -17,11 +18,26 @@ pub fn parse(text: Str) -> Timestamp? {
   (day, rest) = text.cut(if text.has('T') { 'T' } else { ' ' })
   clock = rest else return Timestamp { style: :clock, micros: try parse_clock(text) }
   midnight = (try time.Date.parse(day)).day_number() * micros_per_day
-  Timestamp { style: :dated, micros: midnight + (try parse_clock(without_zone(clock.trim()))) }
+  zoned = clock.trim()
+  local = without_zone(zoned)
+  Timestamp {
+    style: :dated,
+    micros: midnight + (try parse_clock(local)),
+    zone: parse_zone(zoned[local.size..]),
+  }
 }
 
-// Times are shown as they were written, so a zone such as Z or -07:00 isn't needed.
 fn without_zone(clock: Str) -> Str { clock.cut('Z').0.cut('+').0.cut('-').0 }
+
+// Reads a zone such as Z, -07, -0700 or -07:00.
+fn parse_zone(text: Str) -> Int? {
+  if text == "Z" { return 0 }
+  digits = text.replace(":", "")
+  number = try digits.to_int()
+  if digits.size > 5 { return none }
+  minutes = if digits.size <= 3 { number * 60 } else { number / 100 * 60 + number % 100 }
+  minutes * 60 * micros_per_second
+}
 
 fn parse_clock(text: Str) -> Int? {
   [hours, minutes, seconds] = text.split(':').list() else return none

@@ -3,8 +3,13 @@ expect parse("01:02:03.25") == Timestamp { style: :clock, micros: 3_723_250_000 
 
 test "a date may be followed by a T or a space, and by a zone" {
   expected = Timestamp { style: :dated, micros: micros_per_day + 3_723_000_000 }
-  for ending in ["T01:02:03", " 01:02:03", "T01:02:03Z", "T01:02:03-07:00", " 01:02:03+01:00"] {
-    expect parse("1970-01-02{ending}") == expected
+  for ending in ["T01:02:03", " 01:02:03"] { expect parse("1970-01-02{ending}") == expected }
+
+  for (ending, minutes) in [
+    ("T01:02:03Z", 0), ("T01:02:03-07:00", -420), (" 01:02:03+01:00", 60), ("T01:02:03-0330", -210),
+    (" 01:02:03-08", -480),
+  ] {
+    expect parse("1970-01-02{ending}") == Timestamp { ..expected, zone: minutes * 60_000_000 }
   }
 }
 
