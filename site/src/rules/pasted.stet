@@ -1,5 +1,6 @@
 // Turns pasted text into an evenly spaced record. Wherever the gauge can't be trusted, the record
 // has a gap, so that it's never mistaken for calm water.
+import ./faithful { is_flat, is_stuck, place_of }
 import ./record { Interval, Record, micros_per_second }
 import ./rows { Row, Unit }
 import ./spacing
@@ -48,6 +49,8 @@ pub data Pasted { record: Record, has_doubtful_gaps: Bool = false }
 
 // `interval` is only used if the text has no times.
 pub fn read(text: Str, unit: Unit, interval: Interval?) -> Pasted fails Problem {
+  claim if succeeds { faithful.is_record_of(result.record, rows.parse(text, unit)) }
+
   found = rows.parse(text, unit) catch bad { fail Problem.unreadable(bad.line, bad.text) }
   has_large = found.any(row => row.height == :too_large)
   last = found.find_last_where(row => row.height is :measured(_)) else {
@@ -61,19 +64,34 @@ pub fn read(text: Str, unit: Unit, interval: Interval?) -> Pasted fails Problem 
   }
 
   var made = if measured[0].time is none or measured.size == 1 {
-    readings = measured.map(row => row.height.reading())
-    Pasted { record: Record { readings, interval: interval else fail Problem.no_interval } }
+    space_evenly(measured, interval else fail Problem.no_interval)
   } else {
     space_by_time(measured)
   }
 
+  spec placed = made.record.readings
+  prove faithful.is_laid_out(placed, measured, made.record.interval)
   blank_stuck_runs(edit made.record.readings, made.record.readings_in(stuck_seconds))
+  prove faithful.is_unstuck(made.record.readings, placed, 30_000_000.ceil_div(made.record.interval))
   if has_large and made.record.readings.all(it => it is none) { fail Problem.too_large(unit) }
   made
 }
 
+fn space_evenly(untimed: [Row], interval: Interval) -> Pasted {
+  proved require every index in 1..untimed.size { untimed[index].time is none }
+  claim result.record.interval == interval
+  claim faithful.is_laid_out(result.record.readings, untimed, interval)
+
+  prove every index in -1..untimed.size { place_of(untimed, index, interval) == index }
+  Pasted { record: Record { readings: untimed.map(row => row.height.reading()), interval } }
+}
+
 // A step between times that's longer than the interval leaves a gap.
 fn space_by_time(timed: [Row]) -> Pasted fails Problem {
+  claim if succeeds {
+    faithful.is_laid_out(result.record.readings, timed, result.record.interval)
+  }
+
   steps = steps_between(timed)
   if steps.find_where(step => step <= 0) is some(i) {
     if spacing.is_faster_than_its_times(steps) { fail Problem.too_coarse }
@@ -85,7 +103,12 @@ fn space_by_time(timed: [Row]) -> Pasted fails Problem {
   if spacing.is_too_coarse(steps, interval) { fail Problem.too_coarse }
   var readings: List<Int?> = [timed[0].height.reading()]
   for i, step in steps {
+    invariant readings.size == place_of(timed, i, interval) + 1
+    invariant every index in 0..=i { faithful.is_in_place(readings, timed, index, interval) }
+
     slots = spacing.slots_in(step, interval)
+    prove slots == (2 * step + interval).floor_div(2 * interval)
+    prove place_of(timed, i + 1, interval) == place_of(timed, i, interval) + slots
     if slots == 0 { fail Problem.too_close(timed[i + 1].line) }
     if readings.size + slots > most_readings { fail Problem.too_long }
     readings.grow_by(slots - 1, none)
@@ -101,6 +124,9 @@ fn space_by_time(timed: [Row]) -> Pasted fails Problem {
 }
 
 fn steps_between(timed: [Row]) -> List<Int> {
+  claim result.size == max(timed.size - 1, 0)
+  claim every i, step in result { faithful.time_between(timed[i], timed[i + 1]) == step }
+
   var steps = List<Int>()
   for i in 1..timed.size {
     (before, now) = (time_of(timed[i - 1]), time_of(timed[i]))
@@ -119,30 +145,8 @@ fn steps_between(timed: [Row]) -> List<Int> {
 
 fn time_of(row: Row) -> timestamps.Timestamp { row.time else panic("every row has a time") }
 
-// At least `shortest` readings in a row are the very same, and this is one of them.
-pub spec fn is_stuck(readings: [Int?], at: Int, shortest: Int) -> Bool {
-  require 0 <= at < readings.size
-
-  any from in 0..=at {
-    any to in at + 1..=readings.size { to - from >= shortest and is_flat(readings, from, to) }
-  }
-}
-
-pub spec fn is_flat(readings: [Int?], from: Int, to: Int) -> Bool {
-  require 0 <= from and to <= readings.size
-
-  every at in from..to { readings[at] == readings[from] }
-}
-
-// Every stuck reading has become a gap, and all else is as it was.
-pub spec fn is_unstuck(after: [Int?], before: [Int?], shortest: Int) -> Bool {
-  after.size == before.size and every at, reading in after {
-    reading == if is_stuck(before, at, shortest) { none } else { before[at] }
-  }
-}
-
 fn blank_stuck_runs(edit readings: [Int?], shortest: Size) {
-  claim is_unstuck(readings, old readings, shortest)
+  claim faithful.is_unstuck(readings, old readings, shortest)
 
   spec before = readings
   var start = 0
@@ -159,18 +163,10 @@ fn blank_stuck_runs(edit readings: [Int?], shortest: Size) {
 
     if at < readings.size and readings[at] == readings[start] { continue }
     prove every i in start..at { is_stuck(before, i, shortest) == (at - start >= shortest) } by {
-      a_run_is_stuck_if_long(before, start, at, i, shortest)
+      faithful.a_run_is_stuck_if_long(before, start, at, i, shortest)
     }
 
     if at - start >= shortest { readings[start..at].fill(none) }
     start = at
   }
-}
-
-proof fn a_run_is_stuck_if_long(readings: [Int?], from: Int, to: Int, at: Int, shortest: Int) {
-  require 0 <= from <= at < to <= readings.size and is_flat(readings, from, to)
-  require from == 0 or readings[from - 1] != readings[from]
-  require to == readings.size or readings[to] != readings[from]
-
-  claim is_stuck(readings, at, shortest) == (to - from >= shortest)
 }

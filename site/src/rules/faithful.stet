@@ -1,0 +1,89 @@
+// What it means for a record to be true to the rows that were pasted. pasted.stet is proved against
+// this, so it mustn't call the code there.
+import ./record { Record }
+import ./rows { Row }
+
+// The record ends at the last row that has a height. Up to there each row is in its place, and then
+// every stretch of 30 seconds with the very same reading is blanked.
+pub spec fn is_record_of(record: Record, all: [Row]) -> Bool {
+  all.find_last_where(row => row.height is :measured(_)) is some(last) and any placed: List<Int?> {
+    is_laid_out(placed, all[..last + 1], record.interval)
+      and is_unstuck(record.readings, placed, 30_000_000.ceil_div(record.interval))
+  }
+}
+
+// Each row has a place of its own, and all the places in between are missing.
+pub spec fn is_laid_out(readings: [Int?], all: [Row], interval: Int) -> Bool {
+  require interval > 0
+
+  readings.size == place_of(all, all.size - 1, interval) + 1
+    and every index in 0..all.size { is_in_place(readings, all, index, interval) }
+}
+
+pub spec fn is_in_place(readings: [Int?], all: [Row], index: Int, interval: Int) -> Bool {
+  require 0 <= index < all.size and interval > 0
+
+  (earlier, place) = (place_of(all, index - 1, interval), place_of(all, index, interval))
+  -1 <= earlier < place < readings.size
+    and readings[place] == height_of(all[index])
+    and every at in earlier + 1..place { readings[at] is none }
+}
+
+// A row is as many places after the one before as there are intervals between their times, to the
+// nearest whole one. Without times, it has the next place.
+pub spec fn place_of(all: [Row], index: Int, interval: Int) -> Int {
+  require index < all.size and interval > 0
+
+  if index <= 0 { return index }
+  step = time_between(all[index - 1], all[index]) else interval
+  place_of(all, index - 1, interval) + (2 * step + interval).floor_div(2 * interval)
+}
+
+// A time of day that goes back by more than 12 hours is the next day's.
+pub spec fn time_between(earlier: Row, later: Row) -> Int? {
+  (some(from), some(to)) = (earlier.time, later.time) else return none
+  apart = match (from.zone, to.zone) {
+    (some(from_zone), some(to_zone)) => (to.micros - to_zone) - (from.micros - from_zone)
+    else => to.micros - from.micros
+  }
+
+  hour = 3_600_000_000
+  if to.style == :clock and apart < -12 * hour { apart + 24 * hour } else { apart }
+}
+
+pub spec fn height_of(row: Row) -> Int? {
+  match row.height {
+    :measured(millimetres) => millimetres
+    :missing | :too_large => none
+  }
+}
+
+// At least `shortest` readings in a row are the very same, and this is one of them.
+pub spec fn is_stuck(readings: [Int?], at: Int, shortest: Int) -> Bool {
+  require 0 <= at < readings.size
+
+  any from in 0..=at {
+    any to in at + 1..=readings.size { to - from >= shortest and is_flat(readings, from, to) }
+  }
+}
+
+pub spec fn is_flat(readings: [Int?], from: Int, to: Int) -> Bool {
+  require 0 <= from and to <= readings.size
+
+  every at in from..to { readings[at] == readings[from] }
+}
+
+// Every stuck reading has become a gap, and all else is as it was.
+pub spec fn is_unstuck(after: [Int?], before: [Int?], shortest: Int) -> Bool {
+  after.size == before.size and every at, reading in after {
+    reading == if is_stuck(before, at, shortest) { none } else { before[at] }
+  }
+}
+
+pub proof fn a_run_is_stuck_if_long(readings: [Int?], from: Int, to: Int, at: Int, shortest: Int) {
+  require 0 <= from <= at < to <= readings.size and is_flat(readings, from, to)
+  require from == 0 or readings[from - 1] != readings[from]
+  require to == readings.size or readings[to] != readings[from]
+
+  claim is_stuck(readings, at, shortest) == (to - from >= shortest)
+}
