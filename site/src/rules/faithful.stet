@@ -12,6 +12,12 @@ pub spec fn is_record_of(record: Record, all: [Row]) -> Bool {
   }
 }
 
+pub spec fn is_plain_column(all: [Row]) -> Bool {
+  all.size <= 400_000
+    and (any row in all { row.height is :measured(_) })
+    and every row in all { row.time is none and row.height != :too_large }
+}
+
 // Each row has a place of its own, and all the places in between are missing.
 pub spec fn is_laid_out(readings: [Int?], all: [Row], interval: Int) -> Bool {
   require interval > 0

@@ -51,6 +51,13 @@ pub data Pasted { record: Record, has_doubtful_gaps: Bool = false }
 pub fn read(text: Str, unit: Unit, interval: Interval?) -> Pasted fails Problem {
   claim if succeeds { faithful.is_record_of(result.record, rows.parse(text, unit)) }
 
+  // A column of good heights always opens, and at the rate that was given.
+  claim if rows.parse(text, unit) returns column
+      and faithful.is_plain_column(column)
+      and interval is some(given) {
+    succeeds and result.record.interval == given
+  }
+
   found = rows.parse(text, unit) catch bad { fail Problem.unreadable(bad.line, bad.text) }
   has_large = found.any(row => row.height == :too_large)
   last = found.find_last_where(row => row.height is :measured(_)) else {

@@ -1,0 +1,75 @@
+// Carries the rule that a lull has no missing data back to the rows that were pasted.
+import ./faithful { is_laid_out, place_of, time_between }
+import ./rows { Row }
+import ./sea { Sea }
+import ./spells { Spell }
+
+// The readings of `stretch` are those of the rows from `first` on, one after another. Each of those
+// rows has a height, and came less than an interval and a half after the one before.
+pub spec fn comes_from(stretch: [Int?], all: [Row], first: Int, interval: Int) -> Bool {
+  0 <= first <= all.size - stretch.size
+    and (every i, reading in stretch {
+      all[first + i].height is :measured(height) and reading == height
+    })
+    and every i in first + 1..first + stretch.size {
+      if time_between(all[i - 1], all[i]) is some(step) { 2 * step < 3 * interval }
+    }
+}
+
+pub proof fn a_lull_has_all_its_rows(all: [Row], sea: Sea, limit: Int, lull: Spell) {
+  require faithful.is_record_of(sea.record, all)
+  require spells.is_spell(lull, sea.waves, limit) and lull.kind == :lull
+
+  claim any first in 0..all.size {
+    comes_from(sea.record.readings[lull.start..lull.end], all, first, sea.record.interval)
+  }
+
+  (readings, interval) = (sea.record.readings, sea.record.interval)
+  last = all.find_last_where(row => row.height is :measured(_)) else return
+  prove every at in lull.start..lull.end { readings[at] is not none } by {
+    spells.a_lull_is_calm(sea, limit, lull, at)
+  }
+
+  prove every placed: List<Int?> {
+    if is_laid_out(placed, all[..last + 1], interval)
+        and faithful.is_unstuck(readings, placed, 30_000_000.ceil_div(interval)) {
+      any first in 0..all.size {
+        comes_from(readings[lull.start..lull.end], all, first, interval)
+      }
+    }
+  } by {
+    prove readings[lull.start..lull.end] == placed[lull.start..lull.end]
+    row = row_at(all[..last + 1], last, lull.start, interval)
+    rows_follow_on(placed, all[..last + 1], interval, row, lull.start, lull.end)
+    prove comes_from(readings[lull.start..lull.end], all, row, interval)
+  }
+}
+
+// The first row whose place is `at` or later, given that the row at `last` has such a place.
+spec fn row_at(all: [Row], last: Int, at: Int, interval: Int) -> Int {
+  require interval > 0 and 0 <= last < all.size and 0 <= at <= place_of(all, last, interval)
+  claim 0 <= result <= last
+  claim place_of(all, result - 1, interval) < at <= place_of(all, result, interval)
+
+  if place_of(all, last - 1, interval) < at { last } else { row_at(all, last - 1, at, interval) }
+}
+
+proof fn rows_follow_on(placed: [Int?], all: [Row], interval: Int, first: Int, from: Int, to: Int) {
+  require interval > 0 and is_laid_out(placed, all, interval)
+  require 0 <= from < to <= placed.size and every at in from..to { placed[at] is not none }
+  require 0 <= first < all.size
+  require place_of(all, first - 1, interval) < from <= place_of(all, first, interval)
+
+  claim comes_from(placed[from..to], all, first, interval)
+  claim place_of(all, first + to - from - 1, interval) == to - 1
+
+  if to - 1 > from { rows_follow_on(placed, all, interval, first, from, to - 1) }
+  row = first + to - from - 1
+  prove row < all.size
+  prove faithful.is_in_place(placed, all, row, interval)
+  prove placed[to - 1] is not none
+  prove place_of(all, row, interval) == to - 1
+  prove if row > first and time_between(all[row - 1], all[row]) is some(step) {
+    2 * step < 3 * interval
+  }
+}
