@@ -35,7 +35,15 @@ pub fn Record.readings_within(self, seconds: Size) -> Size {
 
 // How long this many readings last. It rounds down, so a lull never sounds longer than it is.
 pub fn Record.whole_seconds(self, count: Int) -> Int {
+  claim result * micros_per_second <= count * @interval < (result + 1) * micros_per_second
+
   (count * @interval).floor_div(micros_per_second)
+}
+
+// A lull that's shown as 45 s is long enough for someone who needs 45 s, and one shown as 44 s
+// isn't.
+pub proof fn the_roundings_agree(record: Record, count: u32, needed: u32) {
+  claim (record.whole_seconds(count) >= needed) == (count >= record.readings_in(needed))
 }
 
 pub fn Record.seconds(self, count: Int) -> F64 { F64(count * @interval) / F64(micros_per_second) }

@@ -7,6 +7,18 @@ pub spec fn mean_of(readings: [Int?]) -> Int? {
   (2 * readings.sum(reading => reading else 0) + count).floor_div(2 * count)
 }
 
+// However many are missing, a mean is never dragged outside the readings that there are.
+pub proof fn a_mean_is_among_its_readings(readings: [Int?], low: Int, high: Int) {
+  require every reading in readings {
+    if reading is some(height) { low <= height <= high }
+  }
+
+  claim if mean_of(readings) is some(mean) { low <= mean <= high }
+
+  count = readings.count(reading => reading is not none)
+  prove low * count <= readings.sum(reading => reading else 0) <= high * count
+}
+
 // The mean of the readings within `reach` of this one, unless it's missing.
 pub spec fn mean_near(readings: [Int?], at: Int, reach: Int) -> Int? {
   require 0 <= at < readings.size and reach >= 0
