@@ -69,6 +69,12 @@ test "in a sea with no sets, waiting for one means giving up" {
     == ["No launches", "–", "9", "61", "Gives up after 10 min"]
 }
 
+test "if the calm comes first, waiting only wastes it" {
+  // The big wave is at 100 s. Just going is clear from 10 s to 50 s, and caught from 60 s to 100 s.
+  tab = open_with(List.filled(10, 60) + [150, 60])
+  expect lede(tab) == "Waiting gains little here. Just going is clear 50% of the time."
+}
+
 test "a hopeless day and a record that's too short are each called what they are" {
   tab = open_with(lesson)
   tab.type("Manageable height", "100")
