@@ -26,6 +26,30 @@ test "nothing is shown of a wave's height until it has passed, or of the water t
   expect line.contains(" 66,") and not line.contains(" 74,")
 }
 
+// The position in the record that the game has reached, which is 65% of the way across the drawing.
+fn present(tab: BrowserTab) -> F64? {
+  written = try tab.attribute(css("dialog .surface"), "viewBox")
+  box = written.split(' ').list().filter_map(it => it.to_float())
+  box[0] + 0.65 * box[2]
+}
+
+fn last_point_drawn(tab: BrowserTab) -> F64? {
+  line = try tab.attribute(css("dialog .edge:not(.big)"), "d")
+  (try line.trim().cut_last(' ').1).cut(',').0.to_float()
+}
+
+test "no frame gives away a wave early, or draws the water past the next reading" {
+  tab = start_watching()
+  for _ in 0..25 {
+    wait(200ms)
+    now = present(tab) else panic("the sea is drawn")
+
+    // A wave lasts 20 readings, and the first whole one ends at 40.
+    expect F64(tab.count(css("dialog .wave"))) == (now / 20.0).floor() - 1.0
+    expect last_point_drawn(tab) == now.ceil()
+  }
+}
+
 test "a good call gets clear, and is then compared with the habits" {
   tab = start_watching()
   wait(7s)

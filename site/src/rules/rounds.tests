@@ -16,3 +16,10 @@ test "a broken record has shorter rounds, which keep out of its gaps" {
   expect playable(sea, 45) == [Round { arrival: 10, deadline: 70 }]
   expect playable(sea, 50) == []
 }
+
+test "a round is the longest of ten, five, two and one minutes that fits" {
+  for (seconds, minutes) in [(657, 10), (656, 5), (357, 5), (356, 2), (177, 2), (176, 1)] {
+    sea = Sea(Record { readings: steady(seconds), interval: 1_000_000 })
+    expect playable(sea, 45).first() == Round { arrival: 10, deadline: 10 + minutes * 60 }
+  }
+}
