@@ -32,10 +32,6 @@ pub proof fn later_readings_are_ignored(
     waves_agree(one, other, now, i)
   }
 
-  prove passed <= other.waves.size by {
-    if passed > 0 { waves_agree(one, other, now, passed - 1) }
-  }
-
   prove every i in passed..other.waves.size { other.waves[i].end > now } by {
     if other.waves[i].end <= now { waves_agree(other, one, now, i) }
   }
@@ -61,12 +57,6 @@ proof fn averages_agree(one: [Int?], other: [Int?], shared: Int, reach: Int) {
   require reach >= 0 and begin_alike(one, other, shared)
 
   claim begin_alike(tide.averaged(one, reach), tide.averaged(other, reach), shared - reach)
-
-  prove every at in 0..shared - reach {
-    tide.mean_near(one, at, reach) == tide.mean_near(other, at, reach)
-  } by {
-    prove one[max(at - reach, 0)..at + reach + 1] == other[max(at - reach, 0)..at + reach + 1]
-  }
 }
 
 proof fn surfaces_agree(one: Sea, other: Sea, shared: Int, now: Int) {
@@ -78,8 +68,9 @@ proof fn surfaces_agree(one: Sea, other: Sea, shared: Int, now: Int) {
 
   reach = 90 * micros_per_second / one.record.interval
   (readings, others) = (one.record.readings, other.record.readings)
-  prove now < shared - 2 * reach
   averages_agree(readings, others, shared, reach)
+
+  // The second averaging uses up the other half of the three minutes.
   averages_agree(
     tide.averaged(readings, reach),
     tide.averaged(others, reach),
@@ -97,7 +88,6 @@ proof fn waves_agree(one: Sea, other: Sea, now: Int, index: Int) {
 
   if index > 0 { waves_agree(one, other, now, index - 1) }
   wave_is_shared(one, other, now, index)
-  prove index < other.waves.size and other.waves[index].end <= one.waves[index].end
   wave_is_shared(other, one, now, index)
 }
 

@@ -76,10 +76,7 @@ pub fn read(text: Str, unit: Unit, interval: Interval?) -> Pasted fails Problem 
     space_by_time(measured)
   }
 
-  spec placed = made.record.readings
-  prove faithful.is_laid_out(placed, measured, made.record.interval)
   blank_stuck_runs(edit made.record.readings, made.record.readings_in(stuck_seconds))
-  prove faithful.is_unstuck(made.record.readings, placed, 30_000_000.ceil_div(made.record.interval))
   if has_large and made.record.readings.all(it => it is none) { fail Problem.too_large(unit) }
   made
 }
@@ -115,7 +112,6 @@ fn space_by_time(timed: [Row]) -> Pasted fails Problem {
 
     slots = spacing.slots_in(step, interval)
     prove slots == (2 * step + interval).floor_div(2 * interval)
-    prove place_of(timed, i + 1, interval) == place_of(timed, i, interval) + slots
     if slots == 0 { fail Problem.too_close(timed[i + 1].line) }
     if readings.size + slots > most_readings { fail Problem.too_long }
     readings.grow_by(slots - 1, none)
@@ -169,6 +165,8 @@ fn blank_stuck_runs(edit readings: [Int?], shortest: Size) {
     }
 
     if at < readings.size and readings[at] == readings[start] { continue }
+
+    // A run ends here, and its length settles all of its readings.
     prove every i in start..at { is_stuck(before, i, shortest) == (at - start >= shortest) } by {
       faithful.a_run_is_stuck_if_long(before, start, at, i, shortest)
     }

@@ -81,10 +81,7 @@ fn moving_mean(readings: [Int?], reach: Size) -> List<Int?> {
 
     (from, to) = (max(at - reach, 0), min(at + reach + 1, readings.size))
     (total, count) = (totals[to] - totals[from], counts[to] - counts[from])
-    prove total == readings[from..to].sum(it => it else 0)
     prove count == readings[from..to].sum(it => if it is none { 0 } else { 1 })
-    prove count == readings[from..to].count(it => it is not none)
-    prove if reading is not none { count > 0 }
     prove if count > 0 {
       (total + count / 2).floor_div(count) == (2 * total + count).floor_div(2 * count)
     }

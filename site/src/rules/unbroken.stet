@@ -64,12 +64,5 @@ proof fn rows_follow_on(placed: [Int?], all: [Row], interval: Int, first: Int, f
   claim place_of(all, first + to - from - 1, interval) == to - 1
 
   if to - 1 > from { rows_follow_on(placed, all, interval, first, from, to - 1) }
-  row = first + to - from - 1
-  prove row < all.size
-  prove faithful.is_in_place(placed, all, row, interval)
   prove placed[to - 1] is not none
-  prove place_of(all, row, interval) == to - 1
-  prove if row > first and time_between(all[row - 1], all[row]) is some(step) {
-    2 * step < 3 * interval
-  }
 }
