@@ -37,29 +37,55 @@ slip a dozen times and never keep step for a dozen readings, or if a dozen of th
 
 ## The rules, and what's proved
 
-`stet prove` proves these for every record and setting. They're in site/src/rules.
+`stet prove` proves these for every record and setting. They're in site/src/rules. A proof covers the
+calls that return, so that nothing panics is only tested.
 
 - **Each complete wave runs from one upward crossing of the mean level to the next, and is counted
   once.** None is left out, none overlaps another, and none has a missing reading. Its height is its
-  highest reading less its lowest. (waves.stet)
+  highest reading less its lowest, once the tide is gone. (waves.stet, sea.stet)
+  - The mean level is the mean of the readings within 90 seconds on each side, to the nearest
+    millimetre, averaged again in the same way. Missing readings are left out, and never drag a mean
+    outside those that are there. (tide.stet, sea.stet)
+  - *The proof stops* at that formula. How well it follows a real tide is only tested.
 - **A lull contains no wave above the limit and no missing data.** Every wave is in exactly one set or
   lull, each of those is as long as it can be, and taking the tide away never fills a gap. (spells.stet,
   tide.stet)
+  - Up to the last height, each pasted row has its own place in the record, as many readings after the
+    one before as their times say, to the nearest one. The gaps are exactly the places in between, the
+    rows with no usable height, and the stuck runs. A column of good heights, within the limits above,
+    always opens at the rate that's given. (pasted.stet, faithful.stet)
+  - So a lull is an unbroken run of the pasted rows. Each has a height, and if they have times, no step
+    between them is as much as one and a half readings long. (unbroken.stet)
+  - Given the true time between readings, rounding within the limit above never changes how many readings
+    a step stands for. (spacing.stet)
+  - *The proof starts* from rows and a rate. Turning text into rows, which includes knowing the words and
+    codes for a missing height, is only tested. So are finding the rate, and which times are refused.
 - **A habit decides using only waves that have already passed.** If two seas have the same waves up to
-  some moment, and a habit has gone by then in one, it went at the same time in the other. It goes at
-  the first moment that its rule allows. (habits.stet)
-- A launch is called caught exactly when it meets a wave above the limit, and clear exactly when it
-  meets none and all of it is recorded. Any launch that fits inside a lull is clear. (launch.stet)
-- Given the true time between readings, rounding within the limit above never changes how many readings
-  a step between two times stands for. Finding that time is only tested. (spacing.stet)
+  some moment, and a habit has gone by then in one, it went at the same time in the other. Each habit
+  follows its own rule, and goes at the first moment that the rule allows. (habits.stet)
+  - The level from which those waves were measured does draw on later readings, but no reading more than
+    three minutes ahead can change a decision. (foresight.stet)
+  - *That bound starts* from the finished record. In pasted text, it takes up to 30 seconds more to tell
+    that a reading was stuck, and the rate is found from all of the times.
+- **A launch** is called caught exactly when it meets a wave above the limit, and the first such wave is
+  the one that's blamed. It's clear exactly when it meets none and all of it is recorded. Any launch that
+  fits inside a lull is clear. A lull is long enough exactly when its length in whole seconds is at least
+  the time that's needed. (launch.stet, survey.stet, record.stet)
+- **The scores** are from the same arrivals and settings for every habit, one every 10 seconds from end to
+  end. Each count is of just the tries that ended that way. The percentage and the average wait are out of
+  the launches whose end is known, and 100% means that none was caught. (trial.stet, comparison.stet)
+- **The advice** names the habit with the highest whole percentage, of those that go more often than they
+  give up, and a tie goes to the shorter wait. It says to wait exactly when that beats just going, and to
+  stay ashore exactly when it's 0%. If any habit that was passed over scores higher, one of them is
+  named. (comparison.stet, advice.stet)
 
-**These are only tested:** finding the mean level, reading pasted text and spotting what's missing in
-it, the simulator, each habit's own rule, the counts, rates and averages, and all that's drawn or
-written on the page. The page tests paste a record whose answers were worked out separately, and read
-the figures and drawings back.
+**These are only tested, too:** the simulator, the rates, averages and histogram of the waves, sets and
+lulls, the game of practice, that the page gives the rules her settings, and all that's drawn or written
+on it. The page tests paste a record whose answers were worked out separately, and read the figures and
+drawings back.
 
-The mean level is an average over up to three minutes on *each* side of a reading. So no habit sees a
-later wave, but the level from which the earlier ones were measured does draw on later readings.
+**Checked at run time:** the ranges of the settings, the limits on a record's size and rate, and any index
+or sum that the compiler couldn't prove safe.
 
 ## Where the brief was silent
 
@@ -70,9 +96,12 @@ later wave, but the level from which the earlier ones were measured does draw on
   throughout.
 - The incomplete waves at each end of the record and beside a gap are treated as missing data. A
   launch that runs into them is unknown, unless it also meets a big wave.
-- Missing data is a blank, a word such as NaN, -999, a height of 99 m (or 99 ft) or more, a jump in
-  the times, or 30 seconds of the very same reading, which is taken for a stuck gauge. If that
-  leaves nothing, and some height other than -999 was too large, the message says to check the unit.
+- Missing data is a blank, a word such as NaN, a spreadsheet's error such as `#N/A` or `#####`, -999,
+  a height of 99 m (or 99 ft) or more, a jump in the times, or 30 seconds of the very same reading,
+  which is taken for a stuck gauge. If that leaves nothing, and some height other than -999 was too
+  large, the message says to check the unit. Any other line that begins with `#` is a comment.
+- If two times in a row each have a zone, such as `-07:00`, a change in it isn't a jump. The page's
+  clock stays in the zone of the first reading.
 - Each habit is tried from an arrival every 10 seconds. It sees only whole waves since then, and gives
   up after 10 minutes. Its score is out of the launches whose end is known.
 - Rounding leans to caution: heights are rounded up, and lulls and scores down.
