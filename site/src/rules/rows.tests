@@ -70,7 +70,7 @@ test "in a single column, every line but a comment is one reading" (
     match line {
       :height(centimetres) => {
         written.push("{centimetres}")
-        expected.push(centimetres * 10)
+        expected.push(if centimetres == -999 { none } else { centimetres * 10 })
       }
       :filler(filler) => {
         written.push(filler.text)
