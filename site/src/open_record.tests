@@ -38,7 +38,7 @@ test "a single column is read in the unit and at the rate that she gives" {
 test "no lull runs through a reading that's missing, however that's written" {
   calm = "0.2\n0.2\n-0.2\n-0.2\n".repeat(20)
   tab = open_tab("/")
-  paste(tab, calm + each("\n", "#N/A\n", "0.1\n".repeat(60)) + calm)
+  paste(tab, calm + each("\n", "#N/A\n", "#N/D\n", "# 1.9\n", "0.1\n".repeat(60)) + calm)
 
   // Each side has 18 complete waves. If they were joined, there would be time to get clear.
   expect tab.texts(css(".spell")) == ["36 s lull", "36 s lull"]
