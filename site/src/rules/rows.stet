@@ -25,8 +25,20 @@ const words_for_missing: List<Text> = ["", "-", "na", "n/a", "nan", "null", "mm"
 // Comments and a heading are skipped. In a single column, a blank line is a missing reading, and so
 // is a spreadsheet's error, though it begins as a comment does.
 pub fn parse(text: Str, unit: Unit) -> List<Row> fails Unreadable {
+  // Without times, nothing else would show that a reading was lost, so no line between two rows is
+  // ever dropped.
+  claim if succeeds {
+    every i in 1..result.size {
+      if result[0].time is none { result[i].line == result[i - 1].line + 1 }
+    }
+  }
+
   var found = List<Row>()
   for index, written in text.replace("\u{feff}", "").replace("\"", "").lines() {
+    invariant if not found.is_empty() and found[0].time is none {
+      found[found.size - 1].line == index
+    }
+
     line = written.trim()
     is_void = line.is_empty() or is_spreadsheet_error(line)
     if line.starts_with("#") and not is_void { continue }
