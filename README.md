@@ -58,7 +58,8 @@ calls that return, so that nothing panics is only tested.
     between them is as much as one and a half readings long. (unbroken.stet)
   - Given the true time between readings, rounding within the limit above never changes how many readings
     a step stands for. (spacing.stet)
-  - *The proof starts* from rows and a rate. Turning text into rows, which includes knowing the words and
+  - In a single column, every line between the first row and the last is a row too. (rows.stet)
+  - *The proof starts* from rows and a rate. What each line says, which includes knowing the words and
     codes for a missing height, is only tested. So are finding the rate, and which times are refused.
 - **A habit decides using only waves that have already passed.** If two seas have the same waves up to
   some moment, and a habit has gone by then in one, it went at the same time in the other. Each habit
@@ -99,7 +100,9 @@ or sum that the compiler couldn't prove safe.
 - Missing data is a blank, a word such as NaN, a spreadsheet's error such as `#N/A` or `#####`, -999,
   a height of 99 m (or 99 ft) or more, a jump in the times, or 30 seconds of the very same reading,
   which is taken for a stuck gauge. If that leaves nothing, and some height other than -999 was too
-  large, the message says to check the unit. Any other line that begins with `#` is a comment.
+  large, the message says to check the unit.
+- A line that begins with `#` is a comment above the readings, or among readings that have times. Within
+  a single column it's a missing reading, since nothing there shows whether it stands for one.
 - If two times in a row each have a zone, such as `-07:00`, a change in it isn't a jump. The page's
   clock stays in the zone of the first reading.
 - Each habit is tried from an arrival every 10 seconds. It sees only whole waves since then, and gives

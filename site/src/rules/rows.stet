@@ -22,8 +22,9 @@ pub data Unreadable { line: Int, text: Text }
 
 const words_for_missing: List<Text> = ["", "-", "na", "n/a", "nan", "null", "mm"]
 
-// Comments and a heading are skipped. In a single column, a blank line is a missing reading, and so
-// is a spreadsheet's error, though it begins as a comment does.
+// Comments and a heading are skipped. But once a single column has begun, a blank line is a missing
+// reading, and so is one that begins with #, since a comment can't be told from a spreadsheet's
+// error.
 pub fn parse(text: Str, unit: Unit) -> List<Row> fails Unreadable {
   // Without times, nothing else would show that a reading was lost, so no line between two rows is
   // ever dropped.
@@ -40,12 +41,17 @@ pub fn parse(text: Str, unit: Unit) -> List<Row> fails Unreadable {
     }
 
     line = written.trim()
-    is_void = line.is_empty() or is_spreadsheet_error(line)
-    if line.starts_with("#") and not is_void { continue }
-    if is_void and (found.is_empty() or found[0].time is not none) { continue }
+    if line.is_empty() or line.starts_with("#") {
+      is_in_a_column = not found.is_empty() and found[0].time is none
+      if is_in_a_column {
+        found.push(Row { line: index + 1, time: none, height: :missing })
+      }
+
+      continue
+    }
 
     // The line isn't trimmed here, since a tab at its end comes before a blank height.
-    if parse_row(if is_void { line } else { written }, index + 1, unit) is some(row) {
+    if parse_row(written, index + 1, unit) is some(row) {
       found.push(row)
     } else if not (found.is_empty() and is_heading(line)) {
       fail Unreadable { line: index + 1, text: line.first_bytes(40) }
@@ -53,14 +59,6 @@ pub fn parse(text: Str, unit: Unit) -> List<Row> fails Unreadable {
   }
 
   found
-}
-
-// Such as #N/A, #DIV/0! and #NAME?, or the ##### of a cell that's too narrow for its number.
-fn is_spreadsheet_error(text: Str) -> Bool {
-  name = text.strip_prefix("#") else return false
-  if name == "N/A" or (name.size > 1 and name.bytes.all(byte => byte == '#')) { return true }
-  word = (name.strip_suffix("!") else name.strip_suffix("?")) else return false
-  word.bytes.all(byte => byte is 'A'..='Z' | '/' | '0')
 }
 
 fn is_heading(line: Str) -> Bool { not (line[0].is_digit() or line[0] is '-' | '+' | '.') }
@@ -89,7 +87,8 @@ fn with_commas(line: Str) -> Text {
 
 // It's none if the text isn't a height.
 fn parse_height(text: Str, unit: Unit) -> Height? {
-  if words_for_missing.has(text.lower_ascii()) or is_spreadsheet_error(text) { return :missing }
+  // Spreadsheets begin their errors with # in every language.
+  if words_for_missing.has(text.lower_ascii()) or text.starts_with("#") { return :missing }
   value = try text.to_float()
   if value == -999.0 { return :missing }
   if value.abs() >= unit.missing_from { return :too_large }

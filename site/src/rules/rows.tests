@@ -31,7 +31,22 @@ test "a line that can't be read is named, and never skipped" {
 }
 
 test "a spreadsheet's error is a missing reading, and not a comment" {
-  error = each("#N/A", "#VALUE!", "#DIV/0!", "#REF!", "#NAME?", "#NUM!", "#VALEUR!", "#####")
+  error = each(
+    "#N/A",
+    "#VALUE!",
+    "#DIV/0!",
+    "#REF!",
+    "#NAME?",
+    "#NUM!",
+    "#VALEUR!",
+    "#####",
+    "#N/D",
+    "#NV",
+    "#¡VALOR!",
+    "#n/a",
+    "##",
+    "#Error",
+  )
   expect heights("1\n{error}\n2") == [1000, none, 2000]
   expect heights("0,1\n1,{error}\n2,2") == [1000, none, 2000]
 
@@ -40,31 +55,28 @@ test "a spreadsheet's error is a missing reading, and not a comment" {
   expect heights("{error}\n0,1\n{error}\n2,2") == [1000, 2000]
 }
 
-// The lines that can stand among a column of heights.
-table Filler    | text: Str    | is_reading: Bool {
-  blank         | ""           | true
-  spaces        | " \t"        | true
-  empty_cell    | `""`         | true
-  dash          | "-"          | true
-  not_available | "N/A"        | true
-  null          | "NULL"       | true
-  not_a_number  | " NaN "      | true
-  code          | "-999.0"     | true
-  too_high      | "9900"       | true
-  too_low       | "-9900"      | true
-  error         | "#N/A"       | true
-  bare_comment  | "#"          | false
-  comment       | "#checked"   | false
-  loud_comment  | "# BIG SET!" | false
+// The lines that can stand among a column of heights. Each is a missing reading.
+table Filler    | text: Str {
+  blank         | ""
+  spaces        | " \t"
+  empty_cell    | `""`
+  dash          | "-"
+  not_available | "N/A"
+  null          | "NULL"
+  not_a_number  | " NaN "
+  code          | "-999.0"
+  too_high      | "9900"
+  too_low       | "-9900"
+  error         | "#N/A"
+  bare_comment  | "#"
+  comment       | "#checked"
+  loud_comment  | "# BIG SET!"
 }
 
 type Centimetres = Int where -9899 <= it <= 9899
 type Line = height(Centimetres) | filler(Filler)
 
-test "in a single column, every line but a comment is one reading" (
-  lines: List<Line>,
-  is_windows: Bool,
-) {
+test "in a single column, every line is one reading" (lines: List<Line>, is_windows: Bool) {
   var written: List<Text> = ["0"], expected: List<Int?> = [0]
   for line in lines {
     match line {
@@ -74,7 +86,7 @@ test "in a single column, every line but a comment is one reading" (
       }
       :filler(filler) => {
         written.push(filler.text)
-        if filler.is_reading { expected.push(none) }
+        expected.push(none)
       }
     }
   }
