@@ -209,3 +209,22 @@ test "the longest record opens with its times in tenths" {
   expect tab.has_text(css(".facts"), "27 h 46 min of readings, with no gaps")
   expect tab.has_text(css("#lulls-title + p"), "1,000 of 1,000 last the 45 s")
 }
+
+// These hundredths of a second, of a sea whose lulls and sets each last 30 s.
+fn short_lulls_at(times: [Int]) -> Text {
+  times
+    .map(time => {
+      half = if time % 6000 < 3000 { 0.25 } else { 0.75 }
+      "{F64(time) / 100.0},{if time % 1000 < 500 { half } else { -half }}"
+    })
+    .join("\n")
+}
+
+test "a gauge that loses every other reading for most of the record isn't taken for a slower one" {
+  tab = open_tab("/")
+  times = List.filled_by(900, at => at * 100)
+  paste(tab, short_lulls_at(times.filter(time => time <= 15_000 or time % 200 == 0)))
+  expect tab.texts(css("#lulls-title + p"))
+    == ["None lasts the 45 s that you need. The longest is 30 s."]
+  expect tab.has_text(css(".facts"), "with 374 gaps")
+}
