@@ -316,3 +316,43 @@ test "ties may round either way, as they do when a time is a float" {
     expect found.readings.size == size and found.seconds(1) == interval
   }
 }
+
+// A stretch in which the gauge keeps one reading in every `Stride`, for `Kept` readings.
+type Stride = Int where 2 <= it <= 4
+type Stutters = List<(Stride, Kept)> where it.size <= 6
+
+fn kept_in(stutters: Stutters) -> List<Bool> {
+  stutters.flat_map(((stride, kept)) => List.filled_by(stride * kept, at => (at + 1) % stride == 0))
+}
+
+test "exact times that show a dozen single steps lose no gap, however many steps are longer" (
+  before: Stutters,
+  after: Stutters,
+  style: timestamps.Style,
+) {
+  writing = Writing { style, rounding: :cut_short, start: 0 }
+  in_a_row = readings_where([true] + kept_in(before) + List.filled(12, true) + kept_in(after))
+  for count in [1, 2, 4, 5, 10, 20, 50] {
+    expect in_metres(written(in_a_row, Rate { readings: count, seconds: 1 }, writing, 1))
+      == Record { readings: in_a_row, interval: 1_000_000 / count, clock_start: start_of(style) }
+  }
+
+  // If the times have a digit to spare, the single steps can be anywhere.
+  var is_kept = [true] + kept_in(before)
+  for _ in 0..12 { is_kept += [true] + kept_in(after[..min(after.size, 1)]) }
+
+  scattered = readings_where(is_kept)
+  for count in [2, 4, 20] {
+    expect in_metres(written(scattered, Rate { readings: count, seconds: 1 }, writing, 1))
+      == Record { readings: scattered, interval: 1_000_000 / count, clock_start: start_of(style) }
+  }
+}
+
+fn start_of(style: timestamps.Style) -> Int {
+  if style == :elapsed { 0 } else { 86_340 }
+}
+
+test "a gauge that's a little fast for coarse times isn't taken for one that's twice as fast" {
+  found = in_metres(timed(List.filled_by(2000, at => at * 198 / 100 * 100)))
+  expect found.gap_count() == 0 and found.interval / 1000 == 197
+}
