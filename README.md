@@ -28,8 +28,11 @@ Times may be rounded or cut short, if **readings are at least 2½ times as far a
 worth**. So tenths will do for up to 4 readings a second, and hundredths for up to 40. Such times give the
 same gaps as exact ones, and one lost reading is still a gap. The rate is taken to be the plainest that
 fits them, such as 4 a second and not 3.9997. Zeros that end every time don't count as digits, and tenths
-that are all even count as fifths. Rounded or not, most steps between times have to be of one reading:
-a record that has lost every other reading looks like a slower gauge's.
+that are all even count as fifths.
+
+Exact times show every lost reading, even if most are lost, once a dozen steps are of one reading. If
+that step is all that the last digit is worth, the dozen have to be in a row. Otherwise most steps have
+to be of one reading, or the record looks like a slower gauge's.
 
 Coarser times can't tell rounding from a lost reading, so they have to be exact, as whole seconds are at
 one reading a second. A longer step among them is a gap. They're refused as uneven or too coarse if they

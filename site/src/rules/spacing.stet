@@ -29,6 +29,7 @@ pub fn find_interval(steps: [Int]) -> Int {
   tick = tick_of(steps)
   sorted = steps.sorted()
   (shortest, median) = (sorted[0], sorted[(sorted.size - 1) / 2])
+  if is_the_beat(shortest, steps, tick) { return shortest }
 
   // Rounding splits a steady gauge's steps between two lengths, a tick apart.
   if median <= shortest + tick and sorted.has(shortest + tick) {
@@ -66,6 +67,15 @@ pub fn is_faster_than_its_times(steps: [Int]) -> Bool {
   steps.all(step => step >= 0)
     and steps.count(step => step == 0) >= often
     and steps.has(tick_of(steps))
+}
+
+// Whether the times show a gauge that reads this often, even if most of its steps skip a reading.
+fn is_the_beat(shortest: Int, steps: [Int], tick: Int) -> Bool {
+  if steps.any(step => step % shortest != 0) { return false }
+  if shortest > tick { return steps.count(step => step == shortest) >= often }
+
+  // Rounding can make a step of one tick now and then, but not a stretch of them.
+  steps.chunks_by(step => step).any(stretch => stretch[0] == shortest and stretch.size >= often)
 }
 
 // The length between two large groups of steps, if rounding could have split them. The median would
