@@ -228,3 +228,11 @@ test "a gauge that loses every other reading for most of the record isn't taken 
     == ["None lasts the 45 s that you need. The longest is 30 s."]
   expect tab.has_text(css(".facts"), "with 374 gaps")
 }
+
+test "a gauge that changes its rate is refused, since no one rate gives its lulls their length" {
+  tab = open_tab("/")
+  times = List.filled_by(600, at => at * 25) + List.filled_by(3000, at => 15_000 + at * 45)
+  paste(tab, short_lulls_at(times))
+  expect tab.has_text(role(:alert), "These readings speed up or slow down.")
+  expect tab.value("Record") == "groundswell"
+}
