@@ -3,13 +3,16 @@
 import ./record { Record }
 import ./rows { Row }
 
-// The record ends at the last row that has a height. Up to there each row is in its place, and then
-// every stretch of 30 seconds with the very same reading is blanked.
+// The record ends at the last row that has a height. Up to there each row is in its place and the
+// record keeps their time, and then every stretch of 30 seconds with the very same reading is
+// blanked.
 pub spec fn is_record_of(record: Record, all: [Row]) -> Bool {
-  all.find_last_where(row => row.height is :measured(_)) is some(last) and any placed: List<Int?> {
-    is_laid_out(placed, all[..last + 1], record.interval)
-      and is_unstuck(record.readings, placed, 30_000_000.ceil_div(record.interval))
-  }
+  all.find_last_where(row => row.height is :measured(_)) is some(last)
+    and keeps_time(steps_of(all[..last + 1], record.interval), record.interval)
+    and any placed: List<Int?> {
+      is_laid_out(placed, all[..last + 1], record.interval)
+        and is_unstuck(record.readings, placed, 30_000_000.ceil_div(record.interval))
+    }
 }
 
 pub spec fn is_plain_column(all: [Row]) -> Bool {
@@ -55,6 +58,30 @@ pub spec fn time_between(earlier: Row, later: Row) -> Int? {
 
   hour = 3_600_000_000
   if to.style == :clock and apart < -12 * hour { apart + 24 * hour } else { apart }
+}
+
+// The time from each row to the next. Without times, it's the interval that was given.
+pub spec fn steps_of(all: [Row], interval: Int) -> [Int] {
+  claim result.size == max(all.size - 1, 0)
+  claim every i, step in result { step == (time_between(all[i], all[i + 1]) else interval) }
+
+  range_list(0, max(all.size - 1, 0)).map(i => time_between(all[i], all[i + 1]) else interval)
+}
+
+// Any run of steps with no gap among them lasts about as long in the record as it really did.
+pub spec fn keeps_time(steps: [Int], interval: Int) -> Bool {
+  every to in 0..=steps.size {
+    every from in 0..=to {
+      if every i in from..to { 2 * steps[i] < 3 * interval } {
+        is_about((to - from) * interval, steps[from..to].sum())
+      }
+    }
+  }
+}
+
+// The time that's `shown` is out by no more than a second, and a hundredth of itself.
+pub spec fn is_about(shown: Int, real: Int) -> Bool {
+  -shown <= 100 * (shown - real + 1_000_000) and 100 * (shown - real - 1_000_000) <= shown
 }
 
 pub spec fn height_of(row: Row) -> Int? {

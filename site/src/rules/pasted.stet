@@ -85,6 +85,7 @@ fn space_evenly(untimed: [Row], interval: Interval) -> Pasted {
   proved require every index in 1..untimed.size { untimed[index].time is none }
   claim result.record.interval == interval
   claim faithful.is_laid_out(result.record.readings, untimed, interval)
+  claim faithful.keeps_time(faithful.steps_of(untimed, interval), interval)
 
   prove every index in -1..untimed.size { place_of(untimed, index, interval) == index }
   Pasted { record: Record { readings: untimed.map(row => row.height.reading()), interval } }
@@ -94,6 +95,10 @@ fn space_evenly(untimed: [Row], interval: Interval) -> Pasted {
 fn space_by_time(timed: [Row]) -> Pasted fails Problem {
   claim if succeeds {
     faithful.is_laid_out(result.record.readings, timed, result.record.interval)
+  }
+
+  claim if succeeds {
+    faithful.keeps_time(faithful.steps_of(timed, result.record.interval), result.record.interval)
   }
 
   steps = steps_between(timed)

@@ -1,5 +1,7 @@
-// Carries the rule that a lull has no missing data back to the rows that were pasted.
-import ./faithful { is_laid_out, place_of, time_between }
+// Carries a lull's length, and the rule that it has no missing data, back to the rows that were
+// pasted.
+import ./faithful { is_laid_out, place_of, steps_of, time_between }
+import ./record { Record }
 import ./rows { Row }
 import ./sea { Sea }
 import ./spells { Spell }
@@ -16,13 +18,22 @@ pub spec fn comes_from(stretch: [Int?], all: [Row], first: Int, interval: Int) -
     }
 }
 
+// These rows are those of the lull, up to the crossing that ends it, and they took about as long as
+// the lull is said to.
+pub spec fn is_lull_from(lull: Spell, record: Record, all: [Row], first: Int) -> Bool {
+  lull.start <= lull.end < record.readings.size
+    and comes_from(record.readings[lull.start..lull.end + 1], all, first, record.interval)
+    and faithful.is_about(
+      (lull.end - lull.start) * record.interval,
+      steps_of(all, record.interval)[first..first + lull.end - lull.start].sum(),
+    )
+}
+
 pub proof fn a_lull_has_all_its_rows(all: [Row], sea: Sea, limit: Int, lull: Spell) {
   require faithful.is_record_of(sea.record, all)
   require spells.is_spell(lull, sea.waves, limit) and lull.kind == :lull
 
-  claim any first in 0..all.size {
-    comes_from(sea.record.readings[lull.start..lull.end], all, first, sea.record.interval)
-  }
+  claim any first in 0..all.size { is_lull_from(lull, sea.record, all, first) }
 
   (readings, interval) = (sea.record.readings, sea.record.interval)
   last = all.find_last_where(row => row.height is :measured(_)) else return
@@ -30,19 +41,34 @@ pub proof fn a_lull_has_all_its_rows(all: [Row], sea: Sea, limit: Int, lull: Spe
     spells.a_lull_is_calm(sea, limit, lull, at)
   }
 
+  prove lull.start < lull.end < readings.size and readings[lull.end] is not none
   prove every placed: List<Int?> {
     if is_laid_out(placed, all[..last + 1], interval)
         and faithful.is_unstuck(readings, placed, 30_000_000.ceil_div(interval)) {
-      any first in 0..all.size {
-        comes_from(readings[lull.start..lull.end], all, first, interval)
-      }
+      any first in 0..all.size { is_lull_from(lull, sea.record, all, first) }
     }
   } by {
-    prove readings[lull.start..lull.end] == placed[lull.start..lull.end]
+    prove readings[lull.start..lull.end + 1] == placed[lull.start..lull.end + 1]
     row = row_at(all[..last + 1], last, lull.start, interval)
-    rows_follow_on(placed, all[..last + 1], interval, row, lull.start, lull.end)
-    prove comes_from(readings[lull.start..lull.end], all, row, interval)
+    rows_follow_on(placed, all[..last + 1], interval, row, lull.start, lull.end + 1)
+    prove comes_from(readings[lull.start..lull.end + 1], all, row, interval)
+    rows_keep_time(all, last, interval, row, row + lull.end - lull.start)
+    prove is_lull_from(lull, sea.record, all, row)
   }
+}
+
+proof fn rows_keep_time(all: [Row], last: Int, interval: Int, from: Int, to: Int) {
+  require interval > 0 and 0 <= from <= to <= last < all.size
+  require faithful.keeps_time(steps_of(all[..last + 1], interval), interval)
+  require every i in from + 1..=to {
+    if time_between(all[i - 1], all[i]) is some(step) { 2 * step < 3 * interval }
+  }
+
+  claim faithful.is_about((to - from) * interval, steps_of(all, interval)[from..to].sum())
+
+  steps = steps_of(all[..last + 1], interval)
+  prove every i in from..to { 2 * steps[i] < 3 * interval }
+  prove steps[from..to] == steps_of(all, interval)[from..to]
 }
 
 // The first row whose place is `at` or later, given that the row at `last` has such a place.
