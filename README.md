@@ -34,6 +34,9 @@ Exact times show every lost reading, even if most are lost, once a dozen steps a
 that step is all that the last digit is worth, the dozen have to be in a row. Otherwise most steps have
 to be of one reading, or the record looks like a slower gauge's.
 
+Times may wobble, but the rate has to be steady. A record is refused if any stretch without a gap would be
+shown as longer or shorter than its times say, by more than a second and a hundredth of its length.
+
 Coarser times can't tell rounding from a lost reading, so they have to be exact, as whole seconds are at
 one reading a second. A longer step among them is a gap. They're refused as uneven or too coarse if they
 slip a dozen times and never keep step for a dozen readings, or if a dozen of them repeat.
@@ -58,12 +61,13 @@ calls that return, so that nothing panics is only tested.
     rows with no usable height, and the stuck runs. A column of good heights, within the limits above,
     always opens at the rate that's given. (pasted.stet, faithful.stet)
   - So a lull is an unbroken run of the pasted rows. Each has a height, and if they have times, no step
-    between them is as much as one and a half readings long. (unbroken.stet)
+    between them is as much as one and a half readings long. Its length is within a second and a hundredth
+    of what those times say. (unbroken.stet, spacing.stet)
   - Given the true time between readings, rounding within the limit above never changes how many readings
     a step stands for. (spacing.stet)
   - In a single column, every line between the first row and the last is a row too. (rows.stet)
   - *The proof starts* from rows and a rate. What each line says, which includes knowing the words and
-    codes for a missing height, is only tested. So are finding the rate, and which times are refused.
+    codes for a missing height, is only tested. So are finding the rate, and that good times aren't refused.
 - **A habit decides using only waves that have already passed.** If two seas have the same waves up to
   some moment, and a habit has gone by then in one, it went at the same time in the other. Each habit
   follows its own rule, and goes at the first moment that the rule allows. (habits.stet)

@@ -20,6 +20,7 @@ pub type Problem =
   | out_of_order(line: Int)
   | too_close(line: Int)
   | too_coarse
+  | unsteady
   | bad_interval(micros: Int)
   | no_interval
   | too_long
@@ -38,6 +39,9 @@ pub fn Problem.message(self) -> Text {
     :too_coarse =>
       "These times are uneven or too coarse, or many readings are missing. Tenths of a "
         + "second will do for up to 4 readings a second, and hundredths for up to 40."
+    :unsteady =>
+      "These readings speed up or slow down. They must be evenly spaced, so if the gauge changed "
+        + "its rate, paste each part on its own."
     :bad_interval(micros) => "These readings are {F64(micros) / 1e6} s apart. To show waves, they must be 0.02 to 2 s apart."
     :no_interval => "These readings have no times, so give from 0.5 to 50 readings per second."
     :too_long => "This record is too long. It can have up to {most_readings.with_commas()} readings, counting the gaps."
@@ -123,6 +127,8 @@ fn space_by_time(timed: [Row]) -> Pasted fails Problem {
     readings.push(timed[i + 1].height.reading())
   }
 
+  if not spacing.is_steady(steps, interval) { fail Problem.unsteady }
+  prove steps == faithful.steps_of(timed, interval)
   first = time_of(timed[0])
   clock_start = if first.style == :elapsed { 0 } else { first.micros.floor_mod(micros_per_day) }
   Pasted {
