@@ -386,3 +386,9 @@ test "a gauge whose times wobble, and whose clock wanders a little, still opens"
   times = List.filled_by(2000, at => at * 1000 + max(at - 1000, 0) * 5 + rng.below(401))
   expect in_metres(timed(times)).readings.size == 2000
 }
+
+test "times that are years apart, to the microsecond, are refused and don't overflow" {
+  expect in_metres(
+    "0,1\n100000000.000001,2\n200000000.000003,1\n300000000.000004,2"
+  ) fails Problem.bad_interval(_)
+}
