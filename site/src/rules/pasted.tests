@@ -392,3 +392,19 @@ test "times that are years apart, to the microsecond, are refused and don't over
     "0,1\n100000000.000001,2\n200000000.000003,1\n300000000.000004,2"
   ) fails Problem.bad_interval(_)
 }
+
+// A pace of up to some 30 years, in microseconds, and how far each step strays from it.
+type Digits = Int where 0 <= it <= 14
+type Stray = Int where -2 <= it <= 2
+type Strays = List<Stray> where it.size <= 30
+
+test "no times make it panic, at any scale" (digits: Digits, lead: Kept, strays: Strays) {
+  pace = lead * 10.pow(digits) / 6
+  var micros = 0, text = "0,1\n"
+  for at, stray in strays {
+    micros += (pace + stray).abs()
+    text.add("{micros / 1_000_000}.{(micros % 1_000_000).zero_pad(6)},{at % 7}\n")
+  }
+
+  _ = in_metres(text) catch _ { return }
+}
