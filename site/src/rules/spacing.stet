@@ -169,9 +169,11 @@ fn simplest_between(low: Int, high: Int) -> Int {
   require 0 < low <= high
   claim low <= result <= high
 
+  // Whole seconds make no difference, and multiplying them could overflow.
+  fraction = low % micros_per_second
   for count in 1..micros_per_second {
-    seconds = (low * count).ceil_div(micros_per_second)
-    interval = seconds * micros_per_second / count
+    seconds = (fraction * count).ceil_div(micros_per_second)
+    interval = low - fraction + seconds * micros_per_second / count
     if interval <= high { return interval }
   }
 
