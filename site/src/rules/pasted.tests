@@ -408,3 +408,8 @@ test "no times make it panic, at any scale" (digits: Digits, lead: Kept, strays:
 
   _ = in_metres(text) catch _ { return }
 }
+
+test "a gauge at the slowest rate opens, though its last time is a little late" {
+  times = List.filled_by(1000, at => at * 2000 + if at == 999 { 3 } else { 0 })
+  expect in_metres(timed(times)).interval == 2_000_000
+}
