@@ -413,3 +413,17 @@ test "a gauge at the slowest rate opens, though its last time is a little late" 
   times = List.filled_by(1000, at => at * 2000 + if at == 999 { 3 } else { 0 })
   expect in_metres(timed(times)).interval == 2_000_000
 }
+
+test "wobbling times open at every rate that's allowed, up to each end of the range" (seed: u32) {
+  var rng = random.new(seed)
+  for pace in [20, 21, 100, 250, 1000, 1999, 2000] {
+    found = in_metres(timed(List.filled_by(400, at => at * pace + rng.below(pace / 5 + 1))))
+    expect found.readings.size == 400 and (found.interval - pace * 1000).abs() <= pace
+  }
+
+  for pace in [19, 2005] {
+    expect in_metres(
+      timed(List.filled_by(400, at => at * pace + rng.below(3)))
+    ) fails Problem.bad_interval(_)
+  }
+}
