@@ -112,7 +112,7 @@ fn space_by_time(timed: [Row]) -> Pasted fails Problem {
   }
 
   usual = spacing.find_interval(steps)
-  interval = Interval.of(usual) else fail Problem.bad_interval(usual)
+  interval = record.interval_near(usual) else fail Problem.bad_interval(usual)
   if spacing.is_too_coarse(steps, interval) { fail Problem.too_coarse }
   var readings: List<Int?> = [timed[0].height.reading()]
   for i, step in steps {

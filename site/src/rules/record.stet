@@ -5,6 +5,17 @@ pub const micros_per_second = 1_000_000
 // The time between readings, in microseconds. More than two seconds can't show a wave's shape.
 pub type Interval = Int where 20_000 <= it <= 2_000_000
 
+// Wobbling times, or a clock that's a little off, can put a gauge at either limit just past it. So
+// this allows a thousandth.
+pub fn interval_near(micros: Int) -> Interval? {
+  claim (result is none) == (micros < 19_980 or micros > 2_002_000)
+  claim if 20_000 <= micros <= 2_000_000 { result == micros }
+
+  nearest = micros.clamp(20_000, 2_000_000)
+  if (micros - nearest).abs() > nearest / 1000 { return none }
+  nearest
+}
+
 pub data Record {
   // The height of the water in millimetres, or none where a reading is missing.
   readings: List<Int?>,
