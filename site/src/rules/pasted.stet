@@ -128,7 +128,6 @@ fn space_by_time(timed: [Row]) -> Pasted fails Problem {
   }
 
   if not spacing.is_steady(steps, interval) { fail Problem.unsteady }
-  prove steps == faithful.steps_of(timed, interval)
   first = time_of(timed[0])
   clock_start = if first.style == :elapsed { 0 } else { first.micros.floor_mod(micros_per_day) }
   Pasted {

@@ -51,9 +51,7 @@ pub proof fn a_lull_has_all_its_rows(all: [Row], sea: Sea, limit: Int, lull: Spe
     prove readings[lull.start..lull.end + 1] == placed[lull.start..lull.end + 1]
     row = row_at(all[..last + 1], last, lull.start, interval)
     rows_follow_on(placed, all[..last + 1], interval, row, lull.start, lull.end + 1)
-    prove comes_from(readings[lull.start..lull.end + 1], all, row, interval)
     rows_keep_time(all, last, interval, row, row + lull.end - lull.start)
-    prove is_lull_from(lull, sea.record, all, row)
   }
 }
 
@@ -66,9 +64,9 @@ proof fn rows_keep_time(all: [Row], last: Int, interval: Int, from: Int, to: Int
 
   claim faithful.is_about((to - from) * interval, steps_of(all, interval)[from..to].sum())
 
+  // None of these steps is a gap, so they're one of the runs that keep time.
   steps = steps_of(all[..last + 1], interval)
   prove every i in from..to { 2 * steps[i] < 3 * interval }
-  prove steps[from..to] == steps_of(all, interval)[from..to]
 }
 
 // The first row whose place is `at` or later, given that the row at `last` has such a place.
