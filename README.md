@@ -9,6 +9,29 @@ It's written in Stet, whose pages are experimental, and has only been tried in C
     stet run --watch    # serves it at http://127.0.0.1:8080
     stet release        # writes the site to site/dist
 
+## Questions for the owner
+
+The rules and their proofs permit each of these, and each can mislead someone with a pasted record.
+The figures are for a limit of 1 m and 45 s to get clear.
+
+1. **Should noise at the mean level split a wave?** The brief counts every upward crossing, so a flicker
+   as the water falls cuts one big wave into two small ones. At 25 readings a second with 3 cm of noise,
+   179 waves of 1.5 m count as 95, and a sea with no lull that's long enough shows 18. At 4 a second, none
+   is lost. The alternative is to smooth the record, or to ignore a crossing within a few centimetres.
+2. **Should there be advice when most tries are unknown?** They're left out of the scores. If a gauge
+   loses the crest of every big wave, the page says that no wave is over the limit, and that just going is
+   clear 100% of the time, though 211 of 360 tries are unknown. A gap every 50 s turns a day of 40% into
+   one to stay ashore. The alternative is to withhold the advice, or to give the unknown share in it.
+3. **How few launches can make a habit the best?** One that seldom goes is passed over for giving up, but
+   giving up takes ten unbroken minutes. In a record that has none, a habit can win with 3 launches out of
+   360 tries, over one with 290. The alternative is to ask for some share of the launches of just going.
+4. **How soon is a gauge stuck?** It takes 30 s of the very same reading. One that sticks for 29 s during
+   a set joins the lulls on each side, and one whose last digit flickers is never caught. A shorter time
+   would catch more, but would also blank calm water on a coarse gauge.
+5. **May the tide be measured with hindsight?** A habit sees no later wave, but the mean level draws on
+   the next three minutes. If a simulated record is cut off just after she goes, about 6% of the counting
+   habit's decisions change. The alternative is a level from earlier readings alone, which lags the tide.
+
 ## Using it
 
 1. Choose one of four simulated mornings, or **Paste a record** of your own.
@@ -22,7 +45,8 @@ It's written in Stet, whose pages are experimental, and has only been tried in C
 
 A record has a height on each line, or a time and a height, in metres, centimetres or feet. Times are
 seconds, `07:30:12.5` or `2026-07-01 07:30:12.5`. It can have 0.5 to 50 readings a second, and 400,000
-in all. It's forgotten when the page is reloaded.
+in all. Beside a tab or a semicolon, a comma is a decimal mark, and never separates thousands. The record
+is forgotten when the page is reloaded.
 
 Times may be rounded or cut short, if **readings are at least 2½ times as far apart as the last digit is
 worth**. So tenths will do for up to 4 readings a second, and hundredths for up to 40. Such times give the
@@ -31,8 +55,8 @@ fits them, such as 4 a second and not 3.9997. Zeros that end every time don't co
 that are all even count as fifths.
 
 Exact times show every lost reading, even if most are lost, once a dozen steps are of one reading. If
-that step is all that the last digit is worth, the dozen have to be in a row. Otherwise most steps have
-to be of one reading, or the record looks like a slower gauge's.
+that step is all that the last digit is worth, the dozen have to be in a row. In any other record, most
+steps have to be of one reading, or it may be refused or taken for a slower gauge's.
 
 Times may wobble, but the rate has to be steady. A record is refused if any stretch without a gap would be
 shown as longer or shorter than its times say, by more than a second and a hundredth of its length.

@@ -210,7 +210,7 @@ test "the longest record opens with its times in tenths" {
   expect tab.has_text(css("#lulls-title + p"), "1,000 of 1,000 last the 45 s")
 }
 
-// These hundredths of a second, of a sea whose lulls and sets each last 30 s.
+// A sea whose lulls and sets each last 30 s, read at these hundredths of a second.
 fn short_lulls_at(times: [Int]) -> Text {
   times
     .map(time => {

@@ -65,7 +65,8 @@ pub spec fn is_as_good(one: Tally, other: Tally) -> Bool {
 }
 
 // The habit whose launches are most often clear. One that gives up more often than it goes is
-// passed over, since a few lucky launches would otherwise win. A tie goes to the shorter wait.
+// passed over, since a few lucky launches would otherwise win. They still can if the record is too
+// broken for anyone to give up. A tie goes to the shorter wait.
 pub fn best(scores: [Score]) -> Score? {
   claim if result is some(winner) {
     scores.has(winner) and goes_more_often_than_not(winner.tally)
