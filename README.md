@@ -16,7 +16,7 @@ The figures are for a limit of 1 m and 45 s to get clear.
 
 1. **Should noise at the mean level split a wave?** The brief counts every upward crossing, so a flicker
    as the water falls cuts one big wave into two small ones. At 25 readings a second with 3 cm of noise,
-   179 waves of 1.5 m count as 95, and a sea with no lull that's long enough shows 18. At 4 a second, none
+   180 waves of 1.5 m count as 95, and a sea with no lull that's long enough shows 18. At 4 a second, none
    is lost. The alternative is to smooth the record, or to ignore a crossing within a few centimetres.
 2. **Should there be advice when most tries are unknown?** They're left out of the scores. If a gauge
    loses the crest of every big wave, the page says that no wave is over the limit, and that just going is
@@ -54,12 +54,14 @@ same gaps as exact ones, and one lost reading is still a gap. The rate is taken 
 fits them, such as 4 a second and not 3.9997. Zeros that end every time don't count as digits, and tenths
 that are all even count as fifths.
 
-Exact times show every lost reading, even if most are lost, once a dozen steps are of one reading. If
-that step is all that the last digit is worth, the dozen have to be in a row. In any other record, most
-steps have to be of one reading, or it may be refused or taken for a slower gauge's.
+If every step between times is a whole multiple of the shortest, and a dozen are that short, then every
+lost reading is a gap, even if most are lost. Where that step is all that the last digit is worth, the dozen
+have to be in a row. In any other record, most steps have to be of one reading, or it may be refused or
+taken for a slower gauge's.
 
 Times may wobble, but the rate has to be steady. A record is refused if any stretch without a gap would be
-shown as longer or shorter than its times say, by more than a second and a hundredth of its length.
+shown as longer or shorter than its times say, by more than a second and a hundredth of its length. A
+rate that comes out within a thousandth past 0.5 or 50 a second is taken to be that limit.
 
 Coarser times can't tell rounding from a lost reading, so they have to be exact, as whole seconds are at
 one reading a second. A longer step among them is a gap. They're refused as uneven or too coarse if they
