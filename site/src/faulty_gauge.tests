@@ -1,0 +1,55 @@
+// What the whole page says when a gauge fails in a rough sea.
+import math { tau }
+import test_tabs { BrowserTab, css, open_tab }
+import ./helpers { paste }
+
+with test_tabs
+
+// Ten-second waves about a level of 2 m. Times are in milliseconds, and heights in millimetres.
+fn level_at(time: Int, wave_height: Int) -> Int {
+  2000 + (F64(wave_height) / 2.0 * (tau * F64(time) / 10_000.0).sin()).round().to_int_clamped()
+}
+
+// In every 100 seconds, seven waves are 0.7 m high and then three are 1.5 m.
+fn swell(time: Int) -> Int {
+  level_at(time, if time % 100_000 < 70_000 { 700 } else { 1500 })
+}
+
+// Opens what a gauge reads from 2 s to 602 s, in which each habit has 61 tries.
+fn open_gauge(per_second: Int, reading: fn(Int) -> Int?) -> BrowserTab {
+  lines = List.filled_by(600 * per_second + 1, at => {
+    time = 2000 + at * 1000 / per_second
+    height = reading(time).map(millimetres => (F64(millimetres) / 1000.0).to_fixed(3))
+    "{F64(time) / 1000.0},{height else ""}"
+  })
+
+  tab = open_tab("/")
+  paste(tab, lines.join("\n"))
+  tab
+}
+
+fn lede(tab: BrowserTab, panel: Str) -> Text { tab.texts(css("#{panel}-title + p")).join("") }
+
+test "a gauge with no fault shows the sets, the lulls and the habit that suits them" {
+  tab = open_gauge(2, time => swell(time))
+  expect lede(tab, "sets").starts_with("18 of 59 waves are over your limit, in 6 sets.")
+  expect lede(tab, "lulls").starts_with("6 of 6 last the 45 s")
+  expect lede(tab, "lulls").ends_with("The longest is 70 s.")
+  expect lede(tab, "habits")
+    == "“Go after a set” does best here, with 100% of launches clear, against 28% for just going."
+}
+
+// At 25 readings a second, they're 3 cm too high and too low by turns.
+fn flickering(time: Int) -> Int {
+  swell(time) + if time % 80 == 0 { 30 } else { -30 }
+}
+
+test "a flicker at the mean level doesn't cut the big waves into small ones" {
+  set_time_limit(2m)
+  tab = open_gauge(25, time => flickering(time))
+  expect lede(tab, "sets").starts_with("18 of 59 waves are over your limit, in 6 sets.")
+  expect tab.texts(css(".set-table tbody tr:first-child td:last-child")) == ["1.56 m"]
+  expect lede(tab, "lulls").starts_with("6 of 6 last the 45 s")
+  expect lede(tab, "habits")
+    == "“Go after a set” does best here, with 100% of launches clear, against 28% for just going."
+}
