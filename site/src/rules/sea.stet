@@ -12,6 +12,17 @@ pub spec fn mean_level_of(record: Record) -> [Int?] {
   tide.averaged(tide.averaged(record.readings, reach), reach)
 }
 
+// What README.md means by the steadied water: the mean of the quarter of a second on each side.
+// This is its height above the mean level.
+pub spec fn steadied_surface_of(record: Record) -> [Int?] {
+  // An interval may have been rounded up by half a microsecond, as it is at 24 readings a second.
+  reach = 2 * 250_000 / (2 * record.interval - 1)
+  (water, levels) = (tide.averaged(record.readings, reach), mean_level_of(record))
+  range_list(0, water.size).map(at => {
+    if water[at] is some(height) and levels[at] is some(level) { height - level } else { none }
+  })
+}
+
 pub type Sea {
   pub readonly record: Record,
   pub readonly mean_level: List<Int?>,
@@ -26,11 +37,13 @@ pub type Sea {
     }
   }
   claim waves.are_in_order(@waves)
-  claim every wave in @waves { waves.is_complete(@surface, wave.start, wave.end) }
+  claim every wave in @waves {
+    waves.is_complete(steadied_surface_of(@record), wave.start, wave.end)
+  }
   claim every wave in @waves {
     waves.is_range_of(@surface[wave.start..wave.end], wave.height)
   }
-  claim waves.leave_none_out(@waves, @surface)
+  claim waves.leave_none_out(@waves, steadied_surface_of(@record))
 
 pub fn Sea.new(take record: Record) -> Sea {
   claim result.record == old record

@@ -1,3 +1,6 @@
+import math { tau }
+import random
+
 test "waves are found on top of any level, and summed up as a forecast would" {
   var readings: List<Int?> = [4000, 3900, 4100, 3900]
   for half in [100, 500, 200, 700, 300, 400] {
@@ -26,4 +29,28 @@ test "the mean level draws on no reading more than three minutes away, at any ra
   levels = Sea(Record { readings, interval }).mean_level
   expect levels.find_where(level => level != 0) == 1000 - reach
   expect levels.find_last_where(level => level != 0) == 1000 + reach
+}
+
+type Rate = Int where 4 <= it <= 50
+type Height = Int where 700 <= it <= 3000
+type Heights = List<Height> where 1 <= it.size <= 6
+
+test "3 cm of noise neither splits a wave nor shaves it, from 4 readings a second up" (
+  per_second: Rate,
+  heights: Heights,
+  seed: u32,
+) {
+  var rng = random.new(seed)
+  ten_second_waves = ([1000] + heights + [1000]).map(height => {
+    List.filled_by(10 * per_second, at => {
+      swell = F64(height) / 2.0 * (tau * F64(at) / F64(10 * per_second)).sin()
+      2000 + swell.round().to_int_clamped() + rng.below(61) - 30
+    })
+  })
+
+  // The first and last are cut short, and each of the others is as high as its readings say.
+  all = ten_second_waves.flat_map(wave => wave.map(reading => some(reading)))
+  readings = all[3 * per_second..all.size - 3 * per_second]
+  expect Sea(Record { readings, interval: 1_000_000 / per_second }).waves.map(wave => wave.height)
+    == ten_second_waves[1..heights.size + 1].map(wave => (wave.max() else 0) - (wave.min() else 0))
 }
