@@ -14,21 +14,17 @@ It's written in Stet, whose pages are experimental, and has only been tried in C
 The rules and their proofs permit each of these, and each can mislead someone with a pasted record.
 The figures are for a limit of 1 m and 45 s to get clear.
 
-1. **Should noise at the mean level split a wave?** The brief counts every upward crossing, so a flicker
-   as the water falls cuts one big wave into two small ones. At 25 readings a second with 3 cm of noise,
-   180 waves of 1.5 m count as 95, and a sea with no lull that's long enough shows 18. At 4 a second, none
-   is lost. The alternative is to smooth the record, or to ignore a crossing within a few centimetres.
-2. **Should there be advice when most tries are unknown?** They're left out of the scores. If a gauge
+1. **Should there be advice when most tries are unknown?** They're left out of the scores. If a gauge
    loses the crest of every big wave, the page says that no wave is over the limit, and that just going is
    clear 100% of the time, though 211 of 360 tries are unknown. A gap every 50 s turns a day of 40% into
    one to stay ashore. The alternative is to withhold the advice, or to give the unknown share in it.
-3. **How few launches can make a habit the best?** One that seldom goes is passed over for giving up, but
+2. **How few launches can make a habit the best?** One that seldom goes is passed over for giving up, but
    giving up takes ten unbroken minutes. In a record that has none, a habit can win with 3 launches out of
    360 tries, over one with 290. The alternative is to ask for some share of the launches of just going.
-4. **How soon is a gauge stuck?** It takes 30 s of the very same reading. One that sticks for 29 s during
+3. **How soon is a gauge stuck?** It takes 30 s of the very same reading. One that sticks for 29 s during
    a set joins the lulls on each side, and one whose last digit flickers is never caught. A shorter time
    would catch more, but would also blank calm water on a coarse gauge.
-5. **May the tide be measured with hindsight?** A habit sees no later wave, but the mean level draws on
+4. **May the tide be measured with hindsight?** A habit sees no later wave, but the mean level draws on
    the next three minutes. If a simulated record is cut off just after she goes, about 6% of the counting
    habit's decisions change. The alternative is a level from earlier readings alone, which lags the tide.
 
@@ -72,13 +68,19 @@ slip a dozen times and never keep step for a dozen readings, or if a dozen of th
 `stet prove` proves these for every record and setting. They're in site/src/rules. A proof covers the
 calls that return, so that nothing panics is only tested.
 
-- **Each complete wave runs from one upward crossing of the mean level to the next, and is counted
-  once.** None is left out, none overlaps another, and none has a missing reading. Its height is its
-  highest reading less its lowest, once the tide is gone. (waves.stet, sea.stet)
-  - The mean level is the mean of the readings within 90 seconds on each side, to the nearest
-    millimetre, averaged again in the same way. Missing readings are left out, and never drag a mean
-    outside those that are there. (tide.stet, sea.stet)
-  - *The proof stops* at that formula. How well it follows a real tide is only tested.
+- **Each complete wave runs from one upward crossing of the mean level by the steadied water to the next,
+  and is counted once.** None is left out, none overlaps another, and none has a missing reading. Its
+  height is its highest reading less its lowest, once the tide is gone, so no crest is shaved.
+  (waves.stet, sea.stet)
+  - The steadied water is the mean of the readings within a quarter of a second on each side, itself
+    included, to the nearest millimetre. Missing readings are left out, and stay missing. Under 4 readings
+    a second, it's just the readings. (sea.stet)
+  - The mean level is the mean of the readings within 90 seconds on each side, as they were read, to the
+    nearest millimetre, averaged again in the same way. Missing readings are left out, and never drag a
+    mean outside those that are there. (tide.stet, sea.stet)
+  - *The proof stops* at those formulas. How well the level follows a real tide is only tested. So is that
+    3 cm of noise splits no ten-second wave of 0.7 m or more, from 4 readings a second up. **Stronger or
+    slower noise can still split a wave, and noise adds to heights.**
 - **A lull contains no wave above the limit and no missing data.** Every wave is in exactly one set or
   lull, each of those is as long as it can be, and taking the tide away never fills a gap. (spells.stet,
   tide.stet)
@@ -97,8 +99,8 @@ calls that return, so that nothing panics is only tested.
 - **A habit decides using only waves that have already passed.** If two seas have the same waves up to
   some moment, and a habit has gone by then in one, it went at the same time in the other. Each habit
   follows its own rule, and goes at the first moment that the rule allows. (habits.stet)
-  - The level from which those waves were measured does draw on later readings, but no reading more than
-    three minutes ahead can change a decision. (foresight.stet)
+  - The mean level may draw on the next three minutes, and the steadied water on the next quarter of a
+    second. No reading more than three minutes ahead can change a decision. (foresight.stet)
   - *That bound starts* from the finished record. In pasted text, it takes up to 30 seconds more to tell
     that a reading was stuck, and the rate is found from all of the times.
 - **A launch** is called caught exactly when it meets a wave above the limit, and the first such wave is
@@ -125,7 +127,7 @@ or sum that the compiler couldn't prove safe.
 
 - A big wave is one above the manageable height, and one of exactly that height is manageable. A set
   is any unbroken run of big waves, even just one.
-- Every crossing counts, so a ripple at the mean level is a wave of its own.
+- Every crossing by the steadied water counts, so a ripple that outlasts the steadying is a wave of its own.
 - A wave counts against a launch if she's out for any part of it, and she's taken to be at the gauge
   throughout.
 - The incomplete waves at each end of the record and beside a gap are treated as missing data. A

@@ -48,7 +48,7 @@ test "a flicker at the mean level doesn't cut the big waves into small ones" {
   set_time_limit(2m)
   tab = open_gauge(25, time => flickering(time))
   expect lede(tab, "sets").starts_with("18 of 59 waves are over your limit, in 6 sets.")
-  expect tab.texts(css(".set-table tbody tr:first-child td:last-child")) == ["1.56 m"]
+  expect tab.texts(css("[aria-labelledby=sets-title] tbody td"))[3] == "1.56 m"
   expect lede(tab, "lulls").starts_with("6 of 6 last the 45 s")
   expect lede(tab, "habits")
     == "“Go after a set” does best here, with 100% of launches clear, against 28% for just going."

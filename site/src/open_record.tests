@@ -93,8 +93,9 @@ test "the last text is there to correct, or to clear for another" {
 
 // Ten minutes of ten-second waves about a level of 2 m. In every 100 seconds, seven are 0.5 m high
 // and then three are 1.5 m. `line` writes a reading, given its milliseconds and centimetres.
+// The steadied water only ends the last wave at the reading after 600 s.
 fn ten_minutes(per_second: Int, line: fn(Int, Int) -> Text) -> List<Text> {
-  List.filled_by(600 * per_second + 1, at => {
+  List.filled_by(600 * per_second + 2, at => {
     second = at / per_second
     half = if second % 100 < 70 { 25 } else { 75 }
     line(at * 1000 / per_second, if second % 10 < 5 { 200 + half } else { 200 - half })
@@ -121,10 +122,10 @@ fn expect_figures(tab: BrowserTab, gaps: Str, waves: Str, lulls: Str) {
 test "four readings a second open with their times in tenths, however many lines there are" {
   set_time_limit(2m)
   lines = ten_minutes(4, rounded_to_tenths)
-  for count in [2401, 2400, 2399, 2398] {
+  for count in [2402, 2401, 2400, 2399, 2398] {
     tab = open_tab("/")
     paste(tab, lines[..count].join("\n"))
-    waves = if count == 2401 { "18 of 59" } else { "17 of 58" }
+    waves = if count == 2402 { "18 of 59" } else { "17 of 58" }
     expect_figures(tab, gaps: "no gaps", waves: waves, lulls: "6 of 6")
   }
 }

@@ -1,8 +1,8 @@
 // How far ahead a habit's decision can be swayed from. It sees no later wave, but the mean level
-// from which the earlier ones are measured draws on later readings.
+// from which the earlier ones are measured draws on later readings, and so does the steadied water.
 import ./habits { Watcher }
 import ./record { micros_per_second }
-import ./sea { Sea }
+import ./sea { Sea, steadied_surface_of }
 import ./tide
 import ./waves
 
@@ -43,6 +43,12 @@ pub spec fn begin_alike(one: [Int?], other: [Int?], count: Int) -> Bool {
   count <= one.size and count <= other.size and every at in 0..count { one[at] == other[at] }
 }
 
+// Up to `now`, the two have the same water, both as it was read and once it's steadied.
+spec fn look_alike(one: Sea, other: Sea, now: Int) -> Bool {
+  begin_alike(one.surface, other.surface, now + 1)
+    and begin_alike(steadied_surface_of(one.record), steadied_surface_of(other.record), now + 1)
+}
+
 // How many of the waves have ended by `now`.
 spec fn passed_by(all: [waves.Wave], now: Int) -> Int {
   require waves.are_in_order(all)
@@ -64,7 +70,7 @@ proof fn surfaces_agree(one: Sea, other: Sea, shared: Int, now: Int) {
   require begin_alike(one.record.readings, other.record.readings, shared)
   require (shared - now) * one.record.interval > 3 * 60 * micros_per_second
 
-  claim begin_alike(one.surface, other.surface, now + 1)
+  claim look_alike(one, other, now)
 
   reach = 90 * micros_per_second / one.record.interval
   (readings, others) = (one.record.readings, other.record.readings)
@@ -77,11 +83,14 @@ proof fn surfaces_agree(one: Sea, other: Sea, shared: Int, now: Int) {
     shared - reach,
     reach,
   )
+
+  // The steadying starts from the readings, so its quarter of a second isn't added to that.
+  averages_agree(readings, others, shared, 2 * 250_000 / (2 * one.record.interval - 1))
 }
 
 // A wave that has ended by `now` in one sea is in the other too, at the same index.
 proof fn waves_agree(one: Sea, other: Sea, now: Int, index: Int) {
-  require begin_alike(one.surface, other.surface, now + 1)
+  require look_alike(one, other, now)
   require 0 <= index < one.waves.size and one.waves[index].end <= now
 
   claim index < other.waves.size and other.waves[index] == one.waves[index]
@@ -92,12 +101,12 @@ proof fn waves_agree(one: Sea, other: Sea, now: Int, index: Int) {
 }
 
 proof fn wave_is_shared(one: Sea, other: Sea, now: Int, index: Int) {
-  require begin_alike(one.surface, other.surface, now + 1)
+  require look_alike(one, other, now)
   require 0 <= index < one.waves.size and one.waves[index].end <= now
 
   claim other.waves.has(one.waves[index])
 
   wave = one.waves[index]
-  prove waves.is_complete(other.surface, wave.start, wave.end)
+  prove waves.is_complete(steadied_surface_of(other.record), wave.start, wave.end)
   prove one.surface[wave.start..wave.end] == other.surface[wave.start..wave.end]
 }

@@ -6,6 +6,9 @@ import ./waves { Wave }
 // The tide is averaged over this many seconds on each side of a reading, twice.
 const tide_reach = 90
 
+// The water is steadied over this many microseconds on each side of a reading.
+const steadying_reach = 250_000
+
 // What README.md means by the mean level: the mean of the 90 seconds on each side, taken twice.
 pub spec fn mean_level_of(record: Record) -> [Int?] {
   reach = 90_000_000 / record.interval
@@ -47,12 +50,22 @@ pub type Sea {
 
 pub fn Sea.new(take record: Record) -> Sea {
   claim result.record == old record
-  claim result.waves == waves.cut(result.surface)
+  claim result.waves == waves.cut(steadied_surface_of(result.record), result.surface)
   claim result.surface == tide.remove(result.record.readings, result.mean_level)
 
   mean_level = tide.mean_level(record.readings, record.readings_within(tide_reach))
   surface = tide.remove(record.readings, mean_level)
-  Sea { waves: waves.cut(surface), record, mean_level, surface }
+
+  // The half microsecond keeps the last reading in reach, if the interval was rounded up.
+  water = tide.moving_mean(record.readings, 2 * steadying_reach / (2 * record.interval - 1))
+  Sea { waves: waves.cut(tide.remove(water, mean_level), surface), record, mean_level, surface }
+}
+
+// Under four readings a second, no other reading is in reach.
+pub proof fn a_slow_gauge_is_not_steadied(sea: Sea) {
+  require sea.record.interval > 250_000
+
+  claim steadied_surface_of(sea.record) == sea.surface
 }
 
 pub fn Sea.size(self) -> Size { @record.readings.size }

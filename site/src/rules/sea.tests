@@ -54,3 +54,27 @@ test "3 cm of noise neither splits a wave nor shaves it, from 4 readings a secon
   expect Sea(Record { readings, interval: 1_000_000 / per_second }).waves.map(wave => wave.height)
     == ten_second_waves[1..heights.size + 1].map(wave => (wave.max() else 0) - (wave.min() else 0))
 }
+
+test "the water is steadied over a quarter of a second on each side, and no more" {
+  // Each case is an interval, and how many readings ahead of a spike the water should rise.
+  (interval, reach) = each(
+    (250_001, 0),
+    (250_000, 1),
+    (125_001, 1),
+    (125_000, 2),
+    (41_667, 6),
+    (40_000, 6),
+    (20_000, 12),
+  )
+
+  spike = List.filled(30, some(-100)) + [some(6000)] + List.filled(30, some(-100))
+  expect Sea(Record { readings: spike + spike, interval }).waves
+    == [Wave { start: 30 - reach, end: 91 - reach, height: 6100 }]
+}
+
+test "steadying doesn't fill a gap, even of one reading" {
+  wave = List.filled(30, some(500)) + List.filled(30, some(-500))
+  var readings = wave + wave + wave + wave + wave
+  readings[each(135, 165)] = none
+  expect Sea(Record { readings, interval: 40_000 }).waves.map(found => found.start) == [60, 180]
+}

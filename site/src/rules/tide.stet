@@ -69,7 +69,7 @@ pub spec fn has_same_gaps(a: [Int?], b: [Int?]) -> Bool {
 
 // The mean of the readings within `reach` of each one, to the nearest millimetre. Those that are
 // missing are left out of it.
-fn moving_mean(readings: [Int?], reach: Size) -> List<Int?> {
+pub fn moving_mean(readings: [Int?], reach: Size) -> List<Int?> {
   claim has_same_gaps(result, readings)
   claim result == averaged(readings, reach)
 

@@ -2,6 +2,7 @@
 //
 // A surface is a list of evenly spaced readings, in millimetres above the mean level, with none
 // where a reading is missing. All the rules count time in positions of that list.
+import ./tide
 
 // A wave covers the positions from `start` up to, but not including, `end`. Its height is measured
 // from its crest to its trough, in millimetres.
@@ -68,30 +69,36 @@ pub spec fn is_range_of(readings: [Int?], height: Int) -> Bool {
     and height == crest - trough
 }
 
-pub fn cut(surface: [Int?]) -> List<Wave> {
+// The crossings are those of the `steadied` water, so that noise makes fewer of its own. The
+// heights are from the `surface` as it was read, so that no crest is shaved.
+pub fn cut(steadied: [Int?], surface: [Int?]) -> List<Wave> {
+  proved require tide.has_same_gaps(steadied, surface)
+
   // Only complete waves are counted, none is left out, and none is counted twice.
-  claim every wave in result { is_complete(surface, wave.start, wave.end) }
-  claim leave_none_out(result, surface)
+  claim every wave in result { is_complete(steadied, wave.start, wave.end) }
+  claim leave_none_out(result, steadied)
   claim are_in_order(result)
   claim every wave in result { is_range_of(surface[wave.start..wave.end], wave.height) }
 
   var waves = List<Wave>()
   var last_crossing: Size? = none
-  for at, reading in surface {
-    invariant every wave in waves { is_complete(surface, wave.start, wave.end) and wave.end < at }
+  for at, reading in steadied {
+    invariant every wave in waves {
+      is_complete(steadied, wave.start, wave.end) and wave.end < at
+    }
 
     // `last_crossing` is the start of the wave that's under way, whenever there is one.
     invariant if last_crossing is some(start) {
-      is_under_way(surface, start, at) and every wave in waves { wave.end <= start }
+      is_under_way(steadied, start, at) and every wave in waves { wave.end <= start }
     }
 
     invariant every start in 0..at {
-      if is_under_way(surface, start, at) { last_crossing == start }
+      if is_under_way(steadied, start, at) { last_crossing == start }
     }
 
     invariant every end in 0..at {
       every start in 0..end {
-        if is_complete(surface, start, end) {
+        if is_complete(steadied, start, end) {
           any wave in waves { wave.start == start and wave.end == end }
         }
       }
@@ -99,7 +106,7 @@ pub fn cut(surface: [Int?]) -> List<Wave> {
 
     if reading is none {
       last_crossing = none
-    } else if rises_at(surface, at) {
+    } else if rises_at(steadied, at) {
       if last_crossing is some(start) {
         waves.push(Wave { start, end: at, height: range_of(surface[start..at]) })
       }
