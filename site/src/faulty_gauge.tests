@@ -30,6 +30,11 @@ fn open_gauge(per_second: Int, reading: fn(Int) -> Int?) -> BrowserTab {
 
 fn lede(tab: BrowserTab, panel: Str) -> Text { tab.texts(css("#{panel}-title + p")).join("") }
 
+fn in_row_of(tab: BrowserTab, habit: Str, selector: Str) -> Text {
+  row = tab.texts(css(".habit strong")).find(habit) else panic("every habit has a row")
+  tab.texts(css(".habit-table tbody tr:nth-child({row + 1}) {selector}")).join("")
+}
+
 test "a gauge with no fault shows the sets, the lulls and the habit that suits them" {
   tab = open_gauge(2, time => swell(time))
   expect lede(tab, "sets").starts_with("18 of 59 waves are over your limit, in 6 sets.")
@@ -52,4 +57,38 @@ test "a flicker at the mean level doesn't cut the big waves into small ones" {
   expect lede(tab, "lulls").starts_with("6 of 6 last the 45 s")
   expect lede(tab, "habits")
     == "“Go after a set” does best here, with 100% of launches clear, against 28% for just going."
+}
+
+// The gauge loses every height above 2.6 m, which is the crest of every big wave.
+fn without_crests(height: Int) -> Int? {
+  if height > 2600 { none } else { height }
+}
+
+test "there's no advice if the gauge loses every big crest" {
+  tab = open_gauge(2, time => without_crests(swell(time)))
+  expect lede(tab, "habits")
+    == "Too much is unknown to give advice. The record hides the end of 44 of 61 tries at just going."
+  expect in_row_of(tab, "Just go", ".rate small") == "17 of 17"
+  expect lede(tab, "sets") == "No recorded wave is over your limit, but the gaps may hide some."
+}
+
+test "if it loses the crests of just one set, the advice says how much is unknown" {
+  tab = open_gauge(2, time => {
+    without_crests(level_at(time, if 270_000 <= time < 300_000 { 1500 } else { 700 }))
+  })
+
+  expect lede(tab, "habits")
+    == "Waiting gains little here. Just going is clear 100% of the time (13 of 61 tries unknown)."
+  expect lede(tab, "sets") == "No recorded wave is over your limit, but the gaps may hide some."
+}
+
+test "one lost reading is still a gap, and each percentage then has its own unknown tries" {
+  set_time_limit(2m)
+  tab = open_gauge(25, time => if time == 133_000 { none } else { flickering(time) })
+  expect tab.has_text(css(".facts"), "with 1 gap and")
+  expect lede(tab, "sets").starts_with("18 of 58 waves are over your limit")
+  expect lede(tab, "lulls").starts_with("5 of 7 last the 45 s")
+  expect lede(tab, "habits")
+    == "“Go after a set” does best here, with 100% of launches clear (26 of 61 tries unknown), "
+      + "against 25% for just going (5 of 61 tries unknown)."
 }
