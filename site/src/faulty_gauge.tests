@@ -92,3 +92,30 @@ test "one lost reading is still a gap, and each percentage then has its own unkn
     == "“Go after a set” does best here, with 100% of launches clear (26 of 61 tries unknown), "
       + "against 25% for just going (5 of 61 tries unknown)."
 }
+
+test "wherever an outage falls, the advice owns up to the tries that the table calls unknown" {
+  set_time_limit(3m)
+  (from, seconds) = each((0, 0), (0, 5), (130, 1), (275, 20), (400, 60), (50, 150), (200, 390))
+  tab = open_gauge(2, time => if from <= time / 1000 < from + seconds { none } else { swell(time) })
+  for limit in ["1000", "1600"] {
+    tab.type("Manageable height", limit)
+    said = lede(tab, "habits")
+    unknown = in_row_of(tab, "Just go", "td:nth-child(5)").to_int() else panic("it's a number")
+    if unknown * 4 > 61 {
+      expect said.starts_with("Too much is unknown") and said.contains(" {unknown} of 61 tries")
+      expect not said.has('%') and not said.contains("best")
+    } else if seconds == 0 {
+      expect said.has('%') and not said.contains("unknown")
+    } else {
+      expect said.ends_with(" ({unknown} of 61 tries unknown).")
+      if said.starts_with("“") {
+        best = said.split_text("”").list()[0].replace("“", "")
+        expect said.contains(
+          "clear ({in_row_of(tab, best, "td:nth-child(5)")} of 61 tries unknown)"
+        )
+      }
+    }
+  }
+
+  expect lede(tab, "sets").contains("the gaps may hide some") == (seconds > 0)
+}

@@ -25,11 +25,20 @@ pub spec fn can_be_beaten(scores: [Score], percent: Int) -> Bool {
   }
 }
 
+// Just going has a score, and no more than a quarter of its tries are unknown.
+pub spec fn is_enough_known(scores: [Score]) -> Bool {
+  scores.first_where(score => score.habit == :just_go)?.tally is some(tally)
+    and 4 * tally.unknown <= tally.clear + tally.caught + tally.gave_up + tally.unknown
+}
+
 // It's none if there's too little data to compare the habits.
 pub fn advise(scores: [Score]) -> Advice? {
   claim (result is none)
     == (comparison.best(scores) is none
       or scores.first_where(score => score.habit == :just_go)?.tally.percent_clear() is none)
+
+  // The unknown tries may be the very ones that met a set.
+  claim if not is_enough_known(scores) { result is none }
 
   // Each figure belongs to the habit that it's given for.
   claim if result is some(advice) {
