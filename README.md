@@ -14,17 +14,13 @@ It's written in Stet, whose pages are experimental, and has only been tried in C
 The rules and their proofs permit each of these, and each can mislead someone with a pasted record.
 The figures are for a limit of 1 m and 45 s to get clear.
 
-1. **Should there be advice when most tries are unknown?** They're left out of the scores. If a gauge
-   loses the crest of every big wave, the page says that no wave is over the limit, and that just going is
-   clear 100% of the time, though 211 of 360 tries are unknown. A gap every 50 s turns a day of 40% into
-   one to stay ashore. The alternative is to withhold the advice, or to give the unknown share in it.
-2. **How few launches can make a habit the best?** One that seldom goes is passed over for giving up, but
+1. **How few launches can make a habit the best?** One that seldom goes is passed over for giving up, but
    giving up takes ten unbroken minutes. In a record that has none, a habit can win with 3 launches out of
    360 tries, over one with 290. The alternative is to ask for some share of the launches of just going.
-3. **How soon is a gauge stuck?** It takes 30 s of the very same reading. One that sticks for 29 s during
+2. **How soon is a gauge stuck?** It takes 30 s of the very same reading. One that sticks for 29 s during
    a set joins the lulls on each side, and one whose last digit flickers is never caught. A shorter time
    would catch more, but would also blank calm water on a coarse gauge.
-4. **May the tide be measured with hindsight?** A habit sees no later wave, but the mean level draws on
+3. **May the tide be measured with hindsight?** A habit sees no later wave, but the mean level draws on
    the next three minutes. If a simulated record is cut off just after she goes, about 6% of the counting
    habit's decisions change. The alternative is a level from earlier readings alone, which lags the tide.
 
@@ -114,6 +110,12 @@ calls that return, so that nothing panics is only tested.
   give up, and a tie goes to the shorter wait. It says to wait exactly when that beats just going, and to
   stay ashore exactly when it's 0%. If any habit that was passed over scores higher, one of them is
   named. (comparison.stet, advice.stet)
+  - **There's no advice, not even to stay ashore, exactly when more than a quarter of just going's tries
+    are unknown.** The page then says how many, and the table's figures stay. Tries that run off the
+    record's ends count too, so this can happen to a short record with no gap.
+  - Each percentage, and the count of unknown tries that goes with it, is that habit's own.
+  - *It's only tested* that the page gives that count beside each percentage in the advice whenever the
+    record has a gap, and that it then says that the gaps may hide some, if no wave is over the limit.
 
 **These are only tested, too:** the simulator, the rates, averages and histogram of the waves, sets and
 lulls, the game of practice, that the page gives the rules her settings, and all that's drawn or written

@@ -3,7 +3,7 @@ import fields
 import extra/data_table
 import ./habit_words { Fate }
 import ./marker
-import ./rules/advice
+import ./rules/advice { Figure }
 import ./rules/comparison { Score }
 import ./rules/habits { Habit }
 import ./session
@@ -65,19 +65,30 @@ pub view Habits() {
 }
 
 fn finding() -> Text {
-  given = advice.advise(session.scores)
-    else return "This record has too little unbroken data to compare them."
+  given = advice.advise(session.scores) else return too_much_unknown()
+  (best, rash) = (given.with_best, given.without_waiting)
   verdict = match given.course {
     :stay_ashore => "It's a day to stay on the beach. No habit can be counted on to get you clear."
     :just_go =>
-      "Waiting gains little here. Just going is clear {given.without_waiting}% of the time."
-    :wait =>
-      "“{habit_words.title(given.best)}” does best here, with {given.percent}% of launches clear, "
-        + "against {given.without_waiting}% for just going."
+      "Waiting gains little here. Just going is clear {rash.percent}% of the time{caveat(rash)}."
+    :wait => "“{habit_words.title(given.best)}” does best here, with {best.percent}% of launches "
+      + "clear{caveat(best)}, against {rash.percent}% for just going{caveat(rash)}."
   }
 
   shy = given.shy else return verdict
   "{verdict} “{habit_words.title(shy)}” scores higher, but gives up at least half the time."
+}
+
+fn too_much_unknown() -> Text {
+  rash = advice.just_going(session.scores) else panic("every habit has a score")
+  "Too much is unknown to give advice. The record hides the end of "
+    + "{rash.unknown.with_commas()} of {rash.tries().with_noun("try", "tries")} at just going."
+}
+
+// A gauge may lose just the biggest waves, so with any gap a percentage can't stand alone.
+fn caveat(figure: Figure) -> Text {
+  if not session.has_gaps { return "" }
+  " ({figure.unknown.with_commas()} of {figure.tries.with_noun("try", "tries")} unknown)"
 }
 
 const columns = [

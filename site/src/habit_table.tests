@@ -33,7 +33,8 @@ test "each habit is scored, and the best is named" {
   expect cells(tab, "td:nth-child(4)") == ["0", "0", "0", "0", "0"]
   expect cells(tab, "td:nth-child(5)") == ["18", "18", "18", "7", "20"]
   expect lede(tab)
-    == "“Wait for a flat one” does best here, with 66% of launches clear, against 34% for just going."
+    == "“Wait for a flat one” does best here, with 66% of launches clear (18 of 30 tries unknown), "
+      + "against 34% for just going (7 of 30 tries unknown)."
   whole = tab.bounding_boxes(css(".meter"))[0].width
   expect (tab.bounding_boxes(css(".fill"))[0].width / whole).is_near(0.66, 0.01)
 }
@@ -81,7 +82,8 @@ test "a hopeless day and a record that's too short are each called what they are
   expect lede(tab).starts_with("It's a day to stay on the beach.")
   short = open_with([60, 60, 60])
   short.type("Manageable height", "1000")
-  expect lede(short) == "This record has too little unbroken data to compare them."
+  expect lede(short)
+    == "Too much is unknown to give advice. The record hides the end of 3 of 3 tries at just going."
 }
 
 test "a habit that scores well by seldom going isn't called the best" {

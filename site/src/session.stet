@@ -41,6 +41,7 @@ pub var own_record: OwnRecord? = none
 // The time needed to get clear, in readings.
 pub live need = @sea.record.readings_in(@seconds)
 pub live spells = survey.survey(@sea.waves, @limit, @need)
+pub live has_gaps = @sea.record.gap_count() > 0
 pub live significant_height = @sea.significant_height() else 0
 
 // How many small waves the counting habit waits for.

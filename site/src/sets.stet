@@ -28,7 +28,14 @@ pub view Sets() {
 
 fn summary() -> Text {
   found = session.spells
-  spacing = found.set_spacing() else return "There are none, since no wave is over your limit."
+  spacing = found.set_spacing() else {
+    if session.has_gaps {
+      return "No recorded wave is over your limit, but the gaps may hide some."
+    }
+
+    return "There are none, since no wave is over your limit."
+  }
+
   big = found.big_wave_count()
   "{big.with_commas()} of {session.sea.waves.size.with_noun("wave", "waves")} "
     + "{if big == 1 { "is" } else { "are" }} over your limit, in {found.sets.size.with_noun("set", "sets")}. "

@@ -31,5 +31,9 @@ test "choosing a set puts the marker at its start" {
 test "a sea that's all manageable has no sets" {
   tab = open_with(lesson)
   tab.type("Manageable height", "1800")
-  expect lede(tab) == "There are none, since no wave is over your limit." and rows(tab) == []
+  expect lede(tab) == "No recorded wave is over your limit, but the gaps may hide some."
+  expect rows(tab) == []
+  unbroken = open_with(List.filled(10, 60))
+  expect lede(unbroken) == "There are none, since no wave is over your limit."
+  expect rows(unbroken) == []
 }

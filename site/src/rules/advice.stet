@@ -1,16 +1,31 @@
 // What the page advises, once the habits have been scored.
 import ./comparison { Score, goes_more_often_than_not }
-import ./habits { Habit }
+import ./habits { Count, Habit }
+import ./sea { Sea }
+import ./trial { Tally, Timing }
 
 pub type Course = stay_ashore | just_go | wait
 
-// `percent` is how often the `best` habit gets clear, and `without_waiting` how often just going
-// does. `shy` is a habit that scores higher still, but was passed over.
-pub data Advice { course: Course, best: Habit, percent: Int, without_waiting: Int, shy: Habit? }
+// How often a habit gets clear, and how many of its tries that leaves out as unknown.
+pub data Figure { percent: Int, unknown: Int, tries: Int }
 
-pub spec fn has_scored(scores: [Score], habit: Habit, percent: Int) -> Bool {
+// `with_best` is how the `best` habit does, and `without_waiting` how just going does. `shy` is a
+// habit that scores higher still, but was passed over.
+pub data Advice {
+  course: Course,
+  best: Habit,
+  with_best: Figure,
+  without_waiting: Figure,
+  shy: Habit?,
+}
+
+pub spec fn has_scored(scores: [Score], habit: Habit, figure: Figure) -> Bool {
   any score in scores {
-    score.habit == habit and score.tally.percent_clear() == percent
+    tally = score.tally
+    score.habit == habit
+      and tally.percent_clear() == figure.percent
+      and tally.unknown == figure.unknown
+      and tally.clear + tally.caught + tally.gave_up + tally.unknown == figure.tries
   }
 }
 
@@ -31,10 +46,11 @@ pub spec fn is_enough_known(scores: [Score]) -> Bool {
     and 4 * tally.unknown <= tally.clear + tally.caught + tally.gave_up + tally.unknown
 }
 
-// It's none if there's too little data to compare the habits.
+// It's none if too much is unknown.
 pub fn advise(scores: [Score]) -> Advice? {
   claim (result is none)
-    == (comparison.best(scores) is none
+    == (not is_enough_known(scores)
+      or comparison.best(scores) is none
       or scores.first_where(score => score.habit == :just_go)?.tally.percent_clear() is none)
 
   // The unknown tries may be the very ones that met a set.
@@ -43,41 +59,61 @@ pub fn advise(scores: [Score]) -> Advice? {
   // Each figure belongs to the habit that it's given for.
   claim if result is some(advice) {
     comparison.best(scores)?.habit == advice.best
-      and has_scored(scores, advice.best, advice.percent)
+      and has_scored(scores, advice.best, advice.with_best)
       and has_scored(scores, :just_go, advice.without_waiting)
-      and not can_be_beaten(scores, advice.percent)
+      and not can_be_beaten(scores, advice.with_best.percent)
   }
 
   // She's never sent out on a hopeless day, and is told to wait exactly when that does better.
   claim if result is some(advice) {
     (advice.course == :stay_ashore) == (not can_be_beaten(scores, 0))
-      and (advice.course == :wait) == can_be_beaten(scores, advice.without_waiting)
+      and (advice.course == :wait) == can_be_beaten(scores, advice.without_waiting.percent)
   }
 
   // A higher score in the table never goes unexplained, and the reason that's given is true.
   claim if result is some(advice) {
     match advice.shy {
-      none => every score in scores { not beats(score, advice.percent) }
+      none => every score in scores { not beats(score, advice.with_best.percent) }
       some(habit) => any score in scores {
         score.habit == habit
-          and beats(score, advice.percent)
+          and beats(score, advice.with_best.percent)
           and score.tally.gave_up >= score.tally.clear + score.tally.caught
       }
     }
   }
 
+  rash = try just_going(scores)
+  if rash.unknown * 4 > rash.tries() { return none }
+  without_waiting = try figure_of(rash)
   best = try comparison.best(scores)
-  percent = best.tally.percent_clear() else panic("the best habit has launches")
-  rash = try scores.first_where(score => score.habit == :just_go)
-  without_waiting = try rash.tally.percent_clear()
-  course: Course = if percent == 0 {
+  with_best = figure_of(best.tally) else panic("the best habit has launches")
+  course: Course = if with_best.percent == 0 {
     :stay_ashore
-  } else if percent <= without_waiting {
+  } else if with_best.percent <= without_waiting.percent {
     :just_go
   } else {
     :wait
   }
 
-  shy = scores.first_where(score => (score.tally.percent_clear() else 0) > percent)
-  Advice { course, best: best.habit, percent, without_waiting, shy: shy?.habit }
+  shy = scores.first_where(score => (score.tally.percent_clear() else 0) > with_best.percent)
+  Advice { course, best: best.habit, with_best, without_waiting, shy: shy?.habit }
+}
+
+pub fn just_going(scores: [Score]) -> Tally? {
+  scores.first_where(score => score.habit == :just_go)?.tally
+}
+
+fn figure_of(tally: Tally) -> Figure? {
+  Figure { percent: try tally.percent_clear(), unknown: tally.unknown, tries: tally.tries() }
+}
+
+// In a real record there's no other cause for giving no advice, so the page's reason is true.
+pub proof fn only_the_unknown_withholds_advice(sea: Sea, limit: Int, count: Count, timing: Timing) {
+  require sea.size() > 0
+
+  claim if comparison.compare(sea, limit, count, timing) returns scores {
+    just_going(scores) is some(rash)
+      and rash.tries() == comparison.arrivals(sea).size
+      and (advise(scores) is none) == (4 * rash.unknown > rash.tries())
+  }
 }

@@ -1,14 +1,19 @@
 import ./trial { Tally }
 
-fn scored(habit: Habit, clear: Size, caught: Size, gave_up: Size = 0) -> Score {
-  Score { habit, tally: Tally { clear, caught, gave_up } }
+fn scored(habit: Habit, clear: Size, caught: Size, gave_up: Size = 0, unknown: Size = 0) -> Score {
+  Score { habit, tally: Tally { clear, caught, gave_up, unknown } }
 }
 
 test "waiting is only advised if it gains a whole point" {
   rash = scored(:just_go, 500, 500)
   expect advise([rash, scored(:after_set, 509, 491)])?.course == :just_go
-  expect advise([rash, scored(:after_set, 510, 490)])
-    == Advice { course: :wait, best: :after_set, percent: 51, without_waiting: 50, shy: none }
+  expect advise([rash, scored(:after_set, 510, 490)]) == Advice {
+    course: :wait,
+    best: :after_set,
+    with_best: Figure { percent: 51, unknown: 0, tries: 1000 },
+    without_waiting: Figure { percent: 50, unknown: 0, tries: 1000 },
+    shy: none,
+  }
 }
 
 test "a habit that gives up half the time doesn't save a hopeless day" {
@@ -16,8 +21,8 @@ test "a habit that gives up half the time doesn't save a hopeless day" {
   expect advise([rash, scored(:flat_one, 5, 0, gave_up: 5)]) == Advice {
     course: :stay_ashore,
     best: :just_go,
-    percent: 0,
-    without_waiting: 0,
+    with_best: Figure { percent: 0, unknown: 0, tries: 1000 },
+    without_waiting: Figure { percent: 0, unknown: 0, tries: 1000 },
     shy: :flat_one,
   }
 
@@ -27,4 +32,10 @@ test "a habit that gives up half the time doesn't save a hopeless day" {
 test "there's no advice without a figure for just going" {
   expect advise([]) is none
   expect advise([scored(:just_go, 0, 0), scored(:after_set, 1, 0)]) is none
+}
+
+test "a quarter of just going's tries may be unknown, and one more stops any advice" {
+  (clear, waiting) = (each(0, 45), scored(:after_set, each(0, 30), 30))
+  expect advise([scored(:just_go, clear, 45 - clear, unknown: 15), waiting]) is not none
+  expect advise([scored(:just_go, clear, 45 - clear, unknown: 16), waiting]) is none
 }

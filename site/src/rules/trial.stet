@@ -55,6 +55,8 @@ pub data Tally {
 
 pub fn Tally.launches(self) -> Int { @clear + @caught }
 
+pub fn Tally.tries(self) -> Int { @clear + @caught + @gave_up + @unknown }
+
 // It rounds down, so 100% means that no launch was caught.
 pub fn Tally.percent_clear(self) -> Int? {
   spec known = @clear + @caught
@@ -94,6 +96,7 @@ pub fn tally(watcher: Watcher, all: [Wave], arrivals: [Size], timing: Timing) ->
   claim result.unknown
     == arrivals.count(at => attempt(watcher, all, at, timing).outcome == :unknown)
   claim result.waited == arrivals.sum(at => counted_wait(attempt(watcher, all, at, timing), at))
+  claim if watcher.habit == :just_go { result.gave_up == 0 }
 
   var sums = Tally {}
   for done, arrival in arrivals {
