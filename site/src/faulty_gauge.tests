@@ -119,3 +119,17 @@ test "wherever an outage falls, the advice owns up to the tries that the table c
 
   expect lede(tab, "sets").contains("the gaps may hide some") == (seconds > 0)
 }
+
+test "a habit isn't named best on a handful of launches" {
+  tab = open_gauge(2, time => if 90_000 <= time < 100_000 {
+    level_at(time, 400)
+  } else {
+    swell(time)
+  })
+
+  tab.type("Time to get clear", "65")
+  expect lede(tab, "habits")
+    == "“Go after a set” does best here, with 14% of launches clear, against 10% for just going. "
+      + "“Wait for a flat one” scores higher, but on too few launches."
+  expect in_row_of(tab, "Wait for a flat one", ".rate small") == "8 of 8"
+}
