@@ -56,6 +56,15 @@ pub fn advise(scores: [Score]) -> Advice? {
   // The unknown tries may be the very ones that met a set.
   claim if not is_enough_known(scores) { result is none }
 
+  // No habit is named on launches from fewer than a quarter of its tries.
+  claim if result is some(advice) {
+    any score in scores {
+      score.habit == advice.best
+        and score.tally.percent_clear() == advice.with_best.percent
+        and 4 * (score.tally.clear + score.tally.caught) >= advice.with_best.tries
+    }
+  }
+
   // Each figure belongs to the habit that it's given for.
   claim if result is some(advice) {
     comparison.best(scores)?.habit == advice.best
