@@ -14,13 +14,10 @@ It's written in Stet, whose pages are experimental, and has only been tried in C
 The rules and their proofs permit each of these, and each can mislead someone with a pasted record.
 The figures are for a limit of 1 m and 45 s to get clear.
 
-1. **How few launches can make a habit the best?** One that seldom goes is passed over for giving up, but
-   giving up takes ten unbroken minutes. In a record that has none, a habit can win with 3 launches out of
-   360 tries, over one with 290. The alternative is to ask for some share of the launches of just going.
-2. **How soon is a gauge stuck?** It takes 30 s of the very same reading. One that sticks for 29 s during
+1. **How soon is a gauge stuck?** It takes 30 s of the very same reading. One that sticks for 29 s during
    a set joins the lulls on each side, and one whose last digit flickers is never caught. A shorter time
    would catch more, but would also blank calm water on a coarse gauge.
-3. **May the tide be measured with hindsight?** A habit sees no later wave, but the mean level draws on
+2. **May the tide be measured with hindsight?** A habit sees no later wave, but the mean level draws on
    the next three minutes. If a simulated record is cut off just after she goes, about 6% of the counting
    habit's decisions change. The alternative is a level from earlier readings alone, which lags the tide.
 
@@ -107,9 +104,10 @@ calls that return, so that nothing panics is only tested.
   end. Each count is of just the tries that ended that way. The percentage and the average wait are out of
   the launches whose end is known, and 100% means that none was caught. (trial.stet, comparison.stet)
 - **The advice** names the habit with the highest whole percentage, of those that go more often than they
-  give up, and a tie goes to the shorter wait. It says to wait exactly when that beats just going, and to
-  stay ashore exactly when it's 0%. If any habit that was passed over scores higher, one of them is
-  named. (comparison.stet, advice.stet)
+  give up, and whose launches with a known end are at least a quarter of their tries. A tie goes to the
+  shorter wait. It says to wait exactly when that beats just going, and to stay ashore exactly when it's
+  0%. If any habit that was passed over scores higher, one of them is named, with the true reason. If both
+  reasons hold, that's giving up. (comparison.stet, advice.stet)
   - **There's no advice, not even to stay ashore, exactly when more than a quarter of just going's tries
     are unknown.** The page then says how many, and the table's figures stay. Tries that run off the
     record's ends count too, so this can happen to a short record with no gap.

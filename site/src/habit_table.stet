@@ -75,8 +75,13 @@ fn finding() -> Text {
       + "clear{caveat(best)}, against {rash.percent}% for just going{caveat(rash)}."
   }
 
-  shy = given.shy else return verdict
-  "{verdict} “{habit_words.title(shy)}” scores higher, but gives up at least half the time."
+  (shy, flaw) = given.shy else return verdict
+  reason = match flaw {
+    :gives_up => "gives up at least half the time"
+    :too_few_launches => "on too few launches"
+  }
+
+  "{verdict} “{habit_words.title(shy)}” scores higher, but {reason}."
 }
 
 fn too_much_unknown() -> Text {

@@ -1,5 +1,5 @@
 // What the page advises, once the habits have been scored.
-import ./comparison { Score, goes_more_often_than_not }
+import ./comparison { Flaw, Score, can_be_counted_on }
 import ./habits { Count, Habit }
 import ./sea { Sea }
 import ./trial { Tally, Timing }
@@ -10,13 +10,13 @@ pub type Course = stay_ashore | just_go | wait
 pub data Figure { percent: Int, unknown: Int, tries: Int }
 
 // `with_best` is how the `best` habit does, and `without_waiting` how just going does. `shy` is a
-// habit that scores higher still, but was passed over.
+// habit that scores higher still, but was passed over, and why.
 pub data Advice {
   course: Course,
   best: Habit,
   with_best: Figure,
   without_waiting: Figure,
-  shy: Habit?,
+  shy: (Habit, Flaw)?,
 }
 
 pub spec fn has_scored(scores: [Score], habit: Habit, figure: Figure) -> Bool {
@@ -35,9 +35,7 @@ pub spec fn beats(score: Score, percent: Int) -> Bool {
 
 // Some habit that can be counted on to go does better than this.
 pub spec fn can_be_beaten(scores: [Score], percent: Int) -> Bool {
-  any score in scores {
-    goes_more_often_than_not(score.tally) and beats(score, percent)
-  }
+  any score in scores { can_be_counted_on(score.tally) and beats(score, percent) }
 }
 
 // Just going has a score, and no more than a quarter of its tries are unknown.
@@ -83,10 +81,13 @@ pub fn advise(scores: [Score]) -> Advice? {
   claim if result is some(advice) {
     match advice.shy {
       none => every score in scores { not beats(score, advice.with_best.percent) }
-      some(habit) => any score in scores {
-        score.habit == habit
-          and beats(score, advice.with_best.percent)
-          and score.tally.gave_up >= score.tally.clear + score.tally.caught
+      some((habit, flaw)) => any score in scores {
+        launches = score.tally.clear + score.tally.caught
+        score.habit == habit and beats(score, advice.with_best.percent) and match flaw {
+          :gives_up => score.tally.gave_up >= launches
+          :too_few_launches => score.tally.gave_up < launches
+            and 4 * launches < launches + score.tally.gave_up + score.tally.unknown
+        }
       }
     }
   }
@@ -104,8 +105,10 @@ pub fn advise(scores: [Score]) -> Advice? {
     :wait
   }
 
-  shy = scores.first_where(score => (score.tally.percent_clear() else 0) > with_best.percent)
-  Advice { course, best: best.habit, with_best, without_waiting, shy: shy?.habit }
+  shy = scores
+    .first_where(score => (score.tally.percent_clear() else 0) > with_best.percent)
+    .map(score => (score.habit, comparison.flaw_of(score.tally) else panic("it was passed over")))
+  Advice { course, best: best.habit, with_best, without_waiting, shy }
 }
 
 pub fn just_going(scores: [Score]) -> Tally? {

@@ -23,7 +23,7 @@ test "a habit that gives up half the time doesn't save a hopeless day" {
     best: :just_go,
     with_best: Figure { percent: 0, unknown: 0, tries: 1000 },
     without_waiting: Figure { percent: 0, unknown: 0, tries: 1000 },
-    shy: :flat_one,
+    shy: (:flat_one, :gives_up),
   }
 
   expect advise([rash, scored(:flat_one, 5, 0, gave_up: 4)])?.course == :wait
@@ -38,4 +38,13 @@ test "a quarter of just going's tries may be unknown, and one more stops any adv
   (clear, waiting) = (each(0, 45), scored(:after_set, each(0, 30), 30))
   expect advise([scored(:just_go, clear, 45 - clear, unknown: 15), waiting]) is not none
   expect advise([scored(:just_go, clear, 45 - clear, unknown: 16), waiting]) is none
+}
+
+test "a habit needs launches from a quarter of its tries, and giving up is the first reason" {
+  rash = scored(:just_go, 30, 30)
+  expect advise([rash, scored(:flat_one, 15, 0, unknown: 45)])?.best == :flat_one
+  expect advise([rash, scored(:flat_one, 14, 0, gave_up: 13, unknown: 33)])?.shy
+    == (:flat_one, :too_few_launches)
+  expect advise([rash, scored(:flat_one, 14, 0, gave_up: 14, unknown: 32)])?.shy
+    == (:flat_one, :gives_up)
 }

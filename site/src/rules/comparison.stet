@@ -51,8 +51,22 @@ pub fn compare(sea: Sea, limit: Int, count: Count, allowed: Timing) -> List<Scor
   })
 }
 
-pub spec fn goes_more_often_than_not(tally: Tally) -> Bool {
-  tally.clear + tally.caught > tally.gave_up
+// It goes more often than it gives up, and on at least a quarter of its tries.
+pub spec fn can_be_counted_on(tally: Tally) -> Bool {
+  launches = tally.clear + tally.caught
+  launches > tally.gave_up and 4 * launches >= launches + tally.gave_up + tally.unknown
+}
+
+pub type Flaw = gives_up | too_few_launches
+
+// Why a habit can't be the best, however well it scores. If both reasons hold, it's giving up.
+pub fn flaw_of(tally: Tally) -> Flaw? {
+  claim (result is none) == can_be_counted_on(tally)
+  claim (result == :gives_up) == (tally.gave_up >= tally.clear + tally.caught)
+
+  if tally.launches() <= tally.gave_up { return :gives_up }
+  if tally.launches() * 4 < tally.tries() { return :too_few_launches }
+  none
 }
 
 // It goes by the rounded figures, since those are what the page shows.
@@ -64,21 +78,20 @@ pub spec fn is_as_good(one: Tally, other: Tally) -> Bool {
     and (percent > other_percent or (percent == other_percent and wait <= other_wait))
 }
 
-// The habit whose launches are most often clear. One that gives up more often than it goes is
-// passed over, since a few lucky launches would otherwise win. They still can if the record is too
-// broken for anyone to give up. A tie goes to the shorter wait.
+// The habit whose launches are most often clear. One with a flaw is passed over, since a few lucky
+// launches would otherwise win. A tie goes to the shorter wait.
 pub fn best(scores: [Score]) -> Score? {
   claim if result is some(winner) {
-    scores.has(winner) and goes_more_often_than_not(winner.tally)
+    scores.has(winner) and can_be_counted_on(winner.tally)
   }
 
   claim every score in scores {
-    if goes_more_often_than_not(score.tally) {
+    if can_be_counted_on(score.tally) {
       result is some(winner) and is_as_good(winner.tally, score.tally)
     }
   }
 
   scores
-    .filter(score => score.tally.launches() > score.tally.gave_up)
+    .filter(score => flaw_of(score.tally) is none)
     .min_by(score => (-(score.tally.percent_clear() else 0), score.tally.mean_wait() else 0))
 }
