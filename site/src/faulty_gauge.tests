@@ -133,3 +133,21 @@ test "a habit isn't named best on a handful of launches" {
       + "“Wait for a flat one” scores higher, but on too few launches."
   expect in_row_of(tab, "Wait for a flat one", ".rate small") == "8 of 8"
 }
+
+// The gauge reads 2.1 m from 170.5 s, just as a set begins, up to and including this time.
+fn open_stuck_until(last: Int) -> BrowserTab {
+  open_gauge(2, time => if 170_500 <= time <= last { 2100 } else { swell(time) })
+}
+
+test "a gauge that sticks through a set doesn't join the lulls on each side" {
+  tab = open_stuck_until(199_000)
+  expect tab.has_text(css(".facts"), "with 1 gap and")
+  expect lede(tab, "sets").starts_with("15 of 56 waves are over your limit, in 5 sets.")
+  expect lede(tab, "lulls").contains(" of 6 last the 45 s")
+  expect lede(tab, "lulls").ends_with("The longest is 70 s.")
+}
+
+test "ten seconds of the very same reading are a gap, and one reading fewer isn't" {
+  expect open_stuck_until(180_000).has_text(css(".facts"), "with 1 gap and")
+  expect open_stuck_until(179_500).has_text(css(".facts"), "with no gaps and")
+}
