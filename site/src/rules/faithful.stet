@@ -4,14 +4,14 @@ import ./record { Record }
 import ./rows { Row }
 
 // The record ends at the last row that has a height. Up to there each row is in its place and the
-// record keeps their time, and then every stretch of 30 seconds with the very same reading is
+// record keeps their time, and then every stretch of 10 seconds with the very same reading is
 // blanked.
 pub spec fn is_record_of(record: Record, all: [Row]) -> Bool {
   all.find_last_where(row => row.height is :measured(_)) is some(last)
     and keeps_time(steps_of(all[..last + 1], record.interval), record.interval)
     and any placed: List<Int?> {
       is_laid_out(placed, all[..last + 1], record.interval)
-        and is_unstuck(record.readings, placed, 30_000_000.ceil_div(record.interval))
+        and is_unstuck(record.readings, placed, 10_000_000.ceil_div(record.interval))
     }
 }
 

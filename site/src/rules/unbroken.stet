@@ -44,7 +44,7 @@ pub proof fn a_lull_has_all_its_rows(all: [Row], sea: Sea, limit: Int, lull: Spe
   prove lull.start < lull.end < readings.size and readings[lull.end] is not none
   prove every placed: List<Int?> {
     if is_laid_out(placed, all[..last + 1], interval)
-        and faithful.is_unstuck(readings, placed, 30_000_000.ceil_div(interval)) {
+        and faithful.is_unstuck(readings, placed, 10_000_000.ceil_div(interval)) {
       any first in 0..all.size { is_lull_from(lull, sea.record, all, first) }
     }
   } by {
