@@ -14,10 +14,7 @@ It's written in Stet, whose pages are experimental, and has only been tried in C
 The rules and their proofs permit each of these, and each can mislead someone with a pasted record.
 The figures are for a limit of 1 m and 45 s to get clear.
 
-1. **How soon is a gauge stuck?** It takes 30 s of the very same reading. One that sticks for 29 s during
-   a set joins the lulls on each side, and one whose last digit flickers is never caught. A shorter time
-   would catch more, but would also blank calm water on a coarse gauge.
-2. **May the tide be measured with hindsight?** A habit sees no later wave, but the mean level draws on
+1. **May the tide be measured with hindsight?** A habit sees no later wave, but the mean level draws on
    the next three minutes. If a simulated record is cut off just after she goes, about 6% of the counting
    habit's decisions change. The alternative is a level from earlier readings alone, which lags the tide.
 
@@ -94,7 +91,7 @@ calls that return, so that nothing panics is only tested.
   follows its own rule, and goes at the first moment that the rule allows. (habits.stet)
   - The mean level may draw on the next three minutes, and the steadied water on the next quarter of a
     second. No reading more than three minutes ahead can change a decision. (foresight.stet)
-  - *That bound starts* from the finished record. In pasted text, it takes up to 30 seconds more to tell
+  - *That bound starts* from the finished record. In pasted text, it takes up to 10 seconds more to tell
     that a reading was stuck, and the rate is found from all of the times.
 - **A launch** is called caught exactly when it meets a wave above the limit, and the first such wave is
   the one that's blamed. It's clear exactly when it meets none and all of it is recorded. Any launch that
@@ -133,9 +130,11 @@ or sum that the compiler couldn't prove safe.
 - The incomplete waves at each end of the record and beside a gap are treated as missing data. A
   launch that runs into them is unknown, unless it also meets a big wave.
 - Missing data is a blank, a word such as NaN, a spreadsheet's error such as `#N/A` or `#####`, -999,
-  a height of 99 m (or 99 ft) or more, a jump in the times, or 30 seconds of the very same reading,
+  a height of 99 m (or 99 ft) or more, a jump in the times, or 10 seconds of the very same reading,
   which is taken for a stuck gauge. If that leaves nothing, and some height other than -999 was too
   large, the message says to check the unit.
+- **A shorter stick, or one whose last digit flickers, isn't caught.** Water so calm that a coarse gauge
+  reads the same for 10 seconds is taken for a gap.
 - A line that begins with `#` is a comment above the readings, or among readings that have times. Within
   a single column it's a missing reading, since nothing there shows whether it stands for one.
 - If two times in a row each have a zone, such as `-07:00`, a change in it isn't a jump. The page's

@@ -81,9 +81,7 @@ pub spec fn is_as_good(one: Tally, other: Tally) -> Bool {
 // The habit whose launches are most often clear. One with a flaw is passed over, since a few lucky
 // launches would otherwise win. A tie goes to the shorter wait.
 pub fn best(scores: [Score]) -> Score? {
-  claim if result is some(winner) {
-    scores.has(winner) and can_be_counted_on(winner.tally)
-  }
+  claim if result is some(winner) { scores.has(winner) and can_be_counted_on(winner.tally) }
 
   claim every score in scores {
     if can_be_counted_on(score.tally) {

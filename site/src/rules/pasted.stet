@@ -10,7 +10,7 @@ import ./timestamps { micros_per_day }
 pub const most_readings = 400_000
 
 // A gauge that gives the very same reading for this many seconds is stuck.
-const stuck_seconds = 30
+const stuck_seconds = 10
 
 pub type Problem =
   | empty

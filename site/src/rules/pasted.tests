@@ -42,10 +42,10 @@ test "a change of time zone neither hides a gap nor makes one" {
   }
 }
 
-test "a gauge that's stuck for 30 seconds isn't a calm sea" {
-  expect in_metres("1\n" + "2\n".repeat(119) + "1").gap_count() == 0
-  expect in_metres("1\n" + "2\n".repeat(120) + "1").readings.count(it => it is none) == 120
-  expect in_metres("1\n" + "2\n".repeat(120)).readings.count(it => it is none) == 120
+test "a gauge that's stuck for 10 seconds isn't a calm sea" {
+  expect in_metres("1\n" + "2\n".repeat(39) + "1").gap_count() == 0
+  expect in_metres("1\n" + "2\n".repeat(40) + "1").readings.count(it => it is none) == 40
+  expect in_metres("1\n" + "2\n".repeat(40)).readings.count(it => it is none) == 40
 }
 
 test "each mistake is explained" {
