@@ -9,15 +9,6 @@ It's written in Stet, whose pages are experimental, and has only been tried in C
     stet run --watch    # serves it at http://127.0.0.1:8080
     stet release        # writes the site to site/dist
 
-## Questions for the owner
-
-The rules and their proofs permit each of these, and each can mislead someone with a pasted record.
-The figures are for a limit of 1 m and 45 s to get clear.
-
-1. **May the tide be measured with hindsight?** A habit sees no later wave, but the mean level draws on
-   the next three minutes. If a simulated record is cut off just after she goes, about 6% of the counting
-   habit's decisions change. The alternative is a level from earlier readings alone, which lags the tide.
-
 ## Using it
 
 1. Choose one of four simulated mornings, or **Paste a record** of your own.
@@ -69,7 +60,7 @@ calls that return, so that nothing panics is only tested.
     nearest millimetre, averaged again in the same way. Missing readings are left out, and never drag a
     mean outside those that are there. (tide.stet, sea.stet)
   - *The proof stops* at those formulas. How well the level follows a real tide is only tested. So is that
-    3 cm of noise splits no ten-second wave of 0.7 m or more, from 4 readings a second up. **Stronger or
+    3 cm of noise splits no ten-second wave of 0.7 to 3 m, from 4 readings a second up. **Stronger or
     slower noise can still split a wave, and noise adds to heights.**
 - **A lull contains no wave above the limit and no missing data.** Every wave is in exactly one set or
   lull, each of those is as long as it can be, and taking the tide away never fills a gap. (spells.stet,
@@ -89,8 +80,8 @@ calls that return, so that nothing panics is only tested.
 - **A habit decides using only waves that have already passed.** If two seas have the same waves up to
   some moment, and a habit has gone by then in one, it went at the same time in the other. Each habit
   follows its own rule, and goes at the first moment that the rule allows. (habits.stet)
-  - The mean level may draw on the next three minutes, and the steadied water on the next quarter of a
-    second. No reading more than three minutes ahead can change a decision. (foresight.stet)
+  - The mean level may draw on the next three minutes, and no further, and the steadied water on the next
+    quarter of a second. No reading more than three minutes ahead can change a decision. (foresight.stet)
   - *That bound starts* from the finished record. In pasted text, it takes up to 10 seconds more to tell
     that a reading was stuck, and the rate is found from all of the times.
 - **A launch** is called caught exactly when it meets a wave above the limit, and the first such wave is
