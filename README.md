@@ -115,7 +115,8 @@ or sum that the compiler couldn't prove safe.
 
 - A big wave is one above the manageable height, and one of exactly that height is manageable. A set
   is any unbroken run of big waves, even just one.
-- Every crossing by the steadied water counts, so a ripple that outlasts the steadying is a wave of its own.
+- Every crossing by the steadied water counts, so a ripple at the mean level that survives the steadying
+  is a wave of its own.
 - A wave counts against a launch if she's out for any part of it, and she's taken to be at the gauge
   throughout.
 - The incomplete waves at each end of the record and beside a gap are treated as missing data. A
@@ -131,7 +132,8 @@ or sum that the compiler couldn't prove safe.
 - If two times in a row each have a zone, such as `-07:00`, a change in it isn't a jump. The page's
   clock stays in the zone of the first reading.
 - Each habit is tried from an arrival every 10 seconds. It sees only whole waves since then, and gives
-  up after 10 minutes. Its score is out of the launches whose end is known.
+  up after 10 minutes. Its score is out of the launches whose end is known. When it's said to give up at
+  least half the time, that leaves out the unknown tries too.
 - Rounding leans to caution: heights are rounded up, and lulls and scores down.
 
 ## The code

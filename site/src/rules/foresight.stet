@@ -74,9 +74,11 @@ proof fn surfaces_agree(one: Sea, other: Sea, shared: Int, now: Int) {
 
   reach = 90 * micros_per_second / one.record.interval
   (readings, others) = (one.record.readings, other.record.readings)
+
+  // The first averaging for the tide uses up half of the three minutes.
   averages_agree(readings, others, shared, reach)
 
-  // The second averaging uses up the other half of the three minutes.
+  // The second uses up the other half.
   averages_agree(
     tide.averaged(readings, reach),
     tide.averaged(others, reach),
