@@ -8,16 +8,22 @@ pub view Method() {
       <h2>"Waves"</h2>
       <p>
         "The tide is the mean level over the nearest few minutes, and is taken away first. A wave "
-        "runs from one upward crossing of that level by the steadied water to the next. That's the "
-        "mean of the readings within a quarter of a second on each side, which evens out a gauge's "
-        "flicker. The mean level and each wave's height, from crest to trough, come from the "
-        "readings as they are. Under 4 readings a second, nothing is steadied. "
+        "runs from one upward crossing of that level by the steadied water to the next, and is "
+        "measured from crest to trough. "
         if session.sea.mean_period() is some(period) {
           <span class="swell">
             "Here one comes every {period.to_fixed(1)} s, and the highest third average "
             "{wording.metres(session.significant_height)}."
           </span>
         }
+      </p>
+    </div>
+    <div>
+      <h2>"Steadied water"</h2>
+      <p>
+        "This is the mean of the readings within a quarter of a second on each side, which evens "
+        "out a gauge's flicker. The mean level and the heights come from the readings as they are. "
+        "Under 4 readings a second, nothing is steadied."
       </p>
     </div>
     <div>
