@@ -1,4 +1,5 @@
 header { display: flex; flex-wrap: wrap; gap: 0.5rem 2rem; align-items: end; justify-content: space-between; }
+hgroup { flex: 1 1 24rem; }
 
 .counter { display: flex; gap: 0.6rem; align-items: center; }
 .counter input { width: 8rem; }

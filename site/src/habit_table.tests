@@ -1,4 +1,4 @@
-import test_tabs { BrowserTab, css }
+import test_tabs { BrowserTab, css, open_tab }
 import ./helpers { launch_at, lesson, open_with }
 
 with test_tabs
@@ -99,4 +99,13 @@ test "of the habits that tie, the one with the shortest wait is listed first" {
   tab = open_with(List.filled(30, 40))
   expect cells(tab, ".habit strong")[..3]
     == ["Just go", "Wait for a flat one", "Count 3 small waves"]
+}
+
+test "the slider stays in its place, however long the advice beside it is" {
+  tab = open_tab("/")
+  tab.resize(1280, 900)
+  before = tab.bounding_box("Small waves to count").x
+  tab.type("Record", "rising_gale")
+  expect lede(tab).contains("tries unknown")
+  expect tab.bounding_box("Small waves to count").x == before
 }
