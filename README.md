@@ -16,8 +16,9 @@ It's written in Stet, whose pages are experimental, and has only been tried in C
 3. Click or drag on either chart to drop the launch marker, and see the waves that it meets. On the
    close-up, the arrow keys move it a second, Shift ten, and Page Up and Page Down a minute.
    **Paddle out** plays the launch.
-4. Below that, compare five habits of waiting, and see how long the lulls and sets last.
-5. **Practise launching** hides the future, lets a client call the moment, and then shows what each
+4. See the sea **hour by hour**, and press an hour, or give **From** and **To**, to teach from that part.
+5. Below that, compare five habits of waiting, and see how long the lulls and sets last.
+6. **Practise launching** hides the future, lets a client call the moment, and then shows what each
    habit would have done.
 
 A record has a height on each line, or a time and a height, in metres, centimetres or feet. Times are
@@ -43,6 +44,27 @@ rate that comes out within a thousandth past 0.5 or 50 a second is taken to be t
 Coarser times can't tell rounding from a lost reading, so they have to be exact, as whole seconds are at
 one reading a second. A longer step among them is a gap. They're refused as uneven or too coarse if they
 slip a dozen times and never keep step for a dozen readings, or if a dozen of them repeat.
+
+## Parts and hours
+
+From and To are whole minutes on the page's clock, such as `8:03`, with a day if the record passes midnight.
+`24:00` is the end of a day. The part includes From and leaves out To, and is trimmed to the record. If To
+isn't after From, or no reading is between them, the page says why and keeps the part as it was. **Whole
+record** goes back, and so does any change of record. A change of setting doesn't.
+
+- The tide, the waves and the arrivals come from the whole record. A wave belongs to the part in which it
+  begins, and a try to the part in which it arrives. The try ends as in the whole record, even past To.
+- The sets, lulls, rates and histogram are from the part's waves alone, so an edge can shorten a set or a
+  lull. If it has no complete wave, they say just that. The habits' table and the advice are from its tries.
+  Warnings about gaps go by the whole record.
+- Rounds of practice begin within the part, and may run past it.
+- The overview dims the rest. Choosing a part moves the marker to its start, if it was outside. The marker
+  still goes anywhere, and both charts still show whole sets and lulls.
+- The table has a row for each clock hour that the record touches, and is left out if there's only one. Each
+  figure is what choosing that hour gives.
+- The advice adds that **the sea changes** if just going's percentages differ by 40 points or more, among
+  the rows that lie within the part, have advice, and span at least 30 minutes of the record. It names the
+  best and the worst, and a tie goes to the earlier hour.
 
 ## The rules, and what's proved
 
