@@ -39,7 +39,7 @@ fn summary() -> Text {
   big = found.big_wave_count()
   "{big.with_commas()} of {session.sea.waves.size.with_noun("wave", "waves")} "
     + "{if big == 1 { "is" } else { "are" }} over your limit, in {found.sets.size.with_noun("set", "sets")}. "
-    + "That's one in every {wording.length(session.sea.record, spacing)}, on average."
+    + "That's one set in every {wording.length(session.sea.record, spacing)}, on average."
 }
 
 fn row_of(set: Spell) -> SetRow {

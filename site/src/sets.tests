@@ -12,7 +12,7 @@ fn rows(tab: BrowserTab) -> List<Text> {
 test "the sets are measured and listed, biggest first" {
   tab = open_with(lesson)
   expect lede(tab)
-    == "7 of 25 waves are over your limit, in 4 sets. That's one in every 62 s, on average."
+    == "7 of 25 waves are over your limit, in 4 sets. That's one set in every 62 s, on average."
   expect rows(tab) == [
     "9:04:40 | 1 | 10 s | 1.80 m",
     "9:00:30 | 3 | 30 s | 1.60 m",
