@@ -32,6 +32,7 @@
 .edge.big { stroke: var(--big-bright); stroke-width: 3.5; stroke-linecap: round; }
 
 .depths {
+  position: relative;
   margin-top: -1px;
   padding-top: 1.2rem;
   background: linear-gradient(var(--water), var(--deep) 70%);
@@ -50,15 +51,23 @@
 @container (width < 1.6rem) { .wave span { display: none; } }
 
 .limit { position: absolute; inset-inline: 0; margin-bottom: -1px; border-top: 1px dashed white; }
-.limit span {
+
+/* The line's label is above the tallest that a bar can be, with a sample of the line beside it. */
+.key {
   position: absolute;
-  bottom: 0.15rem;
+  top: 0;
   left: 0.4rem;
+  display: flex;
+  gap: 0.35rem;
+  align-items: center;
   padding: 0 0.35rem;
   border-radius: 0.25rem;
   background: var(--deep);
+  color: white;
   font-weight: 600;
+  line-height: 1.05rem;
 }
+.key::before { content: ""; width: 1.1rem; border-top: 1px dashed white; }
 
 .gap {
   inset-block: 0;

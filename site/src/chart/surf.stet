@@ -90,6 +90,7 @@ view Surface(frame: Frame, past: Int, shown: [Wave], reach: Int) {
 
 view Heights(frame: Frame, shown: [Wave], scale: Int) {
   <div class="depths">
+    <span class="key">"Limit {wording.metres(session.limit)}"</span>
     <div class="heights">
       for wave in shown {
         <Band
@@ -103,9 +104,7 @@ view Heights(frame: Frame, shown: [Wave], scale: Int) {
           <span>{wording.in_metres(wave.height)}</span>
         </Band>
       }
-      <div class="limit" style.bottom="{percent(session.limit, scale)}%">
-        <span>"Limit {wording.metres(session.limit)}"</span>
-      </div>
+      <div class="limit" style.bottom="{percent(session.limit, scale)}%"></div>
     </div>
   </div>
 }

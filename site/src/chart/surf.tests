@@ -45,3 +45,20 @@ test "the surface is drawn about the mean level, crests upward" {
   expect -820 < crest < -780
   expect (tab.attribute(css(".surface .water"), "d") else "").contains(" 84,{crest} ")
 }
+
+test "the limit's label is clear of every bar, whatever the limit and the screen" {
+  tab = open_with(List.filled(12, 150))
+  for width in [375, 1280] {
+    tab.resize(width, 900)
+    for (limit, words) in [
+      ("100", "Limit 0.10 m"), ("1000", "Limit 1.00 m"), ("3000", "Limit 3.00 m"),
+    ] {
+      tab.type("Manageable height", limit)
+      label = tab.bounding_box(css(".surf span", text: words))
+
+      // No bar is taller than the box that holds them.
+      bars = tab.bounding_boxes(css(".heights, .wave"))
+      expect bars.size > 1 and bars.all(bar => label.y + label.height <= bar.y)
+    }
+  }
+}
