@@ -25,7 +25,7 @@ pub fn length(record: Record, count: Int) -> Text { duration(record.whole_second
 
 // What the clock said at one of a record's readings.
 pub fn clock(record: Record, at: Int) -> Text {
-  seconds = record.clock_start + record.whole_seconds(at)
+  seconds = record.clock_at(at)
   "{hour_and_minute(seconds)}:{(seconds % 60).zero_pad(2)}"
 }
 

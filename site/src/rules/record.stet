@@ -57,6 +57,9 @@ pub proof fn the_roundings_agree(record: Record, count: u32, needed: u32) {
   claim (record.whole_seconds(count) >= needed) == (count >= record.readings_in(needed))
 }
 
+// What the page's clock says at a reading, in seconds since the first day's midnight.
+pub fn Record.clock_at(self, at: Int) -> Int { @clock_start + @whole_seconds(at) }
+
 pub fn Record.seconds(self, count: Int) -> F64 { F64(count * @interval) / F64(micros_per_second) }
 
 // The number of separate stretches of missing readings.

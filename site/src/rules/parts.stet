@@ -1,0 +1,64 @@
+// A part of a record, which is the stretch between two times on the page's clock.
+import ./record { Record, micros_per_second }
+import ./waves { Wave }
+
+// `from` and `to` are in seconds since the first day's midnight, and are trimmed to the record. The
+// part has the positions from `start` up to `end`.
+pub data Part { from: Int, to: Int, start: Size, end: Size } where start <= end
+
+pub fn Part.has(self, at: Int) -> Bool { @start <= at < @end }
+
+// The clock says `from` or later at this reading, and doesn't yet say `to`.
+pub spec fn is_read_between(record: Record, at: Int, from: Int, to: Int) -> Bool {
+  spec time = record.clock_start * 1_000_000 + at * record.interval
+  0 <= at < record.readings.size and from * 1_000_000 <= time < to * 1_000_000
+}
+
+pub fn whole(record: Record) -> Part {
+  claim result.start == 0 and result.end == record.readings.size
+
+  size = record.readings.size
+  seconds = (size * record.interval).ceil_div(micros_per_second)
+  Part { from: record.clock_start, to: record.clock_start + seconds, start: 0, end: size }
+}
+
+pub type Refusal = not_after | outside
+
+pub fn choose(record: Record, from: Int, to: Int) -> Part fails Refusal {
+  claim succeeds == any at: Int { is_read_between(record, at, from, to) }
+  claim (fails :not_after) == (to <= from)
+  claim if succeeds {
+    every at: Int { result.has(at) == is_read_between(record, at, from, to) }
+  }
+
+  if to <= from { fail Refusal.not_after }
+  part = between(record, from, to)
+  if part.start == part.end { fail Refusal.outside }
+  part
+}
+
+fn between(record: Record, from: Int, to: Int) -> Part {
+  proved require from <= to
+  claim every at: Int { result.has(at) == is_read_between(record, at, from, to) }
+
+  all = whole(record)
+  Part {
+    from: max(from, all.from),
+    to: min(to, all.to),
+    start: readings_before(record, from),
+    end: readings_before(record, to),
+  }
+}
+
+fn readings_before(record: Record, time: Int) -> Size {
+  min(record.readings_in(max(time - record.clock_start, 0)), record.readings.size)
+}
+
+// A wave belongs to the part in which it begins, and keeps its height and its end.
+pub fn Part.waves_of(self, all: [Wave]) -> [Wave] {
+  proved require waves.are_in_order(all)
+  claim result == all.filter(wave => @start <= wave.start < @end)
+
+  first = all.partition_point(wave => wave.start < @start)
+  all[first..all.partition_point(wave => wave.start < @end)]
+}
