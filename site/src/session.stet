@@ -4,6 +4,7 @@ import storage
 import ./rules/comparison
 import ./rules/habits { Count, Habit, Watcher }
 import ./rules/launch { Launch }
+import ./rules/parts
 import ./rules/sea { Sea }
 import ./rules/simulation { Day }
 import ./rules/survey
@@ -47,7 +48,7 @@ pub live significant_height = @sea.significant_height() else 0
 // How many small waves the counting habit waits for.
 pub var count: Count = 3
 live timing = comparison.timing(@sea, @seconds)
-pub live scores = comparison.compare(@sea, @limit, @count, @timing)
+pub live scores = comparison.compare(@sea, parts.whole(@sea.record), @limit, @count, @timing)
 
 pub fn set_count(count: Count) { @count = count }
 

@@ -1,6 +1,7 @@
 // What the page advises, once the habits have been scored.
 import ./comparison { Flaw, Score, can_be_counted_on }
 import ./habits { Count, Habit }
+import ./parts { Part }
 import ./sea { Sea }
 import ./trial { Tally, Timing }
 
@@ -119,13 +120,21 @@ fn figure_of(tally: Tally) -> Figure? {
   Figure { percent: try tally.percent_clear(), unknown: tally.unknown, tries: tally.tries() }
 }
 
-// In a real record there's no other cause for giving no advice, so the page's reason is true.
-pub proof fn only_the_unknown_withholds_advice(sea: Sea, limit: Int, count: Count, timing: Timing) {
+// In a real record there's no other cause for giving no advice, so the page's reason is true. A part
+// can have no tries, if it's the record's last few seconds, but the whole record always has some.
+pub proof fn only_the_unknown_withholds_advice(
+  sea: Sea,
+  part: Part,
+  limit: Int,
+  count: Count,
+  timing: Timing,
+) {
   require sea.size() > 0
 
-  claim if comparison.compare(sea, limit, count, timing) returns scores {
+  claim if comparison.compare(sea, part, limit, count, timing) returns scores {
     just_going(scores) is some(rash)
-      and rash.tries() == comparison.arrivals(sea).size
-      and (advise(scores) is none) == (4 * rash.unknown > rash.tries())
+      and rash.tries() == comparison.arrivals_in(sea, part).size
+      and (advise(scores) is none) == (4 * rash.unknown > rash.tries() or rash.tries() == 0)
+      and if part.has(0) { rash.tries() > 0 }
   }
 }

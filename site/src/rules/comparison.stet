@@ -1,6 +1,7 @@
-// Puts every habit through the same arrivals, all through a record.
+// Puts every habit through the same arrivals, all through a part of a record.
 import ./habits { Count, Habit, Watcher }
-import ./record { micros_per_second }
+import ./parts { Part }
+import ./record { Record, micros_per_second }
 import ./sea { Sea }
 import ./trial { Tally, Timing }
 
@@ -32,19 +33,34 @@ pub fn arrivals(sea: Sea) -> List<Size> {
   }
 }
 
-pub fn compare(sea: Sea, limit: Int, count: Count, allowed: Timing) -> List<Score> {
+// A part has those of the whole record's arrivals that fall in it. They're found without going
+// through the rest, since a long record has hundreds of hours to score.
+pub fn arrivals_in(sea: Sea, part: Part) -> List<Size> {
+  claim result == arrivals(sea).filter(at => part.start <= at < part.end)
+
+  first = arrivals_before(sea.record, min(part.start, sea.size()))
+  past = arrivals_before(sea.record, min(part.end, sea.size()))
+  List.filled_by(past - first, i => sea.record.readings_in((first + i) * seconds_between_arrivals))
+}
+
+fn arrivals_before(record: Record, at: Size) -> Size {
+  record.whole_seconds(at - 1).floor_div(seconds_between_arrivals) + 1
+}
+
+pub fn compare(sea: Sea, part: Part, limit: Int, count: Count, allowed: Timing) -> List<Score> {
   // Each habit has one score, which is its own, and all are from the same arrivals and settings.
+  // Every try meets the whole record's waves, so the part has no say in how it ends.
   claim result.map(score => score.habit) == Habit.all
   claim every score in result {
     score.tally == trial.tally(
       Watcher { habit: score.habit, limit, count },
       sea.waves,
-      arrivals(sea),
+      arrivals_in(sea, part),
       allowed,
     )
   }
 
-  times = arrivals(sea)
+  times = arrivals_in(sea, part)
   Habit.all.map(habit => Score {
     habit,
     tally: trial.tally(Watcher { habit, limit, count }, sea.waves, times, allowed),
@@ -92,4 +108,11 @@ pub fn best(scores: [Score]) -> Score? {
   scores
     .filter(score => flaw_of(score.tally) is none)
     .min_by(score => (-(score.tally.percent_clear() else 0), score.tally.mean_wait() else 0))
+}
+
+// The whole record leaves nothing out, so its figures are from every wave and every arrival.
+pub proof fn the_whole_has_everything(sea: Sea) {
+  claim if parts.whole(sea.record) returns whole {
+    whole.waves_of(sea.waves) == sea.waves and arrivals_in(sea, whole) == arrivals(sea)
+  }
 }

@@ -1,5 +1,3 @@
-import ./record { Record }
-
 test "someone arrives every ten seconds, without drifting, until the record ends" {
   sea = Sea(Record { readings: List.filled(52, none), interval: 781_250 })
   expect arrivals(sea) == [0, 13, 26, 39]
@@ -11,4 +9,24 @@ test "the best habit isn't one that hardly ever goes, and a tie goes to the shor
   quick = Score { habit: :after_set, tally: Tally { clear: 80, caught: 20, waited: 4000 } }
   rash = Score { habit: :just_go, tally: Tally { clear: 79, caught: 21 } }
   expect best([lucky, slow, quick, rash]) == quick and best([lucky]) is none
+}
+
+test "a part keeps the whole record's arrivals, wherever it begins" {
+  sea = Sea(Record { readings: List.filled(52, none), interval: 781_250 })
+  expect arrivals_in(sea, Part { from: 0, to: 0, start: 13, end: 39 }) == [13, 26]
+  expect arrivals_in(sea, Part { from: 0, to: 0, start: 14, end: 40 }) == [26, 39]
+  expect arrivals_in(sea, Part { from: 0, to: 0, start: 40, end: 52 }).is_empty()
+  expect arrivals_in(sea, parts.whole(sea.record)) == arrivals(sea)
+}
+
+test "a try is caught by a wave that comes after its part has ended" {
+  // Four-second waves, of which the only big one begins at 140 s.
+  readings = List.filled_by(300, at => {
+    half = if 140 <= at < 144 { 900 } else { 300 }
+    some(if at % 4 < 2 { half } else { -half })
+  })
+
+  sea = Sea(Record { readings, interval: 1_000_000 })
+  scores = compare(sea, parts.choose(sea.record, 60, 120), 1000, 3, timing(sea, 45))
+  expect scores[0] == Score { habit: :just_go, tally: Tally { clear: 4, caught: 2 } }
 }
