@@ -7,6 +7,7 @@ import ./launch_panel { LaunchPanel }
 import ./lulls { Lulls }
 import ./method { Method }
 import ./overview { Overview }
+import ./part_panel { PartPanel }
 import ./practice { Practice }
 import ./sets { Sets }
 
@@ -26,6 +27,7 @@ view Page() {
     <Controls/>
     <Overview/>
     <LaunchPanel/>
+    <PartPanel/>
     <Habits/>
     <div class="pair"><Lulls/><Sets/></div>
     <Method/>

@@ -3,6 +3,7 @@ import fields
 import extra/data_table
 import ./habit_words { Fate }
 import ./marker
+import ./part_words { Scope }
 import ./rules/advice { Figure }
 import ./rules/comparison { Score }
 import ./rules/habits { Habit }
@@ -38,7 +39,7 @@ pub view Habits() {
   <section class="panel padded" aria-labelledby="habits-title">
     <header>
       <hgroup>
-        <h2 id="habits-title">"Which habit of waiting works?"</h2>
+        <h2 id="habits-title">"Which habit of waiting works? " <Scope/></h2>
         <p class="lede">{finding()}</p>
       </hgroup>
       <div class="counter">
@@ -68,7 +69,8 @@ fn finding() -> Text {
   given = advice.advise(session.scores) else return too_much_unknown()
   (best, rash) = (given.with_best, given.without_waiting)
   verdict = match given.course {
-    :stay_ashore => "It's a day to stay on the beach. No habit can be counted on to get you clear."
+    :stay_ashore => "It's a {if session.is_whole { "day" } else { "time" }} to stay on the beach. "
+      + "No habit can be counted on to get you clear."
     :just_go =>
       "Waiting gains little here. Just going is clear {rash.percent}% of the time{caveat(rash)}."
     :wait => "“{habit_words.title(given.best)}” does best here, with {best.percent}% of launches "
@@ -86,6 +88,10 @@ fn finding() -> Text {
 
 fn too_much_unknown() -> Text {
   rash = advice.just_going(session.scores) else panic("every habit has a score")
+  if rash.tries() == 0 {
+    return "Too much is unknown to give advice. No try arrives in this part."
+  }
+
   "Too much is unknown to give advice. The record hides the end of "
     + "{rash.unknown.with_commas()} of {rash.tries().with_noun("try", "tries")} at just going."
 }

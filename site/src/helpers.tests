@@ -1,3 +1,4 @@
+import math { tau }
 import test_tabs { BrowserTab, css, open_tab }
 
 // The heights of five minutes of ten-second waves, in centimetres. The 0 is ten seconds that are
@@ -34,12 +35,14 @@ pub fn paste(tab: BrowserTab, text: Str) {
   tab.click("Find the waves")
 }
 
-pub fn open_with(heights: [Int]) -> BrowserTab {
+pub fn open_text(text: Str) -> BrowserTab {
   tab = open_tab("/")
   tab.resize(1280, 900)
-  paste(tab, record_of(heights))
+  paste(tab, text)
   tab
 }
+
+pub fn open_with(heights: [Int]) -> BrowserTab { open_text(record_of(heights)) }
 
 // The seconds of the lesson that each of these boxes covers, measured on the screen.
 pub fn seconds_under(tab: BrowserTab, selector: Str, chart: Str = ".surf") -> List<(Int, Int)> {
@@ -61,4 +64,48 @@ pub fn launch_at(tab: BrowserTab, second: Int) {
   point_at_second(tab, second)
   tab.pointer_down()
   tab.pointer_up()
+}
+
+// Three hours of ten-second waves, read twice a second from 7:00:02. They're all 0.7 m in the first
+// hour and all 1.5 m in the third. In the second, every 100 s has seven small and then three big.
+// The times are `hours_later`, `blank` has the readings that are lost, and `last` is the last one.
+// Those two count half seconds from 7:00.
+pub fn building_sea(hours_later: Int = 0, blank: (Int, Int) = (0, 0), last: Int = 21_599) -> Text {
+  var text = ""
+  for at in 4..=last {
+    is_small = at < 7200 or (at < 14_400 and at % 200 < 140)
+    level = 2.0 + (if is_small { 0.35 } else { 0.75 }) * (tau * F64(at) / 20.0).sin()
+    hour = (7 + hours_later + at / 7200) % 24
+    text.add("{hour.zero_pad(2)}:{(at / 120 % 60).zero_pad(2)}:{(at / 2 % 60).zero_pad(2)}")
+    text.add(".{at % 2 * 5},{if blank.0 <= at < blank.1 { "" } else { level.to_fixed(3) }}\n")
+  }
+
+  text
+}
+
+// From 8:20:00.0 to 8:39:59.5 of the building sea.
+pub const twenty_minutes = (9600, 12_000)
+
+pub fn choose_part(tab: BrowserTab, from: Str, to: Str) {
+  tab.type("From", from)
+  tab.type("To", to)
+  tab.click("Show this part")
+}
+
+pub fn lede_of(tab: BrowserTab, panel: Str) -> Text {
+  tab.texts(css("#{panel}-title + p")).join("")
+}
+
+// The part that the habits, the lulls and the sets all say that they describe.
+pub fn scope(tab: BrowserTab) -> Text {
+  names = tab.texts(css(":is(#habits-title, #lulls-title, #sets-title) .scope"))
+  expect names == List.filled(3, names[0])
+  names[0]
+}
+
+// A habit's launches that were clear, its tries that gave up, and those that are unknown.
+pub fn tries_of(tab: BrowserTab, habit: Str) -> List<Text> {
+  row = tab.texts(css(".habit strong")).find(habit) else panic("every habit has a row")
+  cells = ":is(.rate small, .muted, td:nth-child(4), td:nth-child(5))"
+  tab.texts(css(".habit-table tbody tr:nth-child({row + 1}) {cells}"))
 }

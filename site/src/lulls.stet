@@ -1,4 +1,5 @@
 // How long the lulls last, and how many of them are long enough.
+import ./part_words { Scope, no_wave }
 import ./session
 import ./wording
 
@@ -8,15 +9,16 @@ const bin_count = 13
 pub view Lulls() {
   <section class="panel padded" aria-labelledby="lulls-title">
     <hgroup>
-      <h2 id="lulls-title">"The lulls"</h2>
+      <h2 id="lulls-title">"The lulls " <Scope/></h2>
       <p class="lede">{summary()}</p>
     </hgroup>
-    if not session.spells.lulls.is_empty() { <Histogram/> }
+    if not session.part_spells.lulls.is_empty() { <Histogram/> }
   </section>
 }
 
 fn summary() -> Text {
-  found = session.spells
+  if session.part_waves.is_empty() { return no_wave }
+  found = session.part_spells
   longest = found.longest_lull() else return "There are none, since every wave is over your limit."
   need = wording.duration(session.seconds)
   record_lull = "The longest is {wording.length(session.sea.record, longest.length())}."
@@ -27,7 +29,7 @@ fn summary() -> Text {
 }
 
 view Histogram() {
-  live bins = session.spells.bins(session.sea.record, seconds_each, bin_count)
+  live bins = session.part_spells.bins(session.sea.record, seconds_each, bin_count)
   live tallest = @bins.map(bin => bin.short + bin.long).max() else 1
   live needed = F64(session.seconds) / F64(seconds_each * bin_count) * 100.0
 

@@ -12,7 +12,8 @@ pub view Method() {
         "measured from crest to trough. "
         if session.sea.mean_period() is some(period) {
           <span class="swell">
-            "Here one comes every {period.to_fixed(1)} s, and the highest third average "
+            if session.is_whole { "Here " } else { "In the whole record, " }
+            "one comes every {period.to_fixed(1)} s, and the highest third average "
             "{wording.metres(session.significant_height)}."
           </span>
         }

@@ -4,7 +4,7 @@ import storage
 import ./rules/comparison
 import ./rules/habits { Count, Habit, Watcher }
 import ./rules/launch { Launch }
-import ./rules/parts
+import ./rules/parts { Part }
 import ./rules/sea { Sea }
 import ./rules/simulation { Day }
 import ./rules/survey
@@ -33,6 +33,12 @@ pub var source = Source.simulated(:groundswell)
 pub var sea = Sea(simulation.simulate(:groundswell, 1))
 var seed = 1
 
+// The stretch of the record that the habits, the lulls and the sets describe.
+pub var part = parts.whole(@sea.record)
+pub live is_whole = @part.start == 0 and @part.end == @sea.size()
+
+pub fn set_part(part: Part) { @part = part }
+
 // This counts the changes of record, for whatever has to start over at each.
 pub var changes = 0
 
@@ -41,14 +47,18 @@ pub var own_record: OwnRecord? = none
 
 // The time needed to get clear, in readings.
 pub live need = @sea.record.readings_in(@seconds)
+
+// The charts and the marker go by the whole record's spells, which no edge of a part cuts short.
 pub live spells = survey.survey(@sea.waves, @limit, @need)
+pub live part_waves = @part.waves_of(@sea.waves).list()
+pub live part_spells = survey.survey(@part_waves, @limit, @need)
 pub live has_gaps = @sea.record.gap_count() > 0
 pub live significant_height = @sea.significant_height() else 0
 
 // How many small waves the counting habit waits for.
 pub var count: Count = 3
 live timing = comparison.timing(@sea, @seconds)
-pub live scores = comparison.compare(@sea, parts.whole(@sea.record), @limit, @count, @timing)
+pub live scores = comparison.compare(@sea, @part, @limit, @count, @timing)
 
 pub fn set_count(count: Count) { @count = count }
 
@@ -65,6 +75,7 @@ pub fn choose(source: Source) {
   }
 
   @source = source
+  @part = parts.whole(@sea.record)
   @changes += 1
 }
 

@@ -2,6 +2,7 @@
 import fields
 import extra/data_table
 import ./marker
+import ./part_words { Scope, no_wave }
 import ./rules/spells { Spell }
 import ./session
 import ./wording
@@ -19,15 +20,16 @@ const columns = [
 pub view Sets() {
   <section class="panel padded" aria-labelledby="sets-title">
     <hgroup>
-      <h2 id="sets-title">"The sets"</h2>
+      <h2 id="sets-title">"The sets " <Scope/></h2>
       <p class="lede">{summary()}</p>
     </hgroup>
-    if not session.spells.sets.is_empty() { <SetTable/> }
+    if not session.part_spells.sets.is_empty() { <SetTable/> }
   </section>
 }
 
 fn summary() -> Text {
-  found = session.spells
+  if session.part_waves.is_empty() { return no_wave }
+  found = session.part_spells
   spacing = found.set_spacing() else {
     if session.has_gaps {
       return "No recorded wave is over your limit, but the gaps may hide some."
@@ -37,7 +39,7 @@ fn summary() -> Text {
   }
 
   big = found.big_wave_count()
-  "{big.with_commas()} of {session.sea.waves.size.with_noun("wave", "waves")} "
+  "{big.with_commas()} of {session.part_waves.size.with_noun("wave", "waves")} "
     + "{if big == 1 { "is" } else { "are" }} over your limit, in {found.sets.size.with_noun("set", "sets")}. "
     + "That's one set in every {wording.length(session.sea.record, spacing)}, on average."
 }
@@ -47,13 +49,13 @@ fn row_of(set: Spell) -> SetRow {
     start: set.start,
     waves: set.wave_count(),
     length: set.length(),
-    highest: set.highest(session.sea.waves),
+    highest: set.highest(session.part_waves),
   }
 }
 
 view SetTable() {
   live table = data_table.table(
-    session.spells.sets.map(set => row_of(set)),
+    session.part_spells.sets.map(set => row_of(set)),
     row => "{row.start}",
     columns,
     default_sort: "-highest",

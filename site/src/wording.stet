@@ -1,4 +1,5 @@
 // How heights and times are written on the page.
+import ./rules/parts { Part }
 import ./rules/record { Record }
 
 // It rounds up to the centimetre, so a wave that's over the limit never reads the same as the
@@ -31,6 +32,22 @@ pub fn clock(record: Record, at: Int) -> Text {
 
 pub fn hour_and_minute(seconds: Int) -> Text {
   "{seconds / 3600 % 24}:{(seconds / 60 % 60).zero_pad(2)}"
+}
+
+// It only has seconds if they aren't zero, and the end of a day is 24:00.
+pub fn time_of_day(seconds: Int) -> Text {
+  minute = "{seconds / 3600}:{(seconds / 60 % 60).zero_pad(2)}"
+  if seconds % 60 == 0 { minute } else { "{minute}:{(seconds % 60).zero_pad(2)}" }
+}
+
+// A time on the record's clock, with its day if the record passes midnight.
+pub fn moment(record: Record, seconds: Int) -> Text {
+  (day, time) = record.day_and_time(seconds)
+  if record.day_count() == 1 { time_of_day(time) } else { "{time_of_day(time)} on day {day}" }
+}
+
+pub fn stretch(record: Record, part: Part) -> Text {
+  "{moment(record, part.from)} to {moment(record, part.to)}"
 }
 
 expect metres(1000) == "1.00 m" and metres(1001) == "1.01 m" and metres(50) == "0.05 m"

@@ -120,8 +120,9 @@ fn figure_of(tally: Tally) -> Figure? {
   Figure { percent: try tally.percent_clear(), unknown: tally.unknown, tries: tally.tries() }
 }
 
-// In a real record there's no other cause for giving no advice, so the page's reason is true. A part
-// can have no tries, if it's the record's last few seconds, but the whole record always has some.
+// In a real record there's no other cause for giving no advice, so the page's reason is true. A
+// part can have no tries, if it's the record's last few seconds, but the whole record always has
+// some.
 pub proof fn only_the_unknown_withholds_advice(
   sea: Sea,
   part: Part,

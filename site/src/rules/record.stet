@@ -1,6 +1,7 @@
 // A record of water height, and the conversions between its readings and real time.
 
 pub const micros_per_second = 1_000_000
+pub const seconds_per_day = 86_400
 
 // The time between readings, in microseconds. More than two seconds can't show a wave's shape.
 pub type Interval = Int where 20_000 <= it <= 2_000_000
@@ -59,6 +60,16 @@ pub proof fn the_roundings_agree(record: Record, count: u32, needed: u32) {
 
 // What the page's clock says at a reading, in seconds since the first day's midnight.
 pub fn Record.clock_at(self, at: Int) -> Int { @clock_start + @whole_seconds(at) }
+
+// How many of the clock's days have a reading.
+pub fn Record.day_count(self) -> Int { @clock_at(@readings.size - 1) / seconds_per_day + 1 }
+
+// The day, counted from 1, and the seconds into it. If the record ends at a midnight, that's 24:00
+// on its last day.
+pub fn Record.day_and_time(self, seconds: Int) -> (Int, Int) {
+  day = min(seconds / seconds_per_day + 1, @day_count())
+  (day, seconds - (day - 1) * seconds_per_day)
+}
 
 pub fn Record.seconds(self, count: Int) -> F64 { F64(count * @interval) / F64(micros_per_second) }
 

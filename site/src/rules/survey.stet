@@ -1,4 +1,4 @@
-// The sets and lulls of a whole record, for one paddler's limit and speed.
+// The sets and lulls of a record or a part of it, for one paddler's limit and speed.
 import ./record { Record }
 import ./spells { Spell }
 import ./waves { Wave }

@@ -1,4 +1,4 @@
-// Reads the time in a row of a pasted record.
+// Reads the time in a row of a pasted record, or at the edge of a part.
 import time
 import ./record { micros_per_second }
 
@@ -45,6 +45,14 @@ fn parse_clock(text: Str) -> Int? {
   micros = try parse_seconds(seconds)
   if hour > 23 or minute > 59 or not 0 <= micros < 60 * micros_per_second { return none }
   (Int(hour) * 60 + Int(minute)) * 60 * micros_per_second + micros
+}
+
+// Reads a whole minute, from 0:00 to 24:00, as seconds since midnight.
+pub fn parse_minute(text: Str) -> Int? {
+  [hours, minutes] = text.trim().split(':').list() else return none
+  (hour, minute) = (try hours.parse_digits(10), try minutes.parse_digits(10))
+  if minutes.size != 2 or minute > 59 or hour > 24 or (hour == 24 and minute > 0) { return none }
+  (Int(hour) * 60 + Int(minute)) * 60
 }
 
 // The bounds leave room for a Unix time, and keep every difference between two times in range.

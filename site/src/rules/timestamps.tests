@@ -20,3 +20,11 @@ test "anything else isn't a time" {
     expect parse(text) is none
   }
 }
+
+test "the edge of a part is a whole minute, from 0:00 to 24:00" {
+  expect parse_minute("8:03") == 28_980 and parse_minute(" 08:03 ") == 28_980
+  expect parse_minute("0:00") == 0 and parse_minute("24:00") == 86_400
+  for text in ["", "8", "8:3", "8:60", "8:03:30", "24:01", "25:00", "-1:00", ":30", "8:03 pm"] {
+    expect parse_minute(text) is none
+  }
+}

@@ -1,0 +1,1 @@
+.scope { font-family: var(--font-sans); vertical-align: middle; }
