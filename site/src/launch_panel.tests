@@ -1,5 +1,5 @@
 import test_tabs { BrowserTab, css, open_blank_tab, open_tab }
-import ./helpers { launch_at, lesson, open_with, point_at_second, seconds_under }
+import ./helpers { choose_part, launch_at, lesson, open_with, point_at_second, seconds_under }
 
 with test_tabs
 
@@ -114,4 +114,26 @@ test "a launch that's dropped at the edge of the close-up is brought into view" 
   expect time(tab) == "9:02:10" and met(tab).size == 5
   share = tab.bounding_box(css(".launch")).width / tab.bounding_box(css(".surf")).width
   expect share.is_near(45.0 / 120.0, 0.01)
+}
+
+test "choosing a part moves the marker to its start, only if it was outside" {
+  tab = open_with(lesson)
+  choose_part(tab, "9:03", "9:04")
+  expect time(tab) == "9:03:50"
+  choose_part(tab, "9:02", "9:03")
+  expect time(tab) == "9:02:00"
+
+  // To itself is outside the part.
+  choose_part(tab, "9:01", "9:02")
+  expect time(tab) == "9:01:00"
+
+  // The marker can leave, and stays out until a part is chosen again.
+  tab.click("Next long lull")
+  tab.type("Time to get clear", "40")
+  choose_part(tab, "9:02", "9:01")
+  expect says(tab)[0] == "A clear launch at 9:03:50"
+  choose_part(tab, "9:01", "9:02")
+  expect time(tab) == "9:01:00"
+  tab.click("Whole record")
+  expect time(tab) == "9:01:00"
 }

@@ -40,6 +40,10 @@ pub fn jump_to(at: Int) {
   centre()
 }
 
+pub fn move_into_part() {
+  if not session.part.has(@position) { jump_to(session.part.start) }
+}
+
 pub fn step_by(seconds: Int) {
   drop_at(@position + seconds.sign() * session.sea.record.readings_in(seconds.abs()))
   keep_in_view()

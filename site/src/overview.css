@@ -24,7 +24,8 @@ path.tide { fill: none; stroke: var(--foreground); stroke-width: 1.5; vector-eff
 path.window { fill: var(--calm); }
 .missing { fill: var(--background); }
 
-.close-up, .pin { position: absolute; inset-block: -0.15rem; pointer-events: none; }
+.dimmed, .close-up, .pin { position: absolute; inset-block: -0.15rem; pointer-events: none; }
+.dimmed { background: var(--background); opacity: 0.72; }
 .close-up {
   min-width: 4px;
   border-radius: 0.25rem;

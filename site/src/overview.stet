@@ -34,6 +34,8 @@ pub view Overview() {
     >
       <Levels/>
       <Windows/>
+      <Dimmed from={0} to={session.part.start}/>
+      <Dimmed from={session.part.end} to={session.sea.size()}/>
       <div class="close-up" style.left="{@close_up.0}%" style.width="{@close_up.1}%"></div>
       <div class="pin" style.left="{@whole.across(F64(marker.position))}%"></div>
     </div>
@@ -57,6 +59,14 @@ fn describe() -> Text {
   facts =
     "{wording.length(record, record.readings.size)} of readings, with {gaps} and {tide} of tide."
   if session.source is :simulated(day) { "{day.story} {facts}" } else { facts }
+}
+
+view Dimmed(from: Int, to: Int) {
+  live place = @whole.place(from, to)
+
+  if from < to {
+    <div class="dimmed" style.left="{@place.0}%" style.width="{@place.1}%"></div>
+  }
 }
 
 view Levels() {

@@ -1,5 +1,5 @@
 import test_tabs { css }
-import ./helpers { lesson, open_with, point_at_second, seconds_under }
+import ./helpers { choose_part, lesson, open_with, point_at_second, seconds_under }
 
 with test_tabs
 
@@ -33,4 +33,16 @@ test "a drag along the overview takes the marker and the close-up with it" {
   expect seconds_under(tab, ".pin", chart: ".strip") == [(140, 140)]
   expect seconds_under(tab, ".close-up", chart: ".strip") == [(100, 220)]
   expect tab.texts(css(".stage + .axis span")) == ["9:02", "9:03"]
+}
+
+test "what's outside the part is dimmed, and still shows its long lulls" {
+  tab = open_with(lesson)
+  expect tab.count(css(".dimmed")) == 0
+  choose_part(tab, "9:01", "9:03")
+  expect seconds_under(tab, ".dimmed", chart: ".strip") == [(0, 60), (180, 300)]
+  expect tab.attribute(css("path.window"), "d") == "M120,0H240V1H120ZM460,0H560V1H460Z"
+  choose_part(tab, "8:00", "9:02")
+  expect seconds_under(tab, ".dimmed", chart: ".strip") == [(120, 300)]
+  tab.click("Whole record")
+  expect tab.count(css(".dimmed")) == 0
 }

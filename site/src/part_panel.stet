@@ -1,4 +1,5 @@
 // The choice of a part of the record.
+import ./marker
 import ./part_words { Scope }
 import ./rules/parts { Part }
 import ./rules/record { seconds_per_day }
@@ -37,6 +38,7 @@ task start_over {
 
 fn choose(part: Part) {
   session.set_part(part)
+  marker.move_into_part()
   fill_in()
 }
 
