@@ -15,7 +15,7 @@ pub var speed = 5
 // How each launch of this game turned out.
 pub var results = List<Verdict>()
 
-live playable = rounds.playable(session.sea, session.need)
+live playable = rounds.playable(session.sea, session.part, session.need)
 
 pub live is_running = @phase is :watching | :paddling(_)
 pub live moment = @now.floor().to_int_clamped(0)

@@ -29,8 +29,13 @@ pub view Practice() {
       <Beach round={round}/>
     } else {
       <p>
-        "This record has no unbroken stretch that's long enough. A round needs a minute to watch, "
-        "and {wording.duration(session.seconds)} to get clear."
+        if session.is_whole {
+          "This record has no unbroken stretch that's long enough. "
+        } else {
+          "No round can begin from {wording.stretch(session.sea.record, session.part)}, since no "
+          "unbroken stretch from there is long enough. "
+        }
+        "A round needs a minute to watch, and {wording.duration(session.seconds)} to get clear."
       </p>
     }
   </dialog.Dialog>

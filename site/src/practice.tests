@@ -1,5 +1,5 @@
 import test_tabs { BrowserTab, css, open_tab, role, wait }
-import ./helpers { open_with }
+import ./helpers { building_sea, choose_part, open_text, open_with, twenty_minutes }
 
 with test_tabs
 
@@ -119,4 +119,26 @@ test "a record with no room for a round says so" {
   tab = open_with([60, 60, 60, 60])
   tab.click("Practise launching")
   expect tab.has_text(role(:dialog), "no unbroken stretch") and not tab.is_visible("Start watching")
+}
+
+test "every round begins within the part" {
+  set_time_limit(2m)
+  tab = open_text(building_sea())
+  choose_part(tab, "8:03", "8:09")
+  for _ in 0..12 {
+    tab.click("Practise launching")
+    now = present(tab) else panic("the sea is drawn")
+
+    // These are the readings at 8:03 and 8:09.
+    expect 7556.0 <= now.round() < 8276.0
+    tab.click("Close")
+  }
+}
+
+test "a part in which no round can begin says so" {
+  tab = open_text(building_sea(blank: twenty_minutes))
+  choose_part(tab, "8:25", "8:35")
+  tab.click("Practise launching")
+  expect tab.has_text(role(:dialog), "No round can begin from 8:25 to 8:35")
+  expect not tab.is_visible("Start watching")
 }
