@@ -37,7 +37,8 @@ pub fn choose(record: Record, from: Int, to: Int) -> Part fails Refusal {
   part
 }
 
-fn between(record: Record, from: Int, to: Int) -> Part {
+// It has no readings if it's outside the record.
+pub fn between(record: Record, from: Int, to: Int) -> Part {
   proved require from <= to
   claim every at: Int { result.has(at) == is_read_between(record, at, from, to) }
 
