@@ -1,4 +1,5 @@
 // The choice of a part of the record.
+import ./hour_table { HourTable }
 import ./marker
 import ./part_words { Scope }
 import ./rules/parts { Part }
@@ -81,6 +82,7 @@ pub view PartPanel() {
       </form>
     </header>
     if @problem is some(message) { <p class="alert danger" role="alert">{message}</p> }
+    if session.by_hour.size > 1 { <HourTable on.choose={choose(value)}/> }
   </section>
 }
 

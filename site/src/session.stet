@@ -3,6 +3,7 @@ import json { Json }
 import storage
 import ./rules/comparison
 import ./rules/habits { Count, Habit, Watcher }
+import ./rules/hours
 import ./rules/launch { Launch }
 import ./rules/parts { Part }
 import ./rules/sea { Sea }
@@ -59,6 +60,7 @@ pub live significant_height = @sea.significant_height() else 0
 pub var count: Count = 3
 live timing = comparison.timing(@sea, @seconds)
 pub live scores = comparison.compare(@sea, @part, @limit, @count, @timing)
+pub live by_hour = hours.summarise(@sea, @limit, @count, @timing)
 
 pub fn set_count(count: Count) { @count = count }
 
