@@ -4,7 +4,8 @@ import extra/data_table
 import ./habit_words { Fate }
 import ./marker
 import ./part_words { Scope }
-import ./rules/advice { Figure }
+import ./rules/advice { Advice, Figure }
+import ./rules/change { Rating }
 import ./rules/comparison { Score }
 import ./rules/habits { Habit }
 import ./session
@@ -67,6 +68,16 @@ pub view Habits() {
 
 fn finding() -> Text {
   given = advice.advise(session.scores) else return too_much_unknown()
+  found = change.find(session.by_hour, session.part, session.sea.record) else return in_full(given)
+  "{in_full(given)} The sea changes: just going is {found.best.rash.percent}% clear "
+    + "{in_hour(found.best)}, and {found.worst.rash.percent}% {in_hour(found.worst)}."
+}
+
+fn in_hour(rating: Rating) -> Text {
+  "in the hour from {wording.moment(session.sea.record, rating.begins)}{caveat(rating.rash)}"
+}
+
+fn in_full(given: Advice) -> Text {
   (best, rash) = (given.with_best, given.without_waiting)
   verdict = match given.course {
     :stay_ashore => "It's a {if session.is_whole { "day" } else { "time" }} to stay on the beach. "

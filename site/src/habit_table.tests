@@ -1,5 +1,5 @@
 import test_tabs { BrowserTab, css, open_tab }
-import ./helpers { launch_at, lesson, open_with }
+import ./helpers { building_sea, choose_part, launch_at, lesson, open_text, open_with }
 
 with test_tabs
 
@@ -108,4 +108,34 @@ test "the slider stays in its place, however long the advice beside it is" {
   tab.type("Record", "rising_gale")
   expect lede(tab).contains("tries unknown")
   expect tab.bounding_box("Small waves to count").x == before
+}
+
+test "the advice adds that the sea changes, going by the hours within the part" {
+  tab = open_text(building_sea())
+  expect lede(tab)
+    == "“Count 3 small waves” does best here, with 50% of launches clear, against 43% for just going. "
+      + "“Go after a set” scores higher, but gives up at least half the time. "
+      + "The sea changes: just going is 100% clear in the hour from 7:00, and 0% in the hour from 9:00."
+  choose_part(tab, "6:00", "9:00")
+  expect lede(tab)
+    == "“Go after a set” does best here, with 100% of launches clear, against 64% for just going. "
+      + "The sea changes: just going is 100% clear in the hour from 7:00, and 30% in the hour from 8:00."
+  choose_part(tab, "7:30", "9:00")
+  expect lede(tab)
+    == "“Go after a set” does best here, with 100% of launches clear, against 53% for just going."
+}
+
+test "the hours of a change have their days, and their unknown tries if there's a gap" {
+  tab = open_text(building_sea(hours_later: 16, blank: helpers.twenty_minutes))
+  expect lede(tab).ends_with(
+    "The sea changes: just going is 100% clear in the hour from 23:00 on day 1 (1 of 360 tries "
+      + "unknown), and 0% in the hour from 1:00 on day 2 (1 of 360 tries unknown)."
+  )
+}
+
+test "a part with no advice says nothing of a change, though two of its hours differ" {
+  tab = open_text(building_sea(blank: (7300, 14_300)))
+  expect tab.texts(css(".hour-table td:last-child"))
+    == ["Just go", "Too much unknown", "Stay ashore"]
+  expect lede(tab).starts_with("Too much is unknown") and lede(tab).ends_with("at just going.")
 }
