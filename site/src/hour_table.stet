@@ -30,7 +30,8 @@ const columns = [
 
 fn row_of(index: Size) -> HourRow {
   hour = session.by_hour[index]
-  percent = if hour.rash.percent_clear() is some(clear) { "{clear}%" } else { "No launches" }
+  rash = hour.just_going()
+  percent = if rash.percent_clear() is some(clear) { "{clear}%" } else { "No launches" }
   HourRow {
     index,
     hour: wording.moment(session.sea.record, hour.begins),
@@ -41,7 +42,7 @@ fn row_of(index: Size) -> HourRow {
     },
     highest: hour.highest.map(height => wording.metres(height)) else "–",
     lulls: if hour.waves == 0 { "–" } else { "{hour.long_lulls}" },
-    just_going: "{percent}, {hour.rash.unknown} of {hour.rash.tries()} unknown",
+    just_going: "{percent}, {rash.unknown} of {rash.tries()} unknown",
     advice: in_brief(hour),
   }
 }

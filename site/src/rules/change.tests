@@ -1,5 +1,4 @@
 import ./advice { Advice }
-import ./trial { Tally }
 
 const each_second = Record { readings: [], interval: 1_000_000 }
 
@@ -15,7 +14,7 @@ fn day(percents: [Int?], last: Size = 3600) -> List<Hour> {
     big_waves: 0,
     highest: none,
     long_lulls: 0,
-    rash: Tally {},
+    scores: [],
     advice: percents[i].map(percent => Advice {
       course: :wait,
       best: :after_set,

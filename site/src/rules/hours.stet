@@ -1,7 +1,7 @@
 // The sea hour by hour.
 import ./advice { Advice }
-import ./comparison
-import ./habits { Count }
+import ./comparison { Score }
+import ./habits { Count, Habit }
 import ./parts { Part }
 import ./sea { Sea }
 import ./survey
@@ -9,7 +9,7 @@ import ./trial { Tally, Timing }
 
 const seconds_per_hour = 3600
 
-// `begins` is on the hour, even if the record begins later. `rash` is how just going does.
+// `begins` is on the hour, even if the record begins later.
 pub data Hour {
   key begins: Int,
   part: Part,
@@ -17,8 +17,12 @@ pub data Hour {
   big_waves: Int,
   highest: Int?,
   long_lulls: Size,
-  rash: Tally,
+  scores: List<Score>,
   advice: Advice?,
+}
+
+pub fn Hour.just_going(self) -> Tally {
+  advice.just_going(@scores) else panic("every habit has a score")
 }
 
 // Each figure is what choosing that hour gives.
@@ -31,7 +35,7 @@ pub spec fn is_as_chosen(hour: Hour, sea: Sea, limit: Int, count: Count, timing:
     and hour.big_waves == found.big_wave_count()
     and hour.highest == own.map(wave => wave.height).max()
     and hour.long_lulls == found.windows.size
-    and advice.just_going(scores) == hour.rash
+    and hour.scores == scores
     and hour.advice == advice.advise(scores)
 }
 
@@ -46,7 +50,6 @@ pub fn summarise(sea: Sea, limit: Int, count: Count, timing: Timing) -> List<Hou
   // Every reading, and so every wave and every try, is in exactly one hour.
   claim every at in 0..sea.size() { result.count(hour => hour.part.has(at)) == 1 }
   claim result.sum(hour => hour.waves) == sea.waves.size
-  claim result.sum(hour => hour.rash.tries()) == comparison.arrivals(sea).size
 
   if sea.size() == 0 { return [] }
   first = sea.record.clock_at(0).floor_div(seconds_per_hour)
@@ -54,6 +57,25 @@ pub fn summarise(sea: Sea, limit: Int, count: Count, timing: Timing) -> List<Hou
   List.filled_by(last - first + 1, i => {
     hour_from((first + i) * seconds_per_hour, sea, limit, count, timing)
   })
+}
+
+// The scores of the whole record, without making every try a second time.
+pub fn total(all: [Hour]) -> List<Score> {
+  List.filled_by(Habit.all.size, i => {
+    var tally = Tally {}
+    for hour in all { tally = tally.plus(hour.scores[i].tally) }
+    Score { habit: Habit.all[i], tally }
+  })
+}
+
+// Every try is in exactly one hour, and ends there as it does in the whole record.
+pub proof fn the_tries_add_up(sea: Sea, limit: Int, count: Count, timing: Timing) {
+  claim if summarise(sea, limit, count, timing) returns all
+      and total(all) returns sums
+      and parts.whole(sea.record) returns whole
+      and comparison.compare(sea, whole, limit, count, timing) returns scores {
+    sums == scores
+  }
 }
 
 fn hour_from(begins: Int, sea: Sea, limit: Int, count: Count, timing: Timing) -> Hour {
@@ -68,7 +90,7 @@ fn hour_from(begins: Int, sea: Sea, limit: Int, count: Count, timing: Timing) ->
     big_waves: found.big_wave_count(),
     highest: own.map(wave => wave.height).max(),
     long_lulls: found.windows.size,
-    rash: advice.just_going(scores) else panic("every habit has a score"),
     advice: advice.advise(scores),
+    scores,
   }
 }

@@ -19,7 +19,7 @@ test "there's a row for each hour that has a reading, even just one" {
   found = hours_of(steady(1802, 2_000_000, 86_399))
   expect found.map(hour => hour.begins) == [82_800, 86_400, 90_000]
   expect found.map(hour => hour.part.end) == [1, 1801, 1802]
-  expect found.map(hour => hour.rash.tries()) == [1, 360, 0]
+  expect found.map(hour => hour.just_going().tries()) == [1, 360, 0]
   expect found.map(hour => hour.highest is none) == [true, false, true]
 }
 
@@ -28,11 +28,7 @@ fn expect_to_add_up(sea: Sea) {
   scores = comparison.compare(sea, parts.whole(sea.record), 1000, 3, comparison.timing(sea, 45))
   expect found.sum(hour => hour.waves) == sea.waves.size
   expect found.sum(hour => hour.big_waves) == sea.waves.count(wave => wave.height > 1000)
-  expect advice.just_going(scores) == Tally {
-    clear: found.sum(hour => hour.rash.clear),
-    caught: found.sum(hour => hour.rash.caught),
-    unknown: found.sum(hour => hour.rash.unknown),
-  }
+  expect total(found) == scores
 }
 
 test "the hours add up to the whole record, whenever it begins and at an awkward rate" {
