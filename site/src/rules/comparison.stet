@@ -1,4 +1,5 @@
 // Puts every habit through the same arrivals, all through a part of a record.
+import ./adding_up
 import ./habits { Count, Habit, Watcher }
 import ./parts { Part }
 import ./record { Record, micros_per_second }
@@ -20,17 +21,14 @@ pub fn timing(sea: Sea, seconds_needed: Size) -> Timing {
   }
 }
 
-pub fn arrivals(sea: Sea) -> List<Size> {
+pub spec fn arrivals(sea: Sea) -> [Int] {
   // Someone arrives every ten seconds, from the start of the record to its end.
   claim every i, time in result { sea.record.just_covers(time, i * 10) and time < sea.size() }
   claim result.size * 10 * micros_per_second > (sea.size() - 1) * sea.record.interval
 
-  var times = List<Size>()
-  loop {
-    time = sea.record.readings_in(times.size * seconds_between_arrivals)
-    if time >= sea.size() { return times }
-    times.push(time)
-  }
+  interval = sea.record.interval
+  count = ((sea.size() - 1) * interval).floor_div(10_000_000) + 1
+  range_list(0, count).map(i => (i * 10_000_000).ceil_div(interval))
 }
 
 // A part has those of the whole record's arrivals that fall in it. They're found without going
@@ -40,10 +38,26 @@ pub fn arrivals_in(sea: Sea, part: Part) -> List<Size> {
 
   first = arrivals_before(sea.record, min(part.start, sea.size()))
   past = arrivals_before(sea.record, min(part.end, sea.size()))
-  List.filled_by(past - first, i => sea.record.readings_in((first + i) * seconds_between_arrivals))
+  times = List.filled_by(past - first, i => {
+    sea.record.readings_in((first + i) * seconds_between_arrivals)
+  })
+
+  spec all = arrivals(sea)
+  prove past <= all.size
+  prove every i, time in all { (first <= i < past) == (part.start <= time < part.end) }
+  prove every i, time in times { time == all[first + i] }
+  prove times == all[first..past]
+  prove all == all[..first] + all[first..past] + all[past..]
+  proof filter_none(all[..first], at => part.start <= at < part.end)
+  proof filter_all(all[first..past], at => part.start <= at < part.end)
+  proof filter_none(all[past..], at => part.start <= at < part.end)
+  times
 }
 
 fn arrivals_before(record: Record, at: Size) -> Size {
+  claim (result - 1) * 10 * micros_per_second <= (at - 1) * record.interval
+  claim (at - 1) * record.interval < result * 10 * micros_per_second
+
   record.whole_seconds(at - 1).floor_div(seconds_between_arrivals) + 1
 }
 
@@ -60,10 +74,22 @@ pub fn compare(sea: Sea, part: Part, limit: Int, count: Count, allowed: Timing) 
     )
   }
 
+  claim every score in result {
+    adding_up.is_share_of(
+      score.tally,
+      part,
+      Watcher { habit: score.habit, limit, count },
+      sea,
+      allowed,
+    )
+  }
+
   times = arrivals_in(sea, part)
-  Habit.all.map(habit => Score {
-    habit,
-    tally: trial.tally(Watcher { habit, limit, count }, sea.waves, times, allowed),
+  Habit.all.map(habit => {
+    watcher = Watcher { habit, limit, count }
+    tally = trial.tally(watcher, sea.waves, times, allowed)
+    proof adding_up.a_tally_is_a_share(part, watcher, sea, allowed, times)
+    Score { habit, tally }
   })
 }
 

@@ -1,6 +1,6 @@
 test "someone arrives every ten seconds, without drifting, until the record ends" {
   sea = Sea(Record { readings: List.filled(52, none), interval: 781_250 })
-  expect arrivals(sea) == [0, 13, 26, 39]
+  expect arrivals_in(sea, parts.whole(sea.record)) == [0, 13, 26, 39]
 }
 
 test "the best habit isn't one that hardly ever goes, and a tie goes to the shorter wait" {
@@ -16,7 +16,6 @@ test "a part keeps the whole record's arrivals, wherever it begins" {
   expect arrivals_in(sea, Part { from: 0, to: 0, start: 13, end: 39 }) == [13, 26]
   expect arrivals_in(sea, Part { from: 0, to: 0, start: 14, end: 40 }) == [26, 39]
   expect arrivals_in(sea, Part { from: 0, to: 0, start: 40, end: 52 }).is_empty()
-  expect arrivals_in(sea, parts.whole(sea.record)) == arrivals(sea)
 }
 
 test "a try is caught by a wave that comes after its part has ended" {

@@ -1,4 +1,5 @@
 // The sea hour by hour.
+import ./adding_up { Column, figure_of, in_column, run_up_to }
 import ./advice { Advice }
 import ./comparison { Score }
 import ./habits { Count, Habit }
@@ -48,34 +49,45 @@ pub fn summarise(sea: Sea, limit: Int, count: Count, timing: Timing) -> List<Hou
   }
 
   // Every reading, and so every wave and every try, is in exactly one hour.
+  claim run_up_to(result, sea.size())
   claim every at in 0..sea.size() { result.count(hour => hour.part.has(at)) == 1 }
   claim result.sum(hour => hour.waves) == sea.waves.size
 
   if sea.size() == 0 { return [] }
   first = sea.record.clock_at(0).floor_div(seconds_per_hour)
   last = sea.record.clock_at(sea.size() - 1).floor_div(seconds_per_hour)
-  List.filled_by(last - first + 1, i => {
+  all = List.filled_by(last - first + 1, i => {
     hour_from((first + i) * seconds_per_hour, sea, limit, count, timing)
   })
+
+  prove run_up_to(all, sea.size())
+  prove every at in 0..sea.size() { all.count(hour => hour.part.has(at)) == 1 } by {
+    adding_up.each_position_is_in_one(all, sea.size(), at)
+  }
+
+  proof adding_up.the_waves_add_up(all, sea)
+  all
 }
 
 // The scores of the whole record, without making every try a second time.
 pub fn total(all: [Hour]) -> List<Score> {
-  List.filled_by(Habit.all.size, i => {
-    var tally = Tally {}
-    for hour in all { tally = tally.plus(hour.scores[i].tally) }
-    Score { habit: Habit.all[i], tally }
-  })
-}
-
-// Every try is in exactly one hour, and ends there as it does in the whole record.
-pub proof fn the_tries_add_up(sea: Sea, limit: Int, count: Count, timing: Timing) {
-  claim if summarise(sea, limit, count, timing) returns all
-      and total(all) returns sums
-      and parts.whole(sea.record) returns whole
-      and comparison.compare(sea, whole, limit, count, timing) returns scores {
-    sums == scores
+  claim result.map(score => score.habit) == Habit.all
+  claim every i, score in result {
+    every column: Column {
+      in_column(score.tally, column) == all.sum(hour => figure_of(hour, i, column))
+    }
   }
+
+  List.filled_by(Habit.all.size, i => Score {
+    habit: Habit.all[i],
+    tally: Tally {
+      clear: all.sum(hour => hour.scores[i].tally.clear),
+      caught: all.sum(hour => hour.scores[i].tally.caught),
+      gave_up: all.sum(hour => hour.scores[i].tally.gave_up),
+      unknown: all.sum(hour => hour.scores[i].tally.unknown),
+      waited: all.sum(hour => hour.scores[i].tally.waited),
+    },
+  })
 }
 
 fn hour_from(begins: Int, sea: Sea, limit: Int, count: Count, timing: Timing) -> Hour {

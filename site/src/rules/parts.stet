@@ -1,5 +1,7 @@
 // A part of a record, which is the stretch between two times on the page's clock.
+import ./launch
 import ./record { Record, micros_per_second }
+import ./spells { Spell }
 import ./waves { Wave }
 
 // `from` and `to` are in seconds since the first day's midnight, and are trimmed to the record. The
@@ -34,6 +36,7 @@ pub fn choose(record: Record, from: Int, to: Int) -> Part fails Refusal {
   if to <= from { fail Refusal.not_after }
   part = between(record, from, to)
   if part.start == part.end { fail Refusal.outside }
+  prove is_read_between(record, part.start, from, to)
   part
 }
 
@@ -62,4 +65,24 @@ pub fn Part.waves_of(self, all: [Wave]) -> [Wave] {
 
   first = all.partition_point(wave => wave.start < @start)
   all[first..all.partition_point(wave => wave.start < @end)]
+}
+
+// An edge never makes a lull of water that isn't one. A launch within a part's lull is clear of all
+// the record's waves, including one that began before the part did.
+pub proof fn a_lull_of_a_part_is_calm(
+  all: [Wave],
+  part: Part,
+  limit: Int,
+  lull: Spell,
+  from: Int,
+  to: Int,
+) {
+  require waves.are_in_order(all) and spells.is_spell(lull, part.waves_of(all), limit)
+  require lull.kind == :lull and lull.start <= from < to <= lull.end
+
+  claim launch.judge(all, limit, from, to) == :clear
+
+  before = all.partition_point(wave => wave.start < part.start)
+  in_whole = Spell { ..lull, first: before + lull.first, past: before + lull.past }
+  launch.a_launch_in_a_lull_is_clear(all, limit, in_whole, from, to)
 }

@@ -29,10 +29,20 @@ pub fn playable(sea: Sea, part: Part, need: Size) -> List<Round> {
   }
 
   arrivals = comparison.arrivals_in(sea, part)
-  for minutes in minutes_to_choose {
+  for tried, minutes in minutes_to_choose {
+    invariant if tried == minutes_to_choose.size {
+      every arrival in arrivals {
+        not launch.is_recorded(sea.waves, arrival, arrival + sea.record.readings_in(60) + need)
+      }
+    }
+
     watch = sea.record.readings_in(minutes * 60)
     var found = List<Round>()
-    for arrival in arrivals {
+    for done, arrival in arrivals {
+      invariant if found.is_empty() {
+        every at in arrivals[..done] { not launch.is_recorded(sea.waves, at, at + watch + need) }
+      }
+
       if launch.is_recorded(sea.waves, arrival, arrival + watch + need) {
         found.push(Round { arrival, deadline: arrival + watch })
       }

@@ -57,16 +57,6 @@ pub fn Tally.launches(self) -> Int { @clear + @caught }
 
 pub fn Tally.tries(self) -> Int { @clear + @caught + @gave_up + @unknown }
 
-pub fn Tally.plus(self, other: Tally) -> Tally {
-  Tally {
-    clear: @clear + other.clear,
-    caught: @caught + other.caught,
-    gave_up: @gave_up + other.gave_up,
-    unknown: @unknown + other.unknown,
-    waited: @waited + other.waited,
-  }
-}
-
 // It rounds down, so 100% means that no launch was caught.
 pub fn Tally.percent_clear(self) -> Int? {
   spec known = @clear + @caught
