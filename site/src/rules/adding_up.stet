@@ -67,9 +67,9 @@ pub proof fn the_waves_add_up(all: [Hour], sea: Sea) {
   claim all.sum(hour => hour.waves) == sea.waves.size
 
   figures_add_up(all, sea.size(), hour => hour.waves, sea.waves, wave => wave.start, _ => 1)
-  filter_all(sea.waves, it => 0 <= it.start < sea.size())
 }
 
+// A tally's five figures are all sums over its tries, so one proof does for them all.
 pub type Column = clear | caught | gave_up | unknown | waited
 
 pub spec fn in_column(tally: Tally, column: Column) -> Int {
@@ -144,6 +144,7 @@ pub proof fn a_tally_is_a_share(
   }
 }
 
+// The code's arrivals are Sizes, and the spec's are Ints.
 proof fn same_sum(sizes: [Size], numbers: [Int], worth: fn(Int) -> Int) {
   require sizes == numbers
 
@@ -154,6 +155,7 @@ proof fn same_sum(sizes: [Size], numbers: [Int], worth: fn(Int) -> Int) {
   }
 }
 
+// One column of the hour's score for the habit at `index`.
 pub spec fn figure_of(hour: Hour, index: Int, column: Column) -> Int {
   if 0 <= index < hour.scores.size { in_column(hour.scores[index].tally, column) } else { 0 }
 }
@@ -209,13 +211,10 @@ pub proof fn the_tries_add_up(sea: Sea, limit: Int, count: Count, timing: Timing
     prove every i in 0..Habit.all.size { sums[i] == scores[i] } by {
       watcher = Watcher { habit: Habit.all[i], limit, count }
       prove scores[i].habit == watcher.habit
-      prove is_share_of(scores[i].tally, whole, watcher, sea, timing)
       prove every hour in all {
         i < hour.scores.size and is_share_of(hour.scores[i].tally, hour.part, watcher, sea, timing)
       } by {
         own = comparison.compare(sea, hour.part, limit, count, timing)
-        prove hour.scores == own
-        prove own.size == Habit.all.size and own[i].habit == watcher.habit
         prove is_share_of(own[i].tally, hour.part, watcher, sea, timing)
       }
 
@@ -235,6 +234,4 @@ proof fn same_columns(one: Tally, other: Tally) {
   require every column: Column { in_column(one, column) == in_column(other, column) }
 
   claim one == other
-
-  prove Column.all.all(column => in_column(one, column) == in_column(other, column))
 }

@@ -42,12 +42,10 @@ pub fn arrivals_in(sea: Sea, part: Part) -> List<Size> {
     sea.record.readings_in((first + i) * seconds_between_arrivals)
   })
 
+  // The arrivals are in order, so those in the part are one run of them.
   spec all = arrivals(sea)
-  prove past <= all.size
   prove every i, time in all { (first <= i < past) == (part.start <= time < part.end) }
   prove every i, time in times { time == all[first + i] }
-  prove times == all[first..past]
-  prove all == all[..first] + all[first..past] + all[past..]
   proof filter_none(all[..first], at => part.start <= at < part.end)
   proof filter_all(all[first..past], at => part.start <= at < part.end)
   proof filter_none(all[past..], at => part.start <= at < part.end)
@@ -74,6 +72,7 @@ pub fn compare(sea: Sea, part: Part, limit: Int, count: Count, allowed: Timing) 
     )
   }
 
+  // So each tally is the part's share of the whole record's tries.
   claim every score in result {
     adding_up.is_share_of(
       score.tally,
