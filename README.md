@@ -111,24 +111,40 @@ calls that return, so that nothing panics is only tested.
   fits inside a lull is clear. A lull is long enough exactly when its length in whole seconds is at least
   the time that's needed. (launch.stet, survey.stet, record.stet)
 - **The scores** are from the same arrivals and settings for every habit, one every 10 seconds from end to
-  end. Each count is of just the tries that ended that way. The percentage and the average wait are out of
-  the launches whose end is known, and 100% means that none was caught. (trial.stet, comparison.stet)
+  end, or those of them that are in the part. Each count is of just the tries that ended that way. The
+  percentage and the average wait are out of the launches whose end is known, and 100% means that none was
+  caught. (trial.stet, comparison.stet)
 - **The advice** names the habit with the highest whole percentage, of those that go more often than they
   give up, and whose launches with a known end are at least a quarter of their tries. A tie goes to the
   shorter wait. It says to wait exactly when that beats just going, and to stay ashore exactly when it's
   0%. If any habit that was passed over scores higher, one of them is named, with the true reason. If both
   reasons hold, that's giving up. (comparison.stet, advice.stet)
   - **There's no advice, not even to stay ashore, exactly when more than a quarter of just going's tries
-    are unknown.** The page then says how many, and the table's figures stay. Tries that run off the
-    record's ends count too, so this can happen to a short record with no gap.
+    are unknown,** or there are no tries. The page then says how many, and the table's figures stay. Tries
+    that run off the record's ends count too, so this can happen to a short record with no gap. A part or
+    an hour that's just the record's last few seconds may have no tries, but the whole record has some.
   - Each percentage, and the count of unknown tries that goes with it, is that habit's own.
   - *It's only tested* that the page gives that count beside each percentage in the advice whenever the
     record has a gap, and that it then says that the gaps may hide some, if no wave is over the limit.
+- **A part** has exactly the readings from From up to To, and is refused exactly when there are none. Its
+  waves are exactly the record's waves that begin in it, with their heights unchanged, and its tries are
+  those that arrive in it, each ending as it does in the whole record. The whole record has every wave and
+  every try. (parts.stet, comparison.stet)
+  - A launch that fits inside one of a part's lulls is clear of all the record's waves. (parts.stet)
+  - Every round of practice begins in the part. If there's none, then nobody who arrives in it has a minute
+    to watch and the time to get clear, with nothing missing. (rounds.stet)
+- **Every wave and every try is in exactly one hour.** The hours' counts of waves add up to the whole
+  record's, and so does each count of each habit. The rows are the clock's hours that have a reading, in
+  order, and each figure is what choosing that hour gives. (hours.stet, adding_up.stet)
+- **The sea is found to change** exactly when two of the rows that count differ by 40 points or more. The
+  best and the worst of them are named, each with its own figure, and a tie goes to the earlier.
+  (change.stet)
+  - *It's only tested* that the page adds this just when the part has advice.
 
 **These are only tested, too:** the simulator, the rates, averages and histogram of the waves, sets and
-lulls, the game of practice, that the page gives the rules her settings, and all that's drawn or written
-on it. The page tests paste a record whose answers were worked out separately, and read the figures and
-drawings back.
+lulls, the game of practice, reading From and To, where the marker goes, that the page gives the rules her
+settings and her part, and all that's drawn or written on it. The page tests paste a record whose answers
+were worked out separately, and read the figures and drawings back.
 
 **Checked at run time:** the ranges of the settings, the limits on a record's size and rate, and any index
 or sum that the compiler couldn't prove safe.
@@ -156,16 +172,20 @@ or sum that the compiler couldn't prove safe.
 - Each habit is tried from an arrival every 10 seconds. It sees only whole waves since then, and gives
   up after 10 minutes. Its score is out of the launches whose end is known. When it's said to give up at
   least half the time, that leaves out the unknown tries too.
+- An hour's span of the record includes its gaps. Its highest wave is the highest of all that begin in it.
+- The figures about waves at the foot of the page are always the whole record's.
 - Rounding leans to caution: heights are rounded up, and lulls and scores down.
 
 ## The code
 
 site/src/rules has the rules, with no vars or views. session.stet, marker.stet, replay.stet and
-game.stet have the state, chart/ has the drawings, and the other files each draw one part of the page.
+game.stet have the state, chart/ has the drawings, and the other files each draw one piece of the page.
 
 It uses Stet's look, data_table, dialog, uploads, tooltips and icons. It leaves out zoomable and
 gestures, since they pan and scale a picture both ways, and here a drag places the marker and only
 time is zoomed. It leaves out shortcuts, since its only keys belong to the focused marker, and toasts,
-since a mistake in a record is shown beside the text.
+since a mistake in a record is shown beside the text. It leaves out range_slider, since From and To are
+exact minutes in a record that may last for days. On a phone the hours fold into two lines each, since
+data_table's cards would show only two hours at a time.
 
 To check it, run `stet prove --thorough`, and then `stet test --thorough --scripts`.

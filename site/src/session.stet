@@ -59,14 +59,14 @@ pub live significant_height = @sea.significant_height() else 0
 // How many small waves the counting habit waits for.
 pub var count: Count = 3
 live timing = comparison.timing(@sea, @seconds)
+pub live by_hour = hours.summarise(@sea, @limit, @count, @timing)
 
+// Adding up the hours is quicker, and is proved to give the same scores.
 pub live scores = if @is_whole {
   hours.total(@by_hour)
 } else {
   comparison.compare(@sea, @part, @limit, @count, @timing)
 }
-
-pub live by_hour = hours.summarise(@sea, @limit, @count, @timing)
 
 pub fn set_count(count: Count) { @count = count }
 
