@@ -17,7 +17,7 @@ It's written in Stet, whose pages are experimental, and has only been tried in C
    close-up, the arrow keys move it a second, Shift ten, and Page Up and Page Down a minute.
    **Paddle out** plays the launch.
 4. See the sea **hour by hour**, and press an hour, or give **From** and **To**, to teach from that part.
-5. Below that, compare five habits of waiting, and see how long the lulls and sets last.
+5. Below that, compare six habits of waiting, and see how long the lulls and sets last.
 6. **Practise launching** hides the future, lets a client call the moment, and then shows what each
    habit would have done.
 
@@ -65,6 +65,25 @@ record** goes back, and so does any change of record. A change of setting doesn'
 - The advice adds that **the sea changes** if just going's percentages differ by 40 points or more, among
   the rows that lie within the part, have advice, and span at least 30 minutes of the record. It names the
   best and the worst, and a tie goes to the earlier hour.
+
+If the record passes midnight, the launch's heading and the sets' table give the day with the time.
+
+## Waiting for a big set
+
+**Wait for a big set** goes behind the first small wave after a big set. A set is big if one of its waves is
+higher than the sea's size, and exactly as high isn't enough. Only whole waves since the arrival count
+towards the set. The habit has the same arrivals as the others, gives up after the same 10 minutes, and is
+unknown for the same reasons.
+
+- **The sea's size** is the average height of the highest third of the waves **that have passed so far**,
+  from the record's first wave up to the small one that she would go behind. The third is rounded up to a
+  whole number of waves, and the average down to the millimetre. It doesn't start afresh at an arrival, a
+  part or a gap.
+- It leaves out the waves still to come, since no habit may use them. So it can differ from the whole
+  record's figure at the foot of the page. In a record's first minutes it rests on few waves, and it lags
+  behind a sea that's building or dying down.
+- If the habit ties with an older one in both percentage and wait, as the table shows them, the advice
+  names the older one.
 
 ## The rules, and what's proved
 
