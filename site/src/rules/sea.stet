@@ -1,5 +1,6 @@
 // A record with its tide removed and its waves cut out.
 import ./record { Record }
+import ./sea_size
 import ./tide
 import ./waves { Wave }
 
@@ -31,6 +32,8 @@ pub type Sea {
   pub readonly mean_level: List<Int?>,
   pub readonly surface: List<Int?>,
   pub readonly waves: List<Wave>,
+  // The sea's size so far, as each of the waves ends.
+  pub readonly sizes: List<Int>,
 }
   claim tide.has_same_gaps(@surface, @record.readings)
   claim @mean_level == mean_level_of(@record)
@@ -47,6 +50,7 @@ pub type Sea {
     waves.is_range_of(@surface[wave.start..wave.end], wave.height)
   }
   claim waves.leave_none_out(@waves, steadied_surface_of(@record))
+  claim sea_size.are_sizes_of(@sizes, @waves)
 
 pub fn Sea.new(take record: Record) -> Sea {
   claim result.record == old record
@@ -58,7 +62,8 @@ pub fn Sea.new(take record: Record) -> Sea {
 
   // The half microsecond keeps the last reading in reach, if the interval was rounded up.
   water = tide.moving_mean(record.readings, 2 * steadying_reach / (2 * record.interval - 1))
-  Sea { waves: waves.cut(tide.remove(water, mean_level), surface), record, mean_level, surface }
+  all = waves.cut(tide.remove(water, mean_level), surface)
+  Sea { sizes: sea_size.after_each(all), waves: all, record, mean_level, surface }
 }
 
 // Under four readings a second, no other reading is in reach.

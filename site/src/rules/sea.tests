@@ -11,6 +11,7 @@ test "waves are found on top of any level, and summed up as a forecast would" {
   sea = Sea(Record { readings, interval: 2_000_000 })
   expect sea.waves.map(wave => wave.height) == [200, 200, 1000, 400, 1400, 600, 800]
   expect sea.significant_height() == (1400 + 1000 + 800) / 3
+  expect sea.sizes == [200, 200, 1000, 700, 1200, 1200, 1066]
   expect sea.mean_period() == 52.0 / 7.0
   expect sea.tide_range() == 0
 }
