@@ -60,6 +60,8 @@ pub view Habits() {
     <p class="method">
       "Each habit is tried by someone arriving every {comparison.seconds_between_arrivals} s, who "
       "sees only the waves that have passed since, and gives up after {comparison.patience_minutes} min. "
+      "She also knows the sea's size, which is the average height of the highest third of all the "
+      "record's waves so far. "
       "A try is unknown if a gap or the record's end hides how it ends. Neighbouring tries share their waves, so a few "
       "points either way is luck."
     </p>

@@ -21,28 +21,32 @@ fn open_lesson() -> BrowserTab {
 test "each habit is scored, and the best is named" {
   tab = open_lesson()
   expect cells(tab, ".habit strong") == [
+    "Wait for a big set",
     "Wait for a flat one",
     "Count 3 small waves",
     "Go after a set",
     "Just go",
     "Trust the seventh wave",
   ]
-  expect cells(tab, ".rate small") == ["8 of 12", "6 of 12", "5 of 12", "8 of 23", "1 of 10"]
-  expect cells(tab, ".rate strong") == ["66%", "50%", "41%", "34%", "10%"]
-  expect cells(tab, "td:nth-child(3)") == ["32 s", "42 s", "45 s", "0 s", "88 s"]
-  expect cells(tab, "td:nth-child(4)") == ["0", "0", "0", "0", "0"]
-  expect cells(tab, "td:nth-child(5)") == ["18", "18", "18", "7", "20"]
+  expect cells(tab, ".rate small")
+    == ["4 of 4", "8 of 12", "6 of 12", "5 of 12", "8 of 23", "1 of 10"]
+  expect cells(tab, ".rate strong") == ["100%", "66%", "50%", "41%", "34%", "10%"]
+  expect cells(tab, "td:nth-child(3)") == ["45 s", "32 s", "42 s", "45 s", "0 s", "88 s"]
+  expect cells(tab, "td:nth-child(4)") == ["0", "0", "0", "0", "0", "0"]
+  expect cells(tab, "td:nth-child(5)") == ["26", "18", "18", "18", "7", "20"]
   expect lede(tab)
     == "“Wait for a flat one” does best here, with 66% of launches clear (18 of 30 tries unknown), "
-      + "against 34% for just going (7 of 30 tries unknown)."
+      + "against 34% for just going (7 of 30 tries unknown). "
+      + "“Wait for a big set” scores higher, but on too few launches."
   whole = tab.bounding_boxes(css(".meter"))[0].width
-  expect (tab.bounding_boxes(css(".fill"))[0].width / whole).is_near(0.66, 0.01)
+  expect (tab.bounding_boxes(css(".fill"))[1].width / whole).is_near(0.66, 0.01)
 }
 
 test "it says what each habit would do on arriving at the marker" {
   tab = open_lesson()
   launch_at(tab, 30)
   expect cells(tab, ".status") == [
+    "Waits 40 s, gets clear",
     "Waits 50 s, gets clear",
     "Waits 60 s, gets clear",
     "Waits 40 s, gets clear",
@@ -50,14 +54,14 @@ test "it says what each habit would do on arriving at the marker" {
     "Waits 100 s, is caught",
   ]
   launch_at(tab, 190)
-  expect cells(tab, ".status") == List.filled(5, "The record can't tell")
+  expect cells(tab, ".status") == List.filled(6, "The record can't tell")
 }
 
 test "she can change how many small waves are counted" {
   tab = open_lesson()
   tab.type("Small waves to count", "1")
-  expect cells(tab, ".habit strong")[1] == "Count 1 small wave"
-  expect cells(tab, ".rate small")[1] == "8 of 19"
+  expect cells(tab, ".habit strong")[2] == "Count 1 small wave"
+  expect cells(tab, ".rate small")[2] == "8 of 19"
 }
 
 test "in a sea with no sets, waiting for one means giving up" {
@@ -66,8 +70,12 @@ test "in a sea with no sets, waiting for one means giving up" {
   expect lede(tab) == "Waiting gains little here. Just going is clear 100% of the time."
 
   // The waves run from 10 s to 690 s, so those who arrive from 10 s to 90 s see all ten minutes.
-  expect cells(tab, "tr:last-child td")[1..]
-    == ["No launches", "–", "9", "61", "Gives up after 10 min"]
+  expect cells(tab, ".habit strong")[3..]
+    == ["Go after a set", "Wait for a flat one", "Wait for a big set"]
+  for row in 4..=6 {
+    expect cells(tab, "tr:nth-child({row}) td")[1..]
+      == ["No launches", "–", "9", "61", "Gives up after 10 min"]
+  }
 }
 
 test "if the calm comes first, waiting only wastes it" {

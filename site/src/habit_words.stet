@@ -11,6 +11,7 @@ pub fn title(habit: Habit) -> Text {
     :after_set => "Go after a set"
     :flat_one => "Wait for a flat one"
     :seventh_wave => "Trust the seventh wave"
+    :big_set => "Wait for a big set"
   }
 }
 
@@ -21,6 +22,7 @@ pub fn rule(habit: Habit) -> Text {
     :after_set => "Go behind the first small wave after a big one."
     :flat_one => "Go behind a wave of half your limit or less."
     :seventh_wave => "Go behind the biggest wave of seven."
+    :big_set => "Go behind the first small wave after a set that tops the sea's size."
   }
 }
 

@@ -22,7 +22,7 @@ test "a part's edges shorten its sets and lulls, and its tries run on past it" {
   expect tries_of(tab, "Go after a set") == ["36 of 36", "0", "0"]
   expect tries_of(tab, "Just go") == ["12 of 36", "0", "0"]
   expect tries_of(tab, "Wait for a flat one") == ["No launches", "36", "0"]
-  expect tab.texts(css(".habit-table tbody td:nth-child(5)")) == List.filled(5, "0")
+  expect tab.texts(css(".habit-table tbody td:nth-child(5)")) == List.filled(6, "0")
 
   tab.click("8:03:00")
   expect tab.texts(css(".spell.set")) == List.filled(3, "Set of 3")

@@ -66,6 +66,7 @@ test "a good call gets clear, and is then compared with the habits" {
     "Waits 40 s, gets clear",
     "Waits 40 s, gets clear",
     "The record can't tell",  // It goes at 110 s, and the waves run out at 120 s.
+    "Waits 40 s, gets clear",
   ]
 }
 

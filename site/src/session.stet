@@ -73,7 +73,8 @@ pub fn set_count(count: Count) { @count = count }
 pub fn launch_at(from: Int) -> Launch { launch.make(@sea, @limit, from, @need) }
 
 pub fn attempt(habit: Habit, arrival: Size) -> Attempt {
-  trial.attempt(Watcher { habit, limit: @limit, count: @count }, @sea.waves, arrival, @timing)
+  watcher = Watcher { habit, limit: @limit, count: @count }
+  trial.attempt(watcher, @sea.waves, @sea.sizes, arrival, @timing)
 }
 
 pub fn choose(source: Source) {

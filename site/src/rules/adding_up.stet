@@ -85,7 +85,7 @@ pub spec fn in_column(tally: Tally, column: Column) -> Int {
 // What the try that arrives then adds to a column. No part has a say in it.
 spec fn worth_of(watcher: Watcher, sea: Sea, timing: Timing, column: Column, at: Int) -> Int {
   arrival = Size.of(at) else return 0
-  tried = trial.attempt(watcher, sea.waves, arrival, timing)
+  tried = trial.attempt(watcher, sea.waves, sea.sizes, arrival, timing)
   match column {
     :clear => Int(tried.outcome == :clear)
     :caught => Int(tried.outcome == :caught)
@@ -119,10 +119,10 @@ pub proof fn a_tally_is_a_share(
   timing: Timing,
   times: [Size],
 ) {
-  require trial.tally(watcher, sea.waves, times, timing) returns _
+  require trial.tally(watcher, sea.waves, sea.sizes, times, timing) returns _
   require times == comparison.arrivals(sea).filter(at => part.start <= at < part.end)
 
-  spec tally = trial.tally(watcher, sea.waves, times, timing)
+  spec tally = trial.tally(watcher, sea.waves, sea.sizes, times, timing)
   claim is_share_of(tally, part, watcher, sea, timing)
 
   prove every column: Column {

@@ -67,6 +67,7 @@ pub fn compare(sea: Sea, part: Part, limit: Int, count: Count, allowed: Timing) 
     score.tally == trial.tally(
       Watcher { habit: score.habit, limit, count },
       sea.waves,
+      sea.sizes,
       arrivals_in(sea, part),
       allowed,
     )
@@ -86,7 +87,7 @@ pub fn compare(sea: Sea, part: Part, limit: Int, count: Count, allowed: Timing) 
   times = arrivals_in(sea, part)
   Habit.all.map(habit => {
     watcher = Watcher { habit, limit, count }
-    tally = trial.tally(watcher, sea.waves, times, allowed)
+    tally = trial.tally(watcher, sea.waves, sea.sizes, times, allowed)
     proof adding_up.a_tally_is_a_share(part, watcher, sea, allowed, times)
     Score { habit, tally }
   })

@@ -22,8 +22,9 @@ pub proof fn later_readings_are_ignored(
   require begin_alike(one.record.readings, other.record.readings, shared)
   require (shared - now) * one.record.interval > 3 * 60 * micros_per_second
 
-  claim if watcher.launch_time(one.waves, arrival, deadline) is some(time) and time <= now {
-    watcher.launch_time(other.waves, arrival, deadline) == time
+  claim if watcher.launch_time(one.waves, one.sizes, arrival, deadline) is some(time)
+      and time <= now {
+    watcher.launch_time(other.waves, other.sizes, arrival, deadline) == time
   }
 
   surfaces_agree(one, other, shared, now)
@@ -36,7 +37,9 @@ pub proof fn later_readings_are_ignored(
     if other.waves[i].end <= now { waves_agree(other, one, now, i) }
   }
 
-  habits.the_future_is_ignored(watcher, one.waves, other.waves, passed, arrival, now, deadline)
+  habits.the_future_is_ignored(
+    watcher, one.waves, one.sizes, other.waves, other.sizes, passed, arrival, now, deadline,
+  )
 }
 
 pub spec fn begin_alike(one: [Int?], other: [Int?], count: Int) -> Bool {

@@ -1,15 +1,17 @@
 // Habits of waiting on the beach, and the moment at which each would push off.
+import ./sea_size
 import ./waves { Wave }
 
-pub type Habit = just_go | count_small | after_set | flat_one | seventh_wave
+pub type Habit = just_go | count_small | after_set | flat_one | seventh_wave | big_set
 
 pub type Count = Int where 1 <= it <= 12
 
 // Someone who follows a habit. `count` is how many small waves she waits for, if she counts them.
 pub data Watcher { habit: Habit, limit: Int, count: Count }
 
-// `seen` is all that a habit is ever told: the waves that have passed since she arrived.
-pub fn Watcher.says_go(self, seen: [Wave]) -> Bool {
+// This is all that a habit is ever told: the waves that she has `seen` pass since she arrived, and
+// the sea's `size` as the last of them ended.
+pub fn Watcher.says_go(self, seen: [Wave], size: Int) -> Bool {
   // These are the rules as the page words them.
   spec last = seen.size - 1
   claim result == match @habit {
@@ -20,6 +22,9 @@ pub fn Watcher.says_go(self, seen: [Wave]) -> Bool {
     :flat_one => seen.size >= 1 and seen[last].height * 2 <= @limit
     :seventh_wave => seen.size >= 7
       and every i in last - 6..last { seen[i].height <= seen[last].height }
+    :big_set => seen.size >= 2 and seen[last].height <= @limit and any peak in 0..last {
+      seen[peak].height > size and every i in peak..last { seen[i].height > @limit }
+    }
   }
 
   match @habit {
@@ -29,7 +34,20 @@ pub fn Watcher.says_go(self, seen: [Wave]) -> Bool {
       latest(seen, 2) is some([big, small]) and big.is_over(@limit) and not small.is_over(@limit)
     :flat_one => seen.last() is some(wave) and wave.height * 2 <= @limit
     :seventh_wave => latest(seen, 7) is some(run) and run.all(wave => wave.height <= run[6].height)
+    :big_set => seen.last() is some(small)
+      and not small.is_over(@limit)
+      and ends_in_big_set(seen[..seen.size - 1], @limit, size)
   }
+}
+
+// Whether the run of waves over the limit, with which these end, has one above the sea's size.
+fn ends_in_big_set(seen: [Wave], limit: Int, size: Int) -> Bool {
+  for wave in reverse seen {
+    if not wave.is_over(limit) { break }
+    if wave.height > size { return true }
+  }
+
+  false
 }
 
 // The last few waves, if she has seen that many.
@@ -48,28 +66,32 @@ fn first_seen(all: [Wave], arrival: Int) -> Size {
 }
 
 // She decides on arriving, and again as each wave ends. It's none if she hasn't gone by `deadline`.
-pub fn Watcher.launch_time(self, all: [Wave], arrival: Int, deadline: Int) -> Int? {
-  proved require waves.are_in_order(all) and arrival <= deadline
+pub fn Watcher.launch_time(self, all: [Wave], sizes: [Int], arrival: Int, deadline: Int) -> Int? {
+  proved require waves.are_in_order(all) and sea_size.are_sizes_of(sizes, all)
+  proved require arrival <= deadline
   spec first = first_seen(all, arrival)
   claim if result is some(time) { arrival <= time <= deadline }
 
   // She goes at the first moment when the habit says so, and at no other.
-  claim @says_go([]) == (result == arrival)
+  claim @says_go([], 0) == (result == arrival)
   claim if result is some(time) and time != arrival {
-    any last in first..all.size { all[last].end == time and @says_go(all[first..last + 1]) }
+    any last in first..all.size {
+      all[last].end == time and @says_go(all[first..last + 1], sizes[last])
+    }
   }
 
   claim every last in first..all.size {
-    if all[last].end <= deadline and @says_go(all[first..last + 1]) {
+    if all[last].end <= deadline and @says_go(all[first..last + 1], sizes[last]) {
       result is some(time) and time <= all[last].end
     }
   }
 
-  if @says_go([]) { return arrival }
+  // On arriving she has seen no wave, so the sea's size has no say.
+  if @says_go([], 0) { return arrival }
   from = first_seen(all, arrival)
   for last in from..all.size {
     if all[last].end > deadline { break }
-    if @says_go(all[from..last + 1]) { return all[last].end }
+    if @says_go(all[from..last + 1], sizes[last]) { return all[last].end }
   }
 
   none
@@ -80,18 +102,21 @@ pub fn Watcher.launch_time(self, all: [Wave], arrival: Int, deadline: Int) -> In
 pub proof fn the_future_is_ignored(
   watcher: Watcher,
   one: [Wave],
+  sizes: [Int],
   other: [Wave],
+  other_sizes: [Int],
   passed: Size,
   arrival: Int,
   now: Int,
   deadline: Int,
 ) {
   require waves.are_in_order(one) and waves.are_in_order(other) and arrival <= deadline
+  require sea_size.are_sizes_of(sizes, one) and sea_size.are_sizes_of(other_sizes, other)
   require passed <= one.size and passed <= other.size and one[..passed] == other[..passed]
   require every i in passed..one.size { one[i].end > now }
   require every i in passed..other.size { other[i].end > now }
 
-  claim if watcher.launch_time(one, arrival, deadline) is some(time) and time <= now {
-    watcher.launch_time(other, arrival, deadline) == time
+  claim if watcher.launch_time(one, sizes, arrival, deadline) is some(time) and time <= now {
+    watcher.launch_time(other, other_sizes, arrival, deadline) == time
   }
 }

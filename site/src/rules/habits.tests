@@ -1,7 +1,13 @@
 import ./helpers { train }
 
 fn goes_at(habit: Habit, heights: [Int], arrival: Int = 0, deadline: Int = 1000) -> Int? {
-  Watcher { habit, limit: 1000, count: 3 }.launch_time(train(heights), arrival, deadline)
+  all = train(heights)
+  Watcher { habit, limit: 1000, count: 3 }.launch_time(
+    all,
+    sea_size.after_each(all),
+    arrival,
+    deadline,
+  )
 }
 
 test "someone who doesn't wait goes on arrival, whatever is coming" {
@@ -28,6 +34,33 @@ test "a flat wave is at most half the limit" {
 
 test "the seventh wave is the first that's as big as each of the six before it" {
   expect goes_at(:seventh_wave, [900, 100, 800, 100, 100, 100, 850, 700, 850, 2000]) == 90
+}
+
+// Nine waves, which give the sea a size of 1.5 m by the time that she arrives at 90.
+const swell: List<Int> = [1500, 1500, 1500, 500, 500, 500, 500, 500, 500]
+
+test "a set is big if any of its waves is higher than the sea's size, and as high isn't enough" {
+  expect goes_at(:big_set, swell + [1500, 500], arrival: 90) is none
+  expect goes_at(:big_set, swell + [1501, 500], arrival: 90) == 110
+  expect goes_at(:big_set, swell + [1100, 500, 1100, 1600, 1100, 1000], arrival: 90) == 150
+}
+
+test "a wave counts towards a big set only if she saw all of it, and it's over her limit" {
+  expect goes_at(:big_set, swell + [2000, 1100, 500], arrival: 90) == 120
+  expect goes_at(:big_set, swell + [2000, 1100, 500], arrival: 91) is none
+  expect goes_at(:big_set, [300, 300, 300, 900, 300, 300]) is none
+}
+
+test "the sea's size includes the waves before she arrived, and none that's still to come" {
+  expect goes_at(:big_set, [500, 500, 500, 1200, 500], arrival: 30) == 50
+  expect goes_at(:big_set, [2000, 500, 500, 1200, 500], arrival: 30) is none
+  expect goes_at(:big_set, [500, 500, 500, 1200, 500, 3000, 3000, 3000], arrival: 30) == 50
+}
+
+test "a set is measured against the size as the small wave behind it ends" {
+  // The fourth wave makes the third two waves, which takes the size from 1.2 m down to 0.85 m.
+  expect goes_at(:big_set, [500, 1200, 500]) is none
+  expect goes_at(:big_set, [500, 500, 1200, 500]) == 40
 }
 
 test "she doesn't go after the deadline" {

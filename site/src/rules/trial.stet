@@ -1,6 +1,7 @@
 // Tries a habit on a record: once from a given arrival, or over and over for a score.
 import ./habits { Watcher }
 import ./launch
+import ./sea_size
 import ./waves { Wave }
 
 // `need` is how long it takes to get clear, and `patience` is how long anyone will wait.
@@ -11,9 +12,15 @@ pub type Outcome = clear | caught | gave_up | unknown
 pub data Attempt { outcome: Outcome, launched_at: Int? = none }
 
 // If the record has a hole while she's waiting, there's no telling what she saw or did.
-pub fn attempt(watcher: Watcher, all: [Wave], arrival: Size, timing: Timing) -> Attempt {
-  proved require waves.are_in_order(all)
-  spec chosen = watcher.launch_time(all, arrival, arrival + timing.patience)
+pub fn attempt(
+  watcher: Watcher,
+  all: [Wave],
+  sizes: [Int],
+  arrival: Size,
+  timing: Timing,
+) -> Attempt {
+  proved require waves.are_in_order(all) and sea_size.are_sizes_of(sizes, all)
+  spec chosen = watcher.launch_time(all, sizes, arrival, arrival + timing.patience)
   spec saw_it_all = every at in arrival..(chosen else arrival + timing.patience) {
     waves.is_in_a_wave(all, at)
   }
@@ -28,7 +35,7 @@ pub fn attempt(watcher: Watcher, all: [Wave], arrival: Size, timing: Timing) -> 
       and launch.judge(all, watcher.limit, time, time + timing.need) == :caught)
 
   deadline = arrival + timing.patience
-  decision = watcher.launch_time(all, arrival, deadline)
+  decision = watcher.launch_time(all, sizes, arrival, deadline)
   waited_until = decision else deadline
   if waited_until > arrival and not launch.is_recorded(all, arrival, waited_until) {
     return Attempt { outcome: :unknown }
@@ -86,25 +93,34 @@ pub spec fn counted_wait(tried: Attempt, arrival: Int) -> Int {
   }
 }
 
-pub fn tally(watcher: Watcher, all: [Wave], arrivals: [Size], timing: Timing) -> Tally {
-  proved require waves.are_in_order(all)
+pub fn tally(
+  watcher: Watcher,
+  all: [Wave],
+  sizes: [Int],
+  arrivals: [Size],
+  timing: Timing,
+) -> Tally {
+  proved require waves.are_in_order(all) and sea_size.are_sizes_of(sizes, all)
   claim result.clear + result.caught + result.gave_up + result.unknown == arrivals.size
-  claim result.clear == arrivals.count(at => attempt(watcher, all, at, timing).outcome == :clear)
-  claim result.caught == arrivals.count(at => attempt(watcher, all, at, timing).outcome == :caught)
+  claim result.clear
+    == arrivals.count(at => attempt(watcher, all, sizes, at, timing).outcome == :clear)
+  claim result.caught
+    == arrivals.count(at => attempt(watcher, all, sizes, at, timing).outcome == :caught)
   claim result.gave_up
-    == arrivals.count(at => attempt(watcher, all, at, timing).outcome == :gave_up)
+    == arrivals.count(at => attempt(watcher, all, sizes, at, timing).outcome == :gave_up)
   claim result.unknown
-    == arrivals.count(at => attempt(watcher, all, at, timing).outcome == :unknown)
-  claim result.waited == arrivals.sum(at => counted_wait(attempt(watcher, all, at, timing), at))
+    == arrivals.count(at => attempt(watcher, all, sizes, at, timing).outcome == :unknown)
+  claim result.waited
+    == arrivals.sum(at => counted_wait(attempt(watcher, all, sizes, at, timing), at))
   claim if watcher.habit == :just_go { result.gave_up == 0 }
 
   var sums = Tally {}
   for done, arrival in arrivals {
     // Without this, the proof takes a long search.
     invariant sums.waited
-      == arrivals[..done].sum(at => counted_wait(attempt(watcher, all, at, timing), at))
+      == arrivals[..done].sum(at => counted_wait(attempt(watcher, all, sizes, at, timing), at))
 
-    tried = attempt(watcher, all, arrival, timing)
+    tried = attempt(watcher, all, sizes, arrival, timing)
     match tried.outcome {
       :clear => sums.clear += 1
       :caught => sums.caught += 1
