@@ -66,21 +66,44 @@ pub fn launch_at(tab: BrowserTab, second: Int) {
   tab.pointer_up()
 }
 
-// Three hours of ten-second waves, read twice a second from 7:00:02. They're all 0.7 m in the first
-// hour and all 1.5 m in the third. In the second, every 100 s has seven small and then three big.
-// The times are `hours_later`, `blank` has the readings that are lost, and `last` is the last one.
-// Those two count half seconds from 7:00.
-pub fn building_sea(hours_later: Int = 0, blank: (Int, Int) = (0, 0), last: Int = 21_599) -> Text {
+// Three hours of ten-second waves, read twice a second from 7:00:02. `height` gives their metres at
+// each second from 7:00. The times are `hours_later`, `blank` has the readings that are lost, and
+// `last` is the last one. Those two count half seconds from 7:00.
+pub fn morning(
+  height: fn(Int) -> F64,
+  hours_later: Int = 0,
+  blank: (Int, Int) = (0, 0),
+  last: Int = 21_599,
+) -> Text {
   var text = ""
   for at in 4..=last {
-    is_small = at < 7200 or (at < 14_400 and at % 200 < 140)
-    level = 2.0 + (if is_small { 0.35 } else { 0.75 }) * (tau * F64(at) / 20.0).sin()
+    level = 2.0 + height(at / 2) / 2.0 * (tau * F64(at) / 20.0).sin()
     hour = (7 + hours_later + at / 7200) % 24
     text.add("{hour.zero_pad(2)}:{(at / 120 % 60).zero_pad(2)}:{(at / 2 % 60).zero_pad(2)}")
     text.add(".{at % 2 * 5},{if blank.0 <= at < blank.1 { "" } else { level.to_fixed(3) }}\n")
   }
 
   text
+}
+
+// A morning whose waves are all 0.7 m in the first hour and all 1.5 m in the third. In the second,
+// every 100 s has seven small and then three big.
+pub fn building_sea(hours_later: Int = 0, blank: (Int, Int) = (0, 0), last: Int = 21_599) -> Text {
+  morning(
+    second => if second < 3600 or (second < 7200 and second % 100 < 70) { 0.7 } else { 1.5 },
+    hours_later,
+    blank,
+    last,
+  )
+}
+
+// Every 200 s has a small set with a short lull behind it, and then a big set with a long one.
+pub fn two_kinds_of_set(second: Int) -> F64 {
+  match second % 200 {
+    0..=19 | 80..=89 => 1.2
+    50..=79 => 2.0
+    else => 0.7
+  }
 }
 
 // From 8:20:00.0 to 8:39:59.5 of the building sea.
