@@ -60,6 +60,7 @@ test "if every set is big it ties with going after any, and with no sets it give
   }
 
   expect lede_of(tab, "habits").starts_with("“Go after a set” does best here")
+  expect tab.texts(css(".habit strong"))[..2] == [after_set, big_set]
   tab.type("Manageable height", "2100")
   for habit in [after_set, big_set] { expect tries_of(tab, habit) == ["No launches", "360", "0"] }
 

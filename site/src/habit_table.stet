@@ -69,7 +69,7 @@ pub view Habits() {
 }
 
 fn finding() -> Text {
-  given = advice.advise(session.scores) else return too_much_unknown()
+  given = advice.advise(session.scores, session.sea.record) else return too_much_unknown()
   found = change.find(session.by_hour, session.part, session.sea.record) else return in_full(given)
   "{in_full(given)} The sea changes: just going is {found.best.rash.percent}% clear "
     + "{in_hour(found.best)}, and {found.worst.rash.percent}% {in_hour(found.worst)}."
@@ -127,7 +127,9 @@ const columns = [
 view HabitTable() {
   // The rows start in order of waiting, so that a tie is settled as it is for the best habit.
   live table = data_table.table(
-    session.scores.map(score => row_of(score)).sorted_by(row => row.wait else 0),
+    session.scores
+      .sorted_by(score => comparison.tie_break(score, session.sea.record))
+      .map(score => row_of(score)),
     row => row.habit.name,
     columns,
     default_sort: "-percent",

@@ -2,6 +2,7 @@
 import ./comparison { Flaw, Score, can_be_counted_on }
 import ./habits { Count, Habit }
 import ./parts { Part }
+import ./record { Record }
 import ./sea { Sea }
 import ./trial { Tally, Timing }
 
@@ -46,10 +47,10 @@ pub spec fn is_enough_known(scores: [Score]) -> Bool {
 }
 
 // It's none if too much is unknown.
-pub fn advise(scores: [Score]) -> Advice? {
+pub fn advise(scores: [Score], record: Record) -> Advice? {
   claim (result is none)
     == (not is_enough_known(scores)
-      or comparison.best(scores) is none
+      or comparison.best(scores, record) is none
       or scores.first_where(score => score.habit == :just_go)?.tally.percent_clear() is none)
 
   // The unknown tries may be the very ones that met a set.
@@ -66,7 +67,7 @@ pub fn advise(scores: [Score]) -> Advice? {
 
   // Each figure belongs to the habit that it's given for.
   claim if result is some(advice) {
-    comparison.best(scores)?.habit == advice.best
+    comparison.best(scores, record)?.habit == advice.best
       and has_scored(scores, advice.best, advice.with_best)
       and has_scored(scores, :just_go, advice.without_waiting)
       and not can_be_beaten(scores, advice.with_best.percent)
@@ -96,7 +97,7 @@ pub fn advise(scores: [Score]) -> Advice? {
   rash = try just_going(scores)
   if rash.unknown * 4 > rash.tries() { return none }
   without_waiting = try figure_of(rash)
-  best = try comparison.best(scores)
+  best = try comparison.best(scores, record)
   with_best = figure_of(best.tally) else panic("the best habit has launches")
   course: Course = if with_best.percent == 0 {
     :stay_ashore
@@ -135,7 +136,8 @@ pub proof fn only_the_unknown_withholds_advice(
   claim if comparison.compare(sea, part, limit, count, timing) returns scores {
     just_going(scores) is some(rash)
       and rash.tries() == comparison.arrivals_in(sea, part).size
-      and (advise(scores) is none) == (4 * rash.unknown > rash.tries() or rash.tries() == 0)
+      and (advise(scores, sea.record) is none)
+        == (4 * rash.unknown > rash.tries() or rash.tries() == 0)
       and if part.has(0) { rash.tries() > 0 }
   }
 }

@@ -120,20 +120,46 @@ pub spec fn is_as_good(one: Tally, other: Tally) -> Bool {
     and (percent > other_percent or (percent == other_percent and wait <= other_wait))
 }
 
+// The table shows the same percentage for both, and the same wait, which is in whole seconds.
+spec fn look_tied(one: Tally, other: Tally, record: Record) -> Bool {
+  one.percent_clear() == other.percent_clear()
+    and one.mean_wait() is some(wait)
+    and other.mean_wait() is some(other_wait)
+    and wait * record.interval / 1_000_000 == other_wait * record.interval / 1_000_000
+}
+
+// Of two habits with the same percentage, the one with the lower of these comes first. That's the
+// shorter wait, except that waiting for a big set can't win by less than the table shows.
+pub fn tie_break(score: Score, record: Record) -> (Int, Bool, Int) {
+  wait = score.tally.mean_wait() else 0
+  (record.whole_seconds(wait), score.habit == :big_set, wait)
+}
+
 // The habit whose launches are most often clear. One with a flaw is passed over, since a few lucky
-// launches would otherwise win. A tie goes to the shorter wait.
-pub fn best(scores: [Score]) -> Score? {
+// launches would otherwise win.
+pub fn best(scores: [Score], record: Record) -> Score? {
   claim if result is some(winner) { scores.has(winner) and can_be_counted_on(winner.tally) }
 
   claim every score in scores {
     if can_be_counted_on(score.tally) {
-      result is some(winner) and is_as_good(winner.tally, score.tally)
+      result is some(winner)
+        and (is_as_good(winner.tally, score.tally)
+          or (score.habit == :big_set and look_tied(winner.tally, score.tally, record)))
+    }
+  }
+
+  // Waiting for a big set is never named over an older habit that it ties with.
+  claim if result is some(winner) and winner.habit == :big_set {
+    every score in scores {
+      if score.habit != :big_set and can_be_counted_on(score.tally) {
+        not look_tied(winner.tally, score.tally, record)
+      }
     }
   }
 
   scores
     .filter(score => flaw_of(score.tally) is none)
-    .min_by(score => (-(score.tally.percent_clear() else 0), score.tally.mean_wait() else 0))
+    .min_by(score => (-(score.tally.percent_clear() else 0), tie_break(score, record)))
 }
 
 // The whole record leaves nothing out, so its figures are from every wave and every arrival.

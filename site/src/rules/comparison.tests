@@ -3,12 +3,29 @@ test "someone arrives every ten seconds, without drifting, until the record ends
   expect arrivals_in(sea, parts.whole(sea.record)) == [0, 13, 26, 39]
 }
 
+const twice_a_second = Record { readings: [], interval: 500_000 }
+
 test "the best habit isn't one that hardly ever goes, and a tie goes to the shorter wait" {
   lucky = Score { habit: :flat_one, tally: Tally { clear: 2, gave_up: 98 } }
   slow = Score { habit: :count_small, tally: Tally { clear: 80, caught: 20, waited: 9000 } }
   quick = Score { habit: :after_set, tally: Tally { clear: 80, caught: 20, waited: 4000 } }
   rash = Score { habit: :just_go, tally: Tally { clear: 79, caught: 21 } }
-  expect best([lucky, slow, quick, rash]) == quick and best([lucky]) is none
+  expect best([lucky, slow, quick, rash], twice_a_second) == quick
+  expect best([lucky], twice_a_second) is none
+}
+
+// Its one launch is clear, after a wait of this many half seconds.
+fn waiting(habit: Habit, waited: Size) -> Score {
+  Score { habit, tally: Tally { clear: 1, waited } }
+}
+
+test "waiting for a big set loses a tie in the seconds that are shown, and wins by a whole one" {
+  older = waiting(:after_set, 247)
+  expect best([waiting(:big_set, each(246, 247, 248)), older], twice_a_second) == older
+  expect best([older, waiting(:big_set, 245)], twice_a_second)?.habit == :big_set
+
+  // Among the older habits, half a second still settles it.
+  expect best([older, waiting(:flat_one, 246)], twice_a_second)?.habit == :flat_one
 }
 
 test "a part keeps the whole record's arrivals, wherever it begins" {

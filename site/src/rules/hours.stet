@@ -37,7 +37,7 @@ pub spec fn is_as_chosen(hour: Hour, sea: Sea, limit: Int, count: Count, timing:
     and hour.highest == own.map(wave => wave.height).max()
     and hour.long_lulls == found.windows.size
     and hour.scores == scores
-    and hour.advice == advice.advise(scores)
+    and hour.advice == advice.advise(scores, sea.record)
 }
 
 pub fn summarise(sea: Sea, limit: Int, count: Count, timing: Timing) -> List<Hour> {
@@ -102,7 +102,7 @@ fn hour_from(begins: Int, sea: Sea, limit: Int, count: Count, timing: Timing) ->
     big_waves: found.big_wave_count(),
     highest: own.map(wave => wave.height).max(),
     long_lulls: found.windows.size,
-    advice: advice.advise(scores),
+    advice: advice.advise(scores, sea.record),
     scores,
   }
 }
