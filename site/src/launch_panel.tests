@@ -137,3 +137,17 @@ test "choosing a part moves the marker to its start, only if it was outside" {
   tab.click("Whole record")
   expect time(tab) == "9:01:00"
 }
+
+test "on a phone, a heading with a day is as tall whatever its verdict" {
+  tab = helpers.open_text(helpers.morning(helpers.two_kinds_of_set, hours_later: 16))
+  for width in [375, 412, 440, 480, 520] {
+    tab.resize(width, 800)
+    tab.press_in("Launch marker", "Home")
+    tab.press("PageUp")
+    expect says(tab)[0] == "Caught out at 23:01:02 on day 1"
+    caught = tab.bounding_box(css(".headline h2")).height
+    tab.press("PageUp")
+    expect says(tab)[0] == "A clear launch at 23:02:02 on day 1"
+    expect tab.bounding_box(css(".headline h2")).height.is_near(caught, 0.5)
+  }
+}

@@ -1,5 +1,5 @@
 import test_tabs { BrowserTab, css }
-import ./helpers { lesson, open_with }
+import ./helpers { choose_part, lesson, morning, open_text, open_with, two_kinds_of_set }
 
 with test_tabs
 
@@ -36,4 +36,37 @@ test "a sea that's all manageable has no sets" {
   unbroken = open_with(List.filled(10, 60))
   expect lede(unbroken) == "There are none, since no wave is over your limit."
   expect rows(unbroken) == []
+}
+
+// Only the rows in view are drawn, so this scrolls through them all.
+fn all_times(tab: BrowserTab) -> List<Text> {
+  var times = List<Text>()
+  for _ in 0..10 {
+    for time in tab.texts(css(".set-table td:first-child")) {
+      if not times.has(time) { times.push(time) }
+    }
+
+    tab.scroll_by(css(".set-table"), 0.0, 250.0)
+  }
+
+  times
+}
+
+test "the sets and the launch have their days, only if the record passes midnight" {
+  tab = open_text(morning(two_kinds_of_set, hours_later: 16))
+  tab.resize(375, 800)
+  tab.click("23:00:50 on day 1")
+  expect tab.texts(css(".headline h2")) == ["Caught out at 23:00:50 on day 1"]
+  tab.type("From day", "2")
+  choose_part(tab, "0:00", "1:00")
+  expect tab.texts(css(".headline h2")) == ["Caught out at 0:00:00 on day 2"]
+  for link in tab.bounding_boxes(css(".set-table .link")) {
+    expect link.width <= tab.bounding_boxes(css(".set-table td"))[0].width
+  }
+
+  times = all_times(tab)
+  expect times.size == 36 and times.all(time => time.ends_with(" on day 2"))
+
+  one_day = open_text(morning(two_kinds_of_set))
+  expect one_day.is_visible("7:00:50") and not one_day.has_text(css("main"), "on day")
 }

@@ -12,6 +12,11 @@
 .headline h2 { margin: 0; color: inherit; font-size: 1.35rem; line-height: 1.2; }
 .headline p { margin: 0; color: var(--foreground); }
 
+/* On a phone, a day would wrap some verdicts and not others, and the chart would jump during a drag. */
+@media (width < 32rem) {
+  .headline .with-day { min-height: 2.4em; align-content: center; }
+}
+
 .met { display: flex; gap: 0.6rem; align-items: baseline; }
 .met strong { white-space: nowrap; }
 .met ol { display: flex; flex-wrap: wrap; gap: 0.3rem; margin: 0; padding: 0; list-style: none; }

@@ -30,6 +30,11 @@ pub fn clock(record: Record, at: Int) -> Text {
   "{hour_and_minute(seconds)}:{(seconds % 60).zero_pad(2)}"
 }
 
+// The same, with its day if the record passes midnight.
+pub fn clock_and_day(record: Record, at: Int) -> Text {
+  on_day(record, clock(record, at), record.day_and_time(record.clock_at(at)).0)
+}
+
 pub fn hour_and_minute(seconds: Int) -> Text {
   "{seconds / 3600 % 24}:{(seconds / 60 % 60).zero_pad(2)}"
 }
@@ -43,7 +48,11 @@ pub fn time_of_day(seconds: Int) -> Text {
 // A time on the record's clock, with its day if the record passes midnight.
 pub fn moment(record: Record, seconds: Int) -> Text {
   (day, time) = record.day_and_time(seconds)
-  if record.day_count() == 1 { time_of_day(time) } else { "{time_of_day(time)} on day {day}" }
+  on_day(record, time_of_day(time), day)
+}
+
+fn on_day(record: Record, time: Str, day: Int) -> Text {
+  if record.day_count() == 1 { time } else { "{time} on day {day}" }
 }
 
 pub fn stretch(record: Record, part: Part) -> Text {
