@@ -74,7 +74,8 @@ pub fn launch_at(from: Int) -> Launch { launch.make(@sea, @limit, from, @need) }
 
 pub fn attempt(habit: Habit, arrival: Size) -> Attempt {
   watcher = Watcher { habit, limit: @limit, count: @count }
-  trial.attempt(watcher, @sea.waves, @sea.sizes, arrival, @timing)
+  current = @sea
+  trial.attempt(watcher, current.waves, current.sizes, arrival, @timing)
 }
 
 pub fn choose(source: Source) {

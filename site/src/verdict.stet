@@ -12,7 +12,9 @@ pub view Headline(launch: Launch) {
       :caught => <Icon name={icons.triangle_alert}/>
       :unknown => <Icon name={icons.circle_dashed}/>
     }
-    <h2 class.with-day={session.sea.record.day_count() > 1}>"{title(launch.verdict)} at {wording.clock_and_day(session.sea.record, launch.from)}"</h2>
+    <h2 class.with-day={session.sea.record.day_count() > 1}>
+      "{title(launch.verdict)} at {wording.clock_and_day(session.sea.record, launch.from)}"
+    </h2>
     <p>{reason(launch)}</p>
   </div>
 }

@@ -73,7 +73,14 @@ pub fn compare(sea: Sea, part: Part, limit: Int, count: Count, allowed: Timing) 
     )
   }
 
-  // So each tally is the part's share of the whole record's tries.
+  // Each has a try for every arrival, and just going never gives up.
+  claim every score in result {
+    tally = score.tally
+    tally.clear + tally.caught + tally.gave_up + tally.unknown == arrivals_in(sea, part).size
+      and if score.habit == :just_go { tally.gave_up == 0 }
+  }
+
+  // Each tally is the part's share of the whole record's tries.
   claim every score in result {
     adding_up.is_share_of(
       score.tally,

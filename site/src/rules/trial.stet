@@ -1,5 +1,5 @@
 // Tries a habit on a record: once from a given arrival, or over and over for a score.
-import ./habits { Watcher }
+import ./habits { Count, Watcher }
 import ./launch
 import ./sea_size
 import ./waves { Wave }
@@ -49,6 +49,22 @@ pub fn attempt(
   }
 
   Attempt { outcome, launched_at: time }
+}
+
+// From the same arrival, waiting for a big set only goes if going after any set has gone by then.
+pub proof fn a_big_set_is_never_sooner(
+  limit: Int,
+  count: Count,
+  all: [Wave],
+  sizes: [Int],
+  arrival: Size,
+  timing: Timing,
+) {
+  require waves.are_in_order(all) and sea_size.are_sizes_of(sizes, all)
+
+  spec choosy = attempt(Watcher { habit: :big_set, limit, count }, all, sizes, arrival, timing)
+  spec eager = attempt(Watcher { habit: :after_set, limit, count }, all, sizes, arrival, timing)
+  claim if choosy.launched_at is some(time) { eager.launched_at is some(sooner) and sooner <= time }
 }
 
 // `waited` adds up the waits before the launches that were clear or caught.
