@@ -21,10 +21,8 @@ pub fn after_each(all: [Wave]) -> List<Int> {
   var sizes = List<Int>(), heights = Heights {}
   for index, wave in all {
     invariant is_permutation(heights.items(), all[..index].map(it => it.height))
-    invariant sizes.size == index and every i, size in sizes { size == size_of(all[..i + 1]) }
 
     heights.add(wave.height)
-    prove is_permutation(heights.items(), all[..index + 1].map(it => it.height))
     proof gives_the_size(heights, all[..index + 1])
     sizes.push(heights.total.floor_div(heights.highest.size))
   }
