@@ -137,9 +137,10 @@ spec fn look_tied(one: Tally, other: Tally, record: Record) -> Bool {
 
 // Of two habits with the same percentage, the one with the lower of these comes first. That's the
 // shorter wait, except that waiting for a big set can't win by less than the table shows.
-pub fn tie_break(score: Score, record: Record) -> (Int, Bool, Int) {
+pub fn tie_break(score: Score, record: Record) -> (i128, Bool, Int) {
   wait = score.tally.mean_wait() else 0
-  (record.whole_seconds(wait), score.habit == :big_set, wait)
+  seconds = i128(wait) * record.interval / micros_per_second
+  (seconds, score.habit == :big_set, wait)
 }
 
 // The habit whose launches are most often clear. One with a flaw is passed over, since a few lucky
