@@ -85,6 +85,10 @@ unknown for the same reasons.
 - If the habit ties with an older one in both percentage and wait, as the table shows them, the advice
   names the older one.
 
+**A question for the owner:** is the size so far what you meant? The ticket doesn't say which waves count,
+and its cases don't settle it. The whole record's figure would break the brief's rule that a habit uses only
+waves that have passed. The last half hour's would keep that rule, and follow a changing sea more closely.
+
 ## The rules, and what's proved
 
 `stet prove` proves these for every record and setting. They're in site/src/rules. A proof covers the
@@ -121,6 +125,10 @@ calls that return, so that nothing panics is only tested.
 - **A habit decides using only waves that have already passed.** If two seas have the same waves up to
   some moment, and a habit has gone by then in one, it went at the same time in the other. Each habit
   follows its own rule, and goes at the first moment that the rule allows. (habits.stet)
+  - The sea's size, as each wave ends, is the average of the highest third of the record's waves up to that
+    one, rounded as above. Only waiting for a big set takes any notice of it. (sea_size.stet, habits.stet)
+  - From the same arrival, **Wait for a big set** never goes sooner than **Go after a set**, and never goes
+    if that one doesn't. (trial.stet)
   - The mean level may draw on the next three minutes, and no further, and the steadied water on the next
     quarter of a second. No reading more than three minutes ahead can change a decision. (foresight.stet)
   - *That bound starts* from the finished record. In pasted text, it takes up to 10 seconds more to tell
@@ -138,6 +146,8 @@ calls that return, so that nothing panics is only tested.
   shorter wait. It says to wait exactly when that beats just going, and to stay ashore exactly when it's
   0%. If any habit that was passed over scores higher, one of them is named, with the true reason. If both
   reasons hold, that's giving up. (comparison.stet, advice.stet)
+  - Waits are compared to the reading, except that waiting for a big set loses to an older habit with the
+    same percentage and the same wait in whole seconds.
   - **There's no advice, not even to stay ashore, exactly when more than a quarter of just going's tries
     are unknown,** or there are no tries. The page then says how many, and the table's figures stay. Tries
     that run off the record's ends count too, so this can happen to a short record with no gap. A part or
@@ -188,9 +198,9 @@ or sum that the compiler couldn't prove safe.
   a single column it's a missing reading, since nothing there shows whether it stands for one.
 - If two times in a row each have a zone, such as `-07:00`, a change in it isn't a jump. The page's
   clock stays in the zone of the first reading.
-- Each habit is tried from an arrival every 10 seconds. It sees only whole waves since then, and gives
-  up after 10 minutes. Its score is out of the launches whose end is known. When it's said to give up at
-  least half the time, that leaves out the unknown tries too.
+- Each habit is tried from an arrival every 10 seconds. Apart from the sea's size, it sees only whole waves
+  since then, and gives up after 10 minutes. Its score is out of the launches whose end is known. When it's
+  said to give up at least half the time, that leaves out the unknown tries too.
 - An hour's span of the record includes its gaps. Its highest wave is the highest of all that begin in it.
 - The figures about waves at the foot of the page are always the whole record's.
 - Rounding leans to caution: heights are rounded up, and lulls and scores down.
