@@ -91,37 +91,44 @@ waves that have passed. The last half hour's would keep that rule, and follow a 
 
 ## The rules, and what's proved
 
-`stet prove` proves these for every record and setting. They're in site/src/rules. A proof covers the
-calls that return, so that nothing panics is only tested.
+`stet prove` proves these for every record and setting. They're in site/src/rules. That nothing crashes is
+only tested.
+
+**Every time and length below is by the page's own clock,** which counts readings at one steady rate from
+the first. That it shows the times that were pasted is only tested, and after many gaps it can be minutes out
+(REVIEWS.md, bug 2). A part or an hour then has other waves than the pasted times would give it.
 
 - **Each complete wave runs from one upward crossing of the mean level by the steadied water to the next,
   and is counted once.** None is left out, none overlaps another, and none has a missing reading. Its
-  height is its highest reading less its lowest, once the tide is gone, so no crest is shaved.
+  height is its highest reading less its lowest, once the tide is gone. A slow gauge can miss the true crest.
   (waves.stet, sea.stet)
   - The steadied water is the mean of the readings within a quarter of a second on each side, itself
     included, to the nearest millimetre. Missing readings are left out, and stay missing. Under 4 readings
     a second, it's just the readings. (sea.stet)
-  - The mean level is the mean of the readings within 90 seconds on each side, as they were read, to the
-    nearest millimetre, averaged again in the same way. Missing readings are left out, and never drag a
-    mean outside those that are there. (tide.stet, sea.stet)
-  - *The proof stops* at those formulas. How well the level follows a real tide is only tested. So is that
-    3 cm of noise splits no ten-second wave of 0.7 to 3 m, from 4 readings a second up. **Stronger or
-    slower noise can still split a wave, and noise adds to heights.**
+  - The mean level is found by averaging the readings within 90 seconds on each side, to the nearest
+    millimetre, and then averaging those means in the same way. Missing readings are left out. (tide.stet,
+    sea.stet)
+  - *It's only tested* that the mean level follows a tide well, and that 3 cm of noise splits no ten-second
+    wave of 0.7 to 3 m, from 4 readings a second up. At just 4 a second, such noise does split waves if the
+    times are slightly off (REVIEWS.md, bug 1). **Stronger or slower noise can still split a big wave into
+    small ones, and noise adds to heights.**
 - **A lull contains no wave above the limit and no missing data.** Every wave is in exactly one set or
   lull, each of those is as long as it can be, and taking the tide away never fills a gap. (spells.stet,
   tide.stet)
-  - Up to the last height, each pasted row has its own place in the record, as many readings after the
-    one before as their times say, to the nearest one. The gaps are exactly the places in between, the
-    rows with no usable height, and the stuck runs. A column of good heights, within the limits above,
-    always opens at the rate that's given. (pasted.stet, faithful.stet)
+  - The record ends at the last row that has a height. Up to there, each row comes as many readings after
+    the one before as their times say, to the nearest whole reading. The gaps are exactly the readings that
+    this skips, the rows with no usable height, and any 10 seconds or more of the very same reading.
+    (pasted.stet, faithful.stet)
   - So a lull is an unbroken run of the pasted rows. Each has a height, and if they have times, no step
     between them is as much as one and a half readings long. Its length is within a second and a hundredth
     of what those times say. (unbroken.stet, spacing.stet)
-  - Given the true time between readings, rounding within the limit above never changes how many readings
-    a step stands for. (spacing.stet)
-  - In a single column, every line between the first row and the last is a row too. (rows.stet)
-  - *The proof starts* from rows and a rate. What each line says, which includes knowing the words and
-    codes for a missing height, is only tested. So are finding the rate, and that good times aren't refused.
+  - If the rate is found correctly, times that are rounded within the limit above neither make a gap nor
+    hide one. (spacing.stet)
+  - In a single column, no line between the first reading and the last is skipped. (rows.stet)
+  - A single column of good heights, within the limits above, is always read, and at the rate that's given.
+    The page still turns it away if it has no complete wave. (pasted.stet)
+  - *It's only tested* that each line's time and height are read correctly, that the words and codes for a
+    missing height are recognised, that the right rate is found, and that good times aren't refused.
 - **A habit decides using only waves that have already passed.** If two seas have the same waves up to
   some moment, and a habit has gone by then in one, it went at the same time in the other. Each habit
   follows its own rule, and goes at the first moment that the rule allows. (habits.stet)
@@ -131,23 +138,25 @@ calls that return, so that nothing panics is only tested.
     if that one doesn't. (trial.stet)
   - The mean level may draw on the next three minutes, and no further, and the steadied water on the next
     quarter of a second. No reading more than three minutes ahead can change a decision. (foresight.stet)
-  - *That bound starts* from the finished record. In pasted text, it takes up to 10 seconds more to tell
-    that a reading was stuck, and the rate is found from all of the times.
-- **A launch** is called caught exactly when it meets a wave above the limit, and the first such wave is
-  the one that's blamed. It's clear exactly when it meets none and all of it is recorded. Any launch that
-  fits inside a lull is clear. A lull is long enough exactly when its length in whole seconds is at least
-  the time that's needed. (launch.stet, survey.stet, record.stet)
-- **The scores** are from the same arrivals and settings for every habit, one every 10 seconds from end to
-  end, or those of them that are in the part. Each count is of just the tries that ended that way. The
-  percentage and the average wait are out of the launches whose end is known, and 100% means that none was
-  caught. (trial.stet, comparison.stet)
-- **The advice** names the habit with the highest whole percentage, of those that go more often than they
-  give up, and whose launches with a known end are at least a quarter of their tries. A tie goes to the
-  shorter wait. It says to wait exactly when that beats just going, and to stay ashore exactly when it's
-  0%. If any habit that was passed over scores higher, one of them is named, with the true reason. If both
-  reasons hold, that's giving up. (comparison.stet, advice.stet)
-  - Waits are compared to the reading, except that waiting for a big set loses to an older habit with the
-    same percentage and the same wait in whole seconds.
+  - *The proof leaves out* reading the pasted text, which looks further ahead. It takes up to 10 seconds more
+    to tell that a reading was stuck, and the rate is found from all of the times.
+- **A launch** is called caught exactly when it meets a complete wave above the limit, and the first such
+  wave is the one that's blamed. It's clear exactly when it meets none, and complete waves cover all of its
+  time. Any launch that fits inside a lull is clear. A lull is long enough exactly when its length in whole
+  seconds is at least the time that's needed. (launch.stet, survey.stet, record.stet)
+- **The scores** give every habit the same settings and the same tries. A try is someone arriving, and there's
+  one every 10 seconds. Each is counted once, by how it ends: clear, caught, gave up or unknown. The
+  percentage and the average wait are out of those that were clear or caught, so 100% means that none is
+  known to have been caught. (trial.stet, comparison.stet)
+- **The advice** names the habit with the highest whole percentage. (comparison.stet, advice.stet)
+  - A habit is passed over unless its clear and caught launches outnumber the times that it gave up, and
+    are at least a quarter of its tries. If any such habit scores higher, one of them is mentioned, with the
+    true reason. If both reasons hold, the one that's given is that it gives up.
+  - A tie goes to the shorter wait, even by a fraction of a second. But waiting for a big set loses to any
+    other habit with the same percentage and the same wait in whole seconds.
+  - It says to stay ashore exactly when the best habit has 0%, and to wait exactly when the best habit
+    beats just going. Otherwise it says to just go. So **advice to go or to wait doesn't mean that it's
+    safe.**
   - **There's no advice, not even to stay ashore, exactly when more than a quarter of just going's tries
     are unknown,** or there are no tries. The page then says how many, and the table's figures stay. Tries
     that run off the record's ends count too, so this can happen to a short record with no gap. A part or
@@ -155,25 +164,25 @@ calls that return, so that nothing panics is only tested.
   - Each percentage, and the count of unknown tries that goes with it, is that habit's own.
   - *It's only tested* that the page gives that count beside each percentage in the advice whenever the
     record has a gap, and that it then says that the gaps may hide some, if no wave is over the limit.
-- **A part** has exactly the readings from From up to To, and is refused exactly when there are none. Its
-  waves are exactly the record's waves that begin in it, with their heights unchanged, and its tries are
-  those that arrive in it, each ending as it does in the whole record. The whole record has every wave and
-  every try. (parts.stet, comparison.stet)
+- **A part** has exactly the readings from From up to To, missing ones included, and is refused exactly when
+  there are none. Its waves are exactly the record's waves that begin in it, with their heights unchanged,
+  and its tries are those that arrive in it, each ending as it does in the whole record. The whole record has
+  every wave and every try. (parts.stet, comparison.stet)
   - A launch that fits inside one of a part's lulls is clear of all the record's waves. (parts.stet)
   - Every round of practice begins in the part. If there's none, then nobody who arrives in it has a minute
     to watch and the time to get clear, with nothing missing. (rounds.stet)
 - **Every wave and every try is in exactly one hour.** The hours' counts of waves add up to the whole
-  record's, and so does each count of each habit. The rows are the clock's hours that have a reading, in
-  order, and each figure is what choosing that hour gives. (hours.stet, adding_up.stet)
-- **The sea is found to change** exactly when two of the rows that count differ by 40 points or more. The
-  best and the worst of them are named, each with its own figure, and a tie goes to the earlier.
-  (change.stet)
+  record's, and so does each count of each habit. The rows are the clock's hours that the record touches,
+  in order, and each figure is what choosing that hour gives. (hours.stet, adding_up.stet)
+- **The sea is found to change** exactly when just going differs by 40 points or more between two of the
+  hours that count, as "Parts and hours" gives them. The best and the worst of them are named, each with its
+  own figure, and a tie goes to the earlier. (change.stet)
   - *It's only tested* that the page adds this just when the part has advice.
 
-**These are only tested, too:** the simulator, the rates, averages and histogram of the waves, sets and
-lulls, the game of practice, reading From and To, where the marker goes, that the page gives the rules her
-settings and her part, and all that's drawn or written on it. The page tests paste a record whose answers
-were worked out separately, and read the figures and drawings back.
+**These are only tested, too:** the simulator; the count of waves over the limit; the rates, averages and
+histogram of the waves, sets and lulls; the game of practice; reading From and To; where the marker goes;
+that the page applies the rules with your settings and your part; and all that's drawn or written on it. The
+page tests paste a record whose answers were worked out separately, and read the figures and drawings back.
 
 **Checked at run time:** the ranges of the settings, the limits on a record's size and rate, and any index
 or sum that the compiler couldn't prove safe.
