@@ -79,3 +79,64 @@ The rules allow each of these, and each could mislead someone.
 
 Pasting a day at four readings a second freezes the page for 13 s, and so does each later opening of the dialog,
 until the text is cleared.
+
+## 2027-01-09, a second look, at c4d3c6d
+
+The code hasn't changed, so the bugs and questions above still stand, and the numbers here carry on from them.
+
+**Tried,** on the built page in Chromium, where the first review didn't look:
+- The dialog: files after pasted text, changes of unit, dropped files, and mistyped rates.
+- 1,791 records with rounded times and lost readings, at 27 rates from 0.5 to 40 a second, some with a clock that's
+  slightly out. Each had the right number of gaps.
+- Dates from the year 1 to 9999, Unix and negative times, a change of zone, and other encodings and line endings.
+- 1,240 random actions across records, parts, settings, tables and practice. After every 40, the figures matched
+  those of a fresh page. Nothing panicked.
+- Two tabs, Back, storage that's full or blocked, two fingers, and a held Enter key in practice.
+- The sliders and practice on the longest records, up to 222 hours. No change of setting took more than 1.2 s.
+
+The settings and "waves of H" are as above. Record A has a time and a height on each line, two a second from 2 s to
+602 s. Its waves are of 0.7 m when t mod 100 is under 70, and otherwise of 1.5 m.
+
+### Bugs, worst first
+
+**4. Correcting the unit for a refused file opens the earlier text instead, and calls a rough sea calm.**
+- *Input.* Press **Paste a record**, **Try an example** and **Find the waves**. Any earlier paste in metres will do.
+  Then open cm.csv, which is Record A in centimetres. The page says "cm.csv: These heights are too large for metres.
+  Check the unit". Choose centimetres, and press **Find the waves**, with that message still just above it.
+- *Right answer.* cm.csv opens, with 18 of 59 waves over the limit and just going at 28%, since she has done what the
+  message about that file asked. Telling her to choose the file again would do too.
+- *What it did.* It opened the old text as centimetres, and said "no wave is over your limit" and "Just going is
+  clear 100% of the time", with no warning. That's true of neither record. The old text is in the box, and the
+  record is named "Pasted record", but she could take both for her file. If the box is empty, the same steps give
+  "There are no readings here". Choosing the file a second time gets round it.
+
+**5. Minor: at some rates, an arrow key moves the marker well over a second.**
+- *Input.* Ten minutes of waves in a single column, at 3 readings a second. On the close-up, press Home, and then
+  the right arrow 60 times.
+- *Right answer.* 0:01:00, since README.md says that the arrow keys move it a second, which is just three readings.
+  It gets there at 2, 4 and 6 a second.
+- *What it did.* 0:01:19. At 1.28 a second it's 0:01:33, and at 12 it's 0:01:04. The verdict is for the time shown.
+
+### For the owner to decide
+
+8. **Should the page say which unit it used?** The unit stays from one record to the next, and a file opens as soon
+   as it's chosen. After a file in feet, Record A in metres has "no wave is over your limit" and is 100% clear, even
+   with the heading `time,height (m)`. Once the dialog closes, nothing says "feet".
+9. **Should it warn of a gauge that runs out of range?** Take an hour of Record A's waves, and cap the heights at
+   2.2 m, or floor them at 1.8 m as if the gauge dried out. There's no gap, no wave is over the limit, and just going
+   goes from 29% to 100%. README.md's limits on a stuck gauge don't mention this.
+10. **Should real chop be able to hide a swell?** This is question 2, but with a perfect gauge. An hour of a 1.1 m,
+    16-second swell with 0.2 m of 2-second chop on it, at four readings a second, has just 12 of 434 waves over the
+    limit. Just going is 92% clear, though the swell alone is over the limit throughout.
+11. **Should practice draw on the whole part?** If any round has 10 unbroken minutes to watch, only such rounds are
+    dealt. Take three hours of Record A's waves with one reading lost every 5 minutes, but with the first 15 minutes
+    calm and unbroken. Twelve rounds all began in the first 4 minutes, and going at once scored "12 of 12 clear",
+    where the table gives just going 34%.
+12. **Should an incomplete wave count, if it's already over the limit?** Ten minutes of 0.7 m waves that end 9 s into
+    one of 3 m have "no gaps", and "no wave is over your limit". In mid-record, one lost reading in a 3 m wave
+    likewise leaves just going at 100%, though the page then warns of the gap.
+13. **Should row numbers be taken for seconds?** Many tools export a column with its rows numbered 0, 1, 2 and so on.
+    Record A's waves at four a second, written so, open as 40 minutes long, even with 4 as **Readings per second**.
+    Lulls of 70 s become 4 min 41 s, and just going goes from 28% to 56%.
+14. **Should "There are no readings here" be kept for empty text?** It's also the answer to a full record in UTF-16,
+    or one whose lines begin with a word, as in `Tofino,2.0,2.333` or `Jul 1 2026 07:00:02.0,2.333`.
