@@ -151,3 +151,30 @@ test "ten seconds of the very same reading are a gap, and one reading fewer isn'
   expect open_stuck_until(180_000).has_text(css(".facts"), "with 1 gap and")
   expect open_stuck_until(179_500).has_text(css(".facts"), "with no gaps and")
 }
+
+// Waves of 0.7 m with 3 cm of flicker, against a limit of 0.6 m. There are 40 readings to a wave,
+// and `time` gives each one's seconds.
+fn open_flickering(time: fn(Int) -> F64) -> BrowserTab {
+  var text = ""
+  for i in 8..=2408 {
+    height = level_at(i * 250 + 125, 700) + if i % 2 == 0 { 30 } else { -30 }
+    text.add("{time(i).to_fixed(4)},{(F64(height) / 1000.0).to_fixed(3)}\n")
+  }
+
+  tab = open_tab("/")
+  paste(tab, text)
+  tab.type("Manageable height", "600")
+  tab
+}
+
+test "a few milliseconds' wobble at four readings a second doesn't hide the big waves" {
+  (pace, late) = each((0.25, 0.0), (0.25, 0.007), (0.2525, 0.0))
+  tab = open_flickering(i => pace * F64(i) + if i == 2408 { late } else { 0.0 })
+  expect lede(tab, "sets").starts_with("59 of 59 waves are over your limit")
+  expect lede(tab, "habits").starts_with("It's a day to stay on the beach.")
+}
+
+test "readings that are 0.253 s apart aren't steadied" {
+  tab = open_flickering(i => 0.253 * F64(i))
+  expect lede(tab, "sets") == "There are none, since no wave is over your limit."
+}
