@@ -90,7 +90,7 @@ proof fn surfaces_agree(one: Sea, other: Sea, shared: Int, now: Int) {
   )
 
   // The steadying starts from the readings, so its quarter of a second isn't added to that.
-  averages_agree(readings, others, shared, 2 * 250_000 / (2 * one.record.interval - 1))
+  averages_agree(readings, others, shared, 2 * 252_500 / (2 * one.record.interval - 1))
 }
 
 // A wave that has ended by `now` in one sea is in the other too, at the same index.

@@ -16,11 +16,11 @@ pub spec fn mean_level_of(record: Record) -> [Int?] {
   tide.averaged(tide.averaged(record.readings, reach), reach)
 }
 
-// What README.md means by the steadied water: the mean of the quarter of a second on each side.
-// This is its height above the mean level.
+// What README.md means by the steadied water: the mean of the readings up to 0.2525 s away. This is
+// its height above the mean level.
 pub spec fn steadied_surface_of(record: Record) -> [Int?] {
   // An interval may have been rounded up by half a microsecond, as it is at 24 readings a second.
-  reach = 2 * 250_000 / (2 * record.interval - 1)
+  reach = 2 * 252_500 / (2 * record.interval - 1)
   (water, levels) = (tide.averaged(record.readings, reach), mean_level_of(record))
   range_list(0, water.size).map(at => {
     if water[at] is some(height) and levels[at] is some(level) { height - level } else { none }
@@ -66,9 +66,9 @@ pub fn Sea.new(take record: Record) -> Sea {
   Sea { sizes: sea_size.after_each(all), waves: all, record, mean_level, surface }
 }
 
-// Under four readings a second, no other reading is in reach.
+// Readings that are more than 0.2525 s apart are out of each other's reach.
 pub proof fn a_slow_gauge_is_not_steadied(sea: Sea) {
-  require sea.record.interval > 250_000
+  require sea.record.interval > 252_500
 
   claim steadied_surface_of(sea.record) == sea.surface
 }

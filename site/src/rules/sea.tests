@@ -1,5 +1,6 @@
 import math { tau }
 import random
+import ./pasted
 
 test "waves are found on top of any level, and summed up as a forecast would" {
   var readings: List<Int?> = [4000, 3900, 4100, 3900]
@@ -55,6 +56,30 @@ test "3 cm of noise neither splits a wave nor shaves it, from 4 readings a secon
   expect Sea(Record { readings, interval: 1_000_000 / per_second }).waves.map(wave => wave.height)
     == ten_second_waves[1..heights.size + 1].map(wave => (wave.max() else 0) - (wave.min() else 0))
 }
+
+// How far a gauge's clock is out, in millionths.
+type Skew = Int where -9000 <= it <= 9000
+
+test "times that wobble, from a clock that's a little out, give the waves that exact times do" (
+  skew: Skew,
+  seed: u32,
+) {
+  var rng = random.new(seed)
+  for per_second in [4, 5, 8, 12, 16, 24] {
+    var exact = "", wobbly = ""
+    for at in 0..40 * per_second {
+      swell = 0.35 * (tau * F64(at) / F64(10 * per_second)).sin()
+      height = (swell + F64(rng.below(61) - 30) / 1000.0).to_fixed(3)
+      time = F64(at) / F64(per_second)
+      exact.add("{time.to_fixed(6)},{height}\n")
+      wobbly.add("{(time * (1.0 + F64(skew) / 1e6) + rng.float() / 200.0).to_fixed(6)},{height}\n")
+    }
+
+    expect waves_in(wobbly) == waves_in(exact)
+  }
+}
+
+fn waves_in(text: Str) -> List<Wave> { Sea(pasted.read(text, :metres, none).record).waves }
 
 test "the water is steadied over a quarter of a second on each side, and no more" {
   // Each case is an interval, and how many readings ahead of a spike the water should rise.
