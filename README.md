@@ -103,15 +103,16 @@ the first. That it shows the times that were pasted is only tested, and after ma
   height is its highest reading less its lowest, once the tide is gone. A slow gauge can miss the true crest.
   (waves.stet, sea.stet)
   - The steadied water is the mean of the readings within a quarter of a second on each side, itself
-    included, to the nearest millimetre. Missing readings are left out, and stay missing. Under 4 readings
-    a second, it's just the readings. (sea.stet)
+    included, to the nearest millimetre. At every rate, a reading up to 0.2525 s away counts as within it.
+    Missing readings are left out, and stay missing. If readings are further apart than that, it's just the
+    readings. (sea.stet)
   - The mean level is found by averaging the readings within 90 seconds on each side, to the nearest
     millimetre, and then averaging those means in the same way. Missing readings are left out. (tide.stet,
     sea.stet)
   - *It's only tested* that the mean level follows a tide well, and that 3 cm of noise splits no ten-second
-    wave of 0.7 to 3 m, from 4 readings a second up. At just 4 a second, such noise does split waves if the
-    times are slightly off (REVIEWS.md, bug 1). **Stronger or slower noise can still split a big wave into
-    small ones, and noise adds to heights.**
+    wave of 0.7 to 3 m, from 4 readings a second up. So is that a few milliseconds' wobble in the times
+    doesn't change that. **Stronger or slower noise can still split a big wave into small ones, and noise
+    adds to heights.**
 - **A lull contains no wave above the limit and no missing data.** Every wave is in exactly one set or
   lull, each of those is as long as it can be, and taking the tide away never fills a gap. (spells.stet,
   tide.stet)

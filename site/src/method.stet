@@ -24,7 +24,7 @@ pub view Method() {
       <p>
         "This is the mean of the readings within a quarter of a second on each side, which evens "
         "out a gauge's flicker. The mean level and the heights come from the readings as they are. "
-        "Under 4 readings a second, nothing is steadied."
+        "If readings are more than 0.2525 s apart, nothing is steadied."
       </p>
     </div>
     <div>

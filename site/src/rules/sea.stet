@@ -7,8 +7,9 @@ import ./waves { Wave }
 // The tide is averaged over this many seconds on each side of a reading, twice.
 const tide_reach = 90
 
-// The water is steadied over this many microseconds on each side of a reading.
-const steadying_reach = 250_000
+// The water is steadied over this many microseconds on each side of a reading. That's a quarter of
+// a second and a hundredth of it, since wobbling times can put a gauge just under its true rate.
+const steadying_reach = 252_500
 
 // What README.md means by the mean level: the mean of the 90 seconds on each side, taken twice.
 pub spec fn mean_level_of(record: Record) -> [Int?] {

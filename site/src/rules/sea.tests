@@ -81,13 +81,16 @@ test "times that wobble, from a clock that's a little out, give the waves that e
 
 fn waves_in(text: Str) -> List<Wave> { Sea(pasted.read(text, :metres, none).record).waves }
 
-test "the water is steadied over a quarter of a second on each side, and no more" {
+test "the water is steadied over 0.2525 s on each side, and no more" {
   // Each case is an interval, and how many readings ahead of a spike the water should rise.
   (interval, reach) = each(
-    (250_001, 0),
+    (252_501, 0),
+    (252_500, 1),
     (250_000, 1),
-    (125_001, 1),
+    (126_251, 1),
+    (126_250, 2),
     (125_000, 2),
+    (84_167, 3),
     (41_667, 6),
     (40_000, 6),
     (20_000, 12),
