@@ -1,0 +1,68 @@
+// What “Find the waves” opens after a file has been refused.
+import test_tabs { BrowserTab, css, open_tab, role, wait }
+import ./helpers { in_sets, lede_of, level_of }
+
+with test_tabs
+
+// Two readings a second from 2 s to 602 s, in a unit of which there are `per_metre` to a metre.
+fn ten_minutes(per_metre: F64) -> Text {
+  var text = ""
+  for at in 4..=1204 {
+    second = F64(at) / 2.0
+    text.add("{second},{(level_of(in_sets(at / 2), second).round_to(3) * per_metre).to_fixed(3)}\n")
+  }
+
+  text
+}
+
+fn drop(tab: BrowserTab, name: Str, text: Str) {
+  tab.add_file(name, "text/csv", text.bytes)
+  tab.drop_files(css(".drop-zone"), [name])
+  wait(1s)
+}
+
+fn find_the_waves(tab: BrowserTab) {
+  tab.click("Find the waves")
+  wait(1s)
+}
+
+fn name_of_her_record(tab: BrowserTab) -> List<Text> { tab.texts(css("option[value=own]")) }
+
+const check_the_unit =
+  "cm.csv: These heights are too large for metres. Check the unit under “Heights are in”."
+
+// The dialog is left open, with the message about cm.csv.
+fn refuse_centimetres(has_text: Bool) -> BrowserTab {
+  tab = open_tab("/")
+  if has_text {
+    tab.click("Paste a record")
+    tab.click("Try an example")
+    tab.click("Find the waves")
+  }
+
+  tab.click("Paste a record")
+  drop(tab, "cm.csv", ten_minutes(100.0))
+  expect tab.texts(role(:alert)) == [check_the_unit]
+  tab
+}
+
+test "correcting a file's unit opens that file, whatever is in the box" {
+  tab = refuse_centimetres(each(true, false))
+  tab.type("Heights are in", "centimetres")
+  find_the_waves(tab)
+  expect name_of_her_record(tab) == ["cm.csv"] and tab.count(role(:dialog)) == 0
+  expect lede_of(tab, "sets").starts_with("18 of 59 waves are over your limit")
+  expect lede_of(tab, "habits").ends_with("against 28% for just going.")
+}
+
+test "the file is refused again if the unit is still wrong, and new text takes its place" {
+  tab = refuse_centimetres(true)
+  before = lede_of(tab, "sets")
+  find_the_waves(tab)
+  expect tab.texts(role(:alert)) == [check_the_unit] and lede_of(tab, "sets") == before
+  tab.click("Clear")
+  tab.paste("Readings", ten_minutes(1.0))
+  find_the_waves(tab)
+  expect name_of_her_record(tab) == ["Pasted record"]
+  expect lede_of(tab, "sets").starts_with("18 of 59 waves are over your limit")
+}
