@@ -66,3 +66,39 @@ test "the file is refused again if the unit is still wrong, and new text takes i
   expect name_of_her_record(tab) == ["Pasted record"]
   expect lede_of(tab, "sets").starts_with("18 of 59 waves are over your limit")
 }
+
+// What she does between the refusal and pressing the button.
+type Detour = nothing | another_file | types | pastes | tries_the_example | cancels | escapes
+
+test "the button opens the file that the message is about, or else the text" {
+  set_time_limit(3m)
+  tab = open_tab("/")
+  tab.click("Paste a record")
+
+  // The file needs both another unit and a rate, and it's refused for one or the other.
+  column = "200\n200\n190\n190\n".repeat(30)
+  tab.type("Heights are in", each("metres", "centimetres"))
+  tab.type("Readings per second", "")
+  detour = each(Detour.all)
+  if detour != :tries_the_example { tab.paste("Readings", "1\n1\n-1\n-1\n".repeat(20)) }
+  drop(tab, "first.csv", column)
+  expect tab.has_text(role(:alert), "first.csv: ")
+  match detour {
+    :nothing => {}
+    :another_file => drop(tab, "second.csv", column)
+    :types => tab.type("Readings", "2\n2\n-2\n-2\n".repeat(20))
+    :pastes => tab.paste("Readings", "2\n2\n-2\n-2\n".repeat(20))
+    :tries_the_example => tab.click("Try an example")
+    :cancels => tab.click("Cancel")
+    :escapes => tab.press_in("Readings", "escape")
+  }
+
+  if detour is :cancels | :escapes { tab.click("Paste a record") }
+  tab.type("Heights are in", "centimetres")
+  tab.type("Readings per second", "1")
+  about = tab.texts(role(:alert)).first().map(message => Text(message.cut(':').0))
+  expect (about is none) == (detour is not :nothing | :another_file)
+  find_the_waves(tab)
+  expect name_of_her_record(tab) == [about else "Pasted record"]
+  expect tab.has_text(css(".facts"), "2 min of readings") == (about is not none)
+}
