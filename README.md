@@ -26,6 +26,9 @@ seconds, `07:30:12.5` or `2026-07-01 07:30:12.5`. It can have 0.5 to 50 readings
 in all. Beside a tab or a semicolon, a comma is a decimal mark, and never separates thousands. The record
 is forgotten when the page is reloaded.
 
+While a message about a file is showing, **Find the waves** tries that file again, with the unit and rate now
+chosen. Changing the text or closing the dialog goes back to the text.
+
 Times may be rounded or cut short, if **readings are at least 2½ times as far apart as the last digit is
 worth**. So tenths will do for up to 4 readings a second, and hundredths for up to 40. Such times give the
 same gaps as exact ones, and one lost reading is still a gap. The rate is taken to be the plainest that

@@ -53,14 +53,24 @@ fn fill_in_example() {
 pub view OpenRecord(on.close) {
   var problem: Text? = none
 
+  // The file that's being read, or that the problem is about. It takes the place of the text.
+  var chosen: File? = none
+
   fn submit() {
+    if @chosen is some(file) { return open_file(file) }
     @problem = open("Pasted record", @draft)
     if @problem is none { on.close() }
+  }
+
+  fn go_back_to_text() {
+    open_file.stop()
+    (@chosen, @problem) = (none, none)
   }
 
   action open_file(file: File) {
     restart if running
 
+    (@chosen, @problem) = (file, none)
     name = Files.name(file)
     if Files.size(file) > most_bytes {
       @problem = "{name} is too large. A file can be up to {most_bytes / 1_000_000} MB."
@@ -87,7 +97,7 @@ pub view OpenRecord(on.close) {
           spellcheck="false"
           placeholder={"seconds,height\n0.0,2.41\n0.5,2.58\n1.0,2.69"}
           value={edit @draft}
-          on.input={@problem = none}
+          on.input={go_back_to_text()}
         ></textarea>
         <Measures/>
         if @problem is some(message) { <p class="alert danger" role="alert">{message}</p> }
@@ -106,13 +116,20 @@ pub view OpenRecord(on.close) {
               class="ghost"
               on.click={
                 fill_in_example()
-                @problem = none
+                go_back_to_text()
               }
             >
               "Try an example"
             </button>
           } else {
-            <button type="button" class="ghost" on.click={(@draft, @problem) = ("", none)}>
+            <button
+              type="button"
+              class="ghost"
+              on.click={
+                @draft = ""
+                go_back_to_text()
+              }
+            >
               "Clear"
             </button>
           }
