@@ -27,7 +27,8 @@ in all. Beside a tab or a semicolon, a comma is a decimal mark, and never separa
 is forgotten when the page is reloaded.
 
 While a message about a file is showing, **Find the waves** tries that file again, with the unit and rate now
-chosen. Changing the text or closing the dialog goes back to the text.
+chosen. Changing the text or closing the dialog goes back to the text. The line of facts about your own record
+names the unit that it was read in.
 
 Times may be rounded or cut short, if **readings are at least 2½ times as far apart as the last digit is
 worth**. So tenths will do for up to 4 readings a second, and hundredths for up to 40. Such times give the

@@ -30,7 +30,7 @@ fn open(name: Str, text: Str) -> Text? {
     return "{no_wave} {pasted.Problem.too_coarse.message()}"
   }
 
-  session.open(session.OwnRecord { name, sea })
+  session.open(session.OwnRecord { name, unit: @unit, sea })
   none
 }
 

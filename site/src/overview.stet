@@ -58,7 +58,9 @@ fn describe() -> Text {
 
   facts =
     "{wording.length(record, record.readings.size)} of readings, with {gaps} and {tide} of tide."
-  if session.source is :simulated(day) { "{day.story} {facts}" } else { facts }
+  if session.source is :simulated(day) { return "{day.story} {facts}" }
+  unit = session.own_record?.unit else panic("her own record is open")
+  "{facts} The heights were read in {unit.name}."
 }
 
 view Dimmed(from: Int, to: Int) {

@@ -8,7 +8,8 @@ test "the overview describes the record, and marks its long lulls and its gap" {
 
   // The tide rises 6 cm, but an average flattens out toward each end of so short a record. Worked
   // out separately, it moves by 22 mm.
-  expect tab.texts(css(".facts")) == ["5 min of readings, with 1 gap and 0.03 m of tide."]
+  expect tab.texts(css(".facts"))
+    == ["5 min of readings, with 1 gap and 0.03 m of tide. The heights were read in metres."]
   expect tab.attribute(css("path.window"), "d") == "M120,0H240V1H120ZM460,0H560V1H460Z"
   expect tab.attribute(css("path.missing"), "d") == "M420,0H440V1H420Z"
 }

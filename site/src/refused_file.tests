@@ -53,6 +53,22 @@ test "correcting a file's unit opens that file, whatever is in the box" {
   expect name_of_her_record(tab) == ["cm.csv"] and tab.count(role(:dialog)) == 0
   expect lede_of(tab, "sets").starts_with("18 of 59 waves are over your limit")
   expect lede_of(tab, "habits").ends_with("against 28% for just going.")
+  expect tab.has_text(css(".facts"), "The heights were read in centimetres.")
+}
+
+test "the facts keep the unit that her record was read in, and a simulated morning has none" {
+  tab = refuse_centimetres(false)
+  tab.type("Heights are in", "centimetres")
+  find_the_waves(tab)
+  facts = tab.texts(css(".facts"))
+  tab.click("Paste a record")
+  tab.type("Heights are in", "feet")
+  tab.click("Cancel")
+  expect tab.texts(css(".facts")) == facts
+  tab.type("Record", "groundswell")
+  expect tab.texts(css(".facts"))[0].ends_with(" m of tide.")
+  tab.type("Record", "own")
+  expect tab.texts(css(".facts")) == facts
 }
 
 test "the file is refused again if the unit is still wrong, and new text takes its place" {
@@ -64,6 +80,7 @@ test "the file is refused again if the unit is still wrong, and new text takes i
   tab.paste("Readings", ten_minutes(1.0))
   find_the_waves(tab)
   expect name_of_her_record(tab) == ["Pasted record"]
+  expect tab.has_text(css(".facts"), "The heights were read in metres.")
   expect lede_of(tab, "sets").starts_with("18 of 59 waves are over your limit")
 }
 

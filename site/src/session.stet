@@ -6,6 +6,7 @@ import ./rules/habits { Count, Habit, Watcher }
 import ./rules/hours
 import ./rules/launch { Launch }
 import ./rules/parts { Part }
+import ./rules/rows { Unit }
 import ./rules/sea { Sea }
 import ./rules/simulation { Day }
 import ./rules/survey
@@ -28,7 +29,8 @@ pub fn set_seconds(seconds: Seconds) { @settings.change(it => it.seconds = secon
 
 pub type Source = simulated(Day) | own
 
-pub data OwnRecord { name: Text, sea: Sea }
+// `unit` is the one that its heights were read in.
+pub data OwnRecord { name: Text, unit: Unit, sea: Sea }
 
 pub var source = Source.simulated(:groundswell)
 pub var sea = Sea(simulation.simulate(:groundswell, 1))
