@@ -98,10 +98,14 @@ pub fn building_sea(hours_later: Int = 0, blank: (Int, Int) = (0, 0), last: Int 
 }
 
 // The level of ten-second waves that are `height` metres high, about a mean of 2 m.
-pub fn level_of(height: F64, second: F64) -> F64 { 2.0 + height / 2.0 * (tau * second / 10.0).sin() }
+pub fn level_of(height: F64, second: F64) -> F64 {
+  2.0 + height / 2.0 * (tau * second / 10.0).sin()
+}
 
 // In every 100 s, seven waves are 0.7 m high and then three are 1.5 m.
-pub fn in_sets(second: Int) -> F64 { if second % 100 < 70 { 0.7 } else { 1.5 } }
+pub fn in_sets(second: Int) -> F64 {
+  if second % 100 < 70 { 0.7 } else { 1.5 }
+}
 
 // Every 200 s has a small set with a short lull behind it, and then a big set with a long one.
 pub fn two_kinds_of_set(second: Int) -> F64 {

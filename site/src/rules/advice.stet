@@ -73,10 +73,21 @@ pub fn advise(scores: [Score], record: Record) -> Advice? {
       and not can_be_beaten(scores, advice.with_best.percent)
   }
 
-  // She's never sent out on a hopeless day, and is told to wait exactly when that does better.
+  // She stays ashore exactly when no habit reaches 50%. Otherwise she's told to wait exactly when
+  // that does better.
   claim if result is some(advice) {
-    (advice.course == :stay_ashore) == (not can_be_beaten(scores, 0))
-      and (advice.course == :wait) == can_be_beaten(scores, advice.without_waiting.percent)
+    (advice.course == :stay_ashore) == (not can_be_beaten(scores, 49))
+      and (advice.course == :wait)
+        == (can_be_beaten(scores, 49) and can_be_beaten(scores, advice.without_waiting.percent))
+  }
+
+  // Nobody is sent out by a habit that's caught more often than it's clear.
+  claim if result is some(advice) {
+    match advice.course {
+      :stay_ashore => true
+      :just_go => just_going(scores) is some(tally) and tally.caught <= tally.clear
+      :wait => comparison.best(scores, record)?.tally is some(tally) and tally.caught <= tally.clear
+    }
   }
 
   // A higher score in the table never goes unexplained, and the reason that's given is true.
