@@ -159,9 +159,12 @@ the first. That it shows the times that were pasted is only tested, and after ma
     true reason. If both reasons hold, the one that's given is that it gives up.
   - A tie goes to the shorter wait, even by a fraction of a second. But waiting for a big set loses to any
     other habit with the same percentage and the same wait in whole seconds.
-  - It says to stay ashore exactly when the best habit has 0%, and to wait exactly when the best habit
-    beats just going. Otherwise it says to just go. So **advice to go or to wait doesn't mean that it's
-    safe.**
+  - It says to stay ashore exactly when the best habit is under 50%, for the whole record, a part or an
+    hour. Otherwise it says to wait if the best habit beats just going, and to just go if it doesn't.
+  - So **it never advises going or waiting when more of that habit's launches are caught than clear.** Half
+    of them still may be, so such advice doesn't mean that it's safe.
+  - *It's only tested* that an hour's row then says "Stay ashore", and that unless the best habit has 0%, the
+    full advice goes on to name it, with its percentage and just going's.
   - **There's no advice, not even to stay ashore, exactly when more than a quarter of just going's tries
     are unknown,** or there are no tries. The page then says how many, and the table's figures stay. Tries
     that run off the record's ends count too, so this can happen to a short record with no gap. A part or

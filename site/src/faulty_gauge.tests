@@ -129,7 +129,8 @@ test "a habit isn't named best on a handful of launches" {
 
   tab.type("Time to get clear", "65")
   expect lede(tab, "habits")
-    == "“Go after a set” does best here, with 14% of launches clear, against 10% for just going. "
+    == "It's a day to stay on the beach. No habit can be counted on to get you clear. "
+      + "The best is “Go after a set”, with 14% of launches clear, against 10% for just going. "
       + "“Wait for a flat one” scores higher, but on too few launches."
   expect in_row_of(tab, "Wait for a flat one", ".rate small") == "8 of 8"
 }

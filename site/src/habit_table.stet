@@ -80,14 +80,13 @@ fn in_hour(rating: Rating) -> Text {
 }
 
 fn in_full(given: Advice) -> Text {
-  (best, rash) = (given.with_best, given.without_waiting)
+  rash = given.without_waiting
   verdict = match given.course {
     :stay_ashore => "It's a {if session.is_whole { "day" } else { "time" }} to stay on the beach. "
-      + "No habit can be counted on to get you clear."
+      + "No habit can be counted on to get you clear.{best_of_a_bad_lot(given)}"
     :just_go =>
       "Waiting gains little here. Just going is clear {rash.percent}% of the time{caveat(rash)}."
-    :wait => "“{habit_words.title(given.best)}” does best here, with {best.percent}% of launches "
-      + "clear{caveat(best)}, against {rash.percent}% for just going{caveat(rash)}."
+    :wait => "“{habit_words.title(given.best)}” does best here, {figures(given)}."
   }
 
   (shy, flaw) = given.shy else return verdict
@@ -97,6 +96,21 @@ fn in_full(given: Advice) -> Text {
   }
 
   "{verdict} “{habit_words.title(shy)}” scores higher, but {reason}."
+}
+
+// She still teaches from these figures, though nobody should go.
+fn best_of_a_bad_lot(given: Advice) -> Text {
+  if given.with_best.percent == 0 { return "" }
+  name = if given.best == :just_go { "just going" } else { "“{habit_words.title(given.best)}”" }
+  " The best is {name}, {figures(given)}."
+}
+
+// The best habit's percentage, and just going's if that's another habit.
+fn figures(given: Advice) -> Text {
+  (best, rash) = (given.with_best, given.without_waiting)
+  own = "with {best.percent}% of launches clear{caveat(best)}"
+  if given.best == :just_go { return own }
+  "{own}, against {rash.percent}% for just going{caveat(rash)}"
 }
 
 fn too_much_unknown() -> Text {

@@ -8,13 +8,19 @@ fn advice_by_hour(tab: BrowserTab) -> List<Text> { tab.texts(css(".hour-table td
 
 const no_habit = "to stay on the beach. No habit can be counted on to get you clear."
 
+// The only small waves are in the first 90 s from 8:00.
+fn one_lull(second: Int) -> F64 {
+  if 3600 <= second < 3690 { 0.7 } else { 1.5 }
+}
+
 test "an hour in which 99% of launches are caught is one to stay ashore" {
-  tab = open_text(morning(second => if 3600 <= second < 3690 { 0.7 } else { 1.5 }))
+  tab = open_text(morning(one_lull))
   expect advice_by_hour(tab) == List.filled(3, "Stay ashore")
   expect tab.texts(css(".hour-table td:nth-child(5)"))[1] == "1%, 0 of 360 unknown"
   tab.click("8:00")
   expect lede_of(tab, "habits")
-    == "It's a time {no_habit} The best is just going, with 1% of launches clear."
+    == "It's a time {no_habit} The best is just going, with 1% of launches clear. "
+      + "“Count 3 small waves” scores higher, but gives up at least half the time."
 
   // With 0%, there's no habit to name.
   tab.click("9:00")
@@ -44,4 +50,10 @@ test "an hour's row says to stay ashore at 48%, and names its habit at 51%" {
   expect advice_by_hour(tab)[3] == "“Go after a set”, 51%"
   tab.click("7:00")
   expect lede_of(tab, "habits").contains("with 48% of launches clear")
+}
+
+test "with a gap, the best habit's percentage has its unknown tries beside it" {
+  tab = open_text(morning(one_lull, blank: (100, 120)))
+  tab.click("8:00")
+  expect lede_of(tab, "habits").contains("with 1% of launches clear (0 of 360 tries unknown).")
 }

@@ -6,6 +6,8 @@ import ./record { Record }
 import ./sea { Sea }
 import ./trial { Tally, Timing }
 
+const least_percent_to_go = 50
+
 pub type Course = stay_ashore | just_go | wait
 
 // How often a habit gets clear, and how many of its tries that leaves out as unknown.
@@ -110,7 +112,7 @@ pub fn advise(scores: [Score], record: Record) -> Advice? {
   without_waiting = try figure_of(rash)
   best = try comparison.best(scores, record)
   with_best = figure_of(best.tally) else panic("the best habit has launches")
-  course: Course = if with_best.percent == 0 {
+  course: Course = if with_best.percent < least_percent_to_go {
     :stay_ashore
   } else if with_best.percent <= without_waiting.percent {
     :just_go

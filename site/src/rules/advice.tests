@@ -20,6 +20,14 @@ test "waiting is only advised if it gains a whole point" {
   }
 }
 
+test "she stays ashore if one more launch is caught than clear, and goes if they're level" {
+  rash = scored(:just_go, 100, 900)
+  expect advice_on([rash, scored(:after_set, 500, 501)])?.course == :stay_ashore
+  expect advice_on([rash, scored(:after_set, 500, 500)])?.course == :wait
+  expect advice_on([scored(:just_go, 500, 501)])?.course == :stay_ashore
+  expect advice_on([scored(:just_go, 500, 500)])?.course == :just_go
+}
+
 test "a habit that gives up half the time doesn't save a hopeless day" {
   rash = scored(:just_go, 9, 991)
   expect advice_on([rash, scored(:flat_one, 5, 0, gave_up: 5)]) == Advice {
