@@ -107,6 +107,10 @@ pub fn in_sets(second: Int) -> F64 {
   if second % 100 < 70 { 0.7 } else { 1.5 }
 }
 
+pub fn clock_of(second: Int) -> Text {
+  "{(second / 3600).zero_pad(2)}:{(second / 60 % 60).zero_pad(2)}:{(second % 60).zero_pad(2)}"
+}
+
 // Every 200 s has a small set with a short lull behind it, and then a big set with a long one.
 pub fn two_kinds_of_set(second: Int) -> F64 {
   match second % 200 {

@@ -133,3 +133,16 @@ test "a short record has parts too, down to one in which nobody arrives" {
   expect lede_of(tab, "habits")
     == "Too much is unknown to give advice. No try arrives in this part."
 }
+
+test "a record whose last reading is at 23:59:59 has 24:00 as To, which is accepted" {
+  lines = List.filled_by(3600, at => {
+    second = 22 * 3600 + 1 + 2 * at
+    "{helpers.clock_of(second)},{helpers.level_of(helpers.in_sets(second), F64(second)).to_fixed(3)}"
+  })
+
+  tab = open_text(lines.join("\n"))
+  expect fields(tab) == ["22:00", "24:00"]
+  tab.type("From", "23:00")
+  tab.click("Show this part")
+  expect scope(tab) == "23:00 to 24:00" and tab.count(role(:alert)) == 0
+}
