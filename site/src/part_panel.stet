@@ -26,8 +26,8 @@ fn entry_of(seconds: Int) -> Entry {
 
 // The fields get the whole minutes that would choose this part again.
 fn fill_in() {
-  @from = entry_of(session.part.from / 60 * 60)
-  @to = entry_of(session.part.to.ceil_div(60) * 60)
+  (first, past) = session.part.in_minutes()
+  (@from, @to) = (entry_of(first), entry_of(past))
   @problem = none
 }
 

@@ -146,3 +146,9 @@ test "a record whose last reading is at 23:59:59 has 24:00 as To, which is accep
   tab.click("Show this part")
   expect scope(tab) == "23:00 to 24:00" and tab.count(role(:alert)) == 0
 }
+
+test "every minute of the day is read back as it's written" {
+  for seconds in 0..=seconds_per_day by 60 {
+    expect timestamps.parse_minute(wording.time_of_day(seconds)) == seconds
+  }
+}

@@ -58,6 +58,36 @@ fn readings_before(record: Record, time: Int) -> Size {
   min(record.readings_in(max(time - record.clock_start, 0)), record.readings.size)
 }
 
+// The whole minutes that the page fills in as From and To.
+pub fn Part.in_minutes(self) -> (Int, Int) { (@from / 60 * 60, @to.ceil_div(60) * 60) }
+
+// This is a whole minute from 0:00 to 24:00, on one of the record's days.
+spec fn can_be_given(record: Record, seconds: Int) -> Bool {
+  (day, time) = record.day_and_time(seconds)
+  1 <= day <= record.day_count()
+    and 0 <= time <= 24 * 3600
+    and time % 60 == 0
+    and (day - 1) * 24 * 3600 + time == seconds
+}
+
+spec fn can_be_chosen_again(record: Record, part: Part) -> Bool {
+  (from, to) = part.in_minutes()
+  can_be_given(record, from)
+    and can_be_given(record, to)
+    and choose(record, from, to) returns again
+    and again.start == part.start
+    and again.end == part.end
+}
+
+// This covers the whole record, and any part that's chosen by its minutes, as an hour is.
+pub proof fn what_is_filled_in_chooses_the_same(record: Record, from: Int, to: Int) {
+  require record.readings.size > 0 and record.clock_start >= 0
+  require from % 60 == 0 and to % 60 == 0
+
+  claim if whole(record) returns part { can_be_chosen_again(record, part) }
+  claim if choose(record, from, to) returns part { can_be_chosen_again(record, part) }
+}
+
 // A wave belongs to the part in which it begins, and keeps its height and its end.
 pub fn Part.waves_of(self, all: [Wave]) -> [Wave] {
   proved require waves.are_in_order(all)
