@@ -54,7 +54,8 @@ slip a dozen times and never keep step for a dozen readings, or if a dozen of th
 From and To are whole minutes on the page's clock, such as `8:03`, with a day if the record passes midnight.
 `24:00` is the end of a day. The part includes From and leaves out To, and is trimmed to the record. If To
 isn't after From, or no reading is between them, the page says why and keeps the part as it was. **Whole
-record** goes back, and so does any change of record. A change of setting doesn't.
+record** goes back, and so does any change of record. A change of setting doesn't. The record is taken to end
+no later than the minute of its last reading does, so one whose last reading is at 23:59:59 runs to 24:00.
 
 - The tide, the waves and the arrivals come from the whole record. A wave belongs to the part in which it
   begins, and a try to the part in which it arrives. The try ends as in the whole record, even past To.
@@ -176,6 +177,9 @@ the first. That it shows the times that were pasted is only tested, and after ma
   there are none. Its waves are exactly the record's waves that begin in it, with their heights unchanged,
   and its tries are those that arrive in it, each ending as it does in the whole record. The whole record has
   every wave and every try. (parts.stet, comparison.stet)
+  - What's filled in as From and To is always a whole minute from 0:00 to 24:00 on one of the record's days,
+    and chooses the same readings again. *It's only tested* that it's written in the fields and read back
+    correctly. (parts.stet)
   - A launch that fits inside one of a part's lulls is clear of all the record's waves. (parts.stet)
   - Every round of practice begins in the part. If there's none, then nobody who arrives in it has a minute
     to watch and the time to get clear, with nothing missing. (rounds.stet)

@@ -21,7 +21,11 @@ pub fn whole(record: Record) -> Part {
 
   size = record.readings.size
   seconds = (size * record.interval).ceil_div(micros_per_second)
-  Part { from: record.clock_start, to: record.clock_start + seconds, start: 0, end: size }
+
+  // The last reading may last into a minute, or even a day, that has none of its own.
+  end_of_minute = (record.clock_at(size - 1) / 60 + 1) * 60
+  to = min(record.clock_start + seconds, end_of_minute)
+  Part { from: record.clock_start, to, start: 0, end: size }
 }
 
 pub type Refusal = not_after | outside
@@ -70,13 +74,13 @@ spec fn can_be_given(record: Record, seconds: Int) -> Bool {
     and (day - 1) * 24 * 3600 + time == seconds
 }
 
+// By its claims, `choose` accepts these minutes and gives these readings.
 spec fn can_be_chosen_again(record: Record, part: Part) -> Bool {
   (from, to) = part.in_minutes()
   can_be_given(record, from)
     and can_be_given(record, to)
-    and choose(record, from, to) returns again
-    and again.start == part.start
-    and again.end == part.end
+    and is_read_between(record, part.start, from, to)
+    and every at: Int { part.has(at) == is_read_between(record, at, from, to) }
 }
 
 // This covers the whole record, and any part that's chosen by its minutes, as an hour is.
