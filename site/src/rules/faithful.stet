@@ -9,6 +9,13 @@ import ./rows { Row }
 pub spec fn is_record_of(record: Record, all: [Row]) -> Bool {
   all.find_last_where(row => row.height is :measured(_)) is some(last)
     and keeps_time(steps_of(all[..last + 1], record.interval), record.interval)
+    and (every index in 0..=last {
+      is_on_time(
+        place_of(all, index, record.interval),
+        steps_of(all, record.interval)[..index].sum(),
+        record.interval,
+      )
+    })
     and any placed: List<Int?> {
       is_laid_out(placed, all[..last + 1], record.interval)
         and is_unstuck(record.readings, placed, 10_000_000.ceil_div(record.interval))
@@ -46,6 +53,11 @@ pub spec fn place_of(all: [Row], index: Int, interval: Int) -> Int {
   if index <= 0 { return index }
   step = time_between(all[index - 1], all[index]) else interval
   place_of(all, index - 1, interval) + (2 * step + interval).floor_div(2 * interval)
+}
+
+// A row in this place is shown within 5 s of its `time`, counting from the first row.
+pub spec fn is_on_time(place: Int, time: Int, interval: Int) -> Bool {
+  time - 5_000_000 <= place * interval <= time + 5_000_000
 }
 
 // A time of day that goes back by more than 12 hours is the next day's.

@@ -427,3 +427,37 @@ test "wobbling times open at every rate that's allowed, up to each end of the ra
     ) fails Problem.bad_interval(_)
   }
 }
+
+// Every row is within 5 s of its time, which is in milliseconds, and has a gap before it exactly if
+// its step is a reading and a half or more.
+fn expect_on_time(found: Record, times: [Int]) {
+  places =
+    List.filled_by(found.readings.size, at => at).filter(at => found.readings[at] is not none)
+  expect places.size == times.size
+  for i in 1..times.size {
+    expect (places[i] * found.interval - (times[i] - times[0]) * 1000).abs() <= 5_000_000
+    expect (places[i] > places[i - 1] + 1)
+      == ((times[i] - times[i - 1]) * 2000 >= 3 * found.interval)
+  }
+}
+
+// The gauge takes `Kept` readings and then has a longer step, and does that `Repeats` times.
+type Jump = Int where 0 <= it <= 70_000
+type Repeats = Int where 1 <= it <= 40
+type Spurts = List<(Kept, Jump, Repeats)> where 1 <= it.size <= 3
+
+test "whatever opens has every row within 5 s of its time" (pace: Pace, spurts: Spurts) {
+  var times: List<Int> = [0]
+  for (kept, jump, repeats) in spurts {
+    for at in 1..=kept * repeats {
+      times.push(times[times.size - 1] + pace + if at % kept == 0 { jump } else { 0 })
+    }
+  }
+
+  found = in_metres(timed(times)) catch _ {
+    expect spurts.any(((_, jump, _)) => jump > 0 and pace + jump < 10_000)
+    return
+  }
+
+  expect_on_time(found, times)
+}
