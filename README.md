@@ -45,6 +45,12 @@ Times may wobble, but the rate has to be steady. A record is refused if any stre
 shown as longer or shorter than its times say, by more than a second and a hundredth of its length. A
 rate that comes out within a thousandth past 0.5 or 50 a second is taken to be that limit.
 
+**Each row is shown within 5 s of its own time,** counting from the first row. The page's clock counts readings
+at one steady rate, so if a row after a jump in the times would be more than a second out, the gap is made
+longer or shorter to put it right. A gap also makes room for any drift that follows it. No gap is ever added or
+closed, and if that isn't enough, the record is refused as speeding up or slowing down. The clock starts at the
+first row's whole second, or at 0:00:00 if the times are in seconds.
+
 Coarser times can't tell rounding from a lost reading, so they have to be exact, as whole seconds are at
 one reading a second. A longer step among them is a gap. They're refused as uneven or too coarse if they
 slip a dozen times and never keep step for a dozen readings, or if a dozen of them repeat.

@@ -9,13 +9,6 @@ import ./rows { Row }
 pub spec fn is_record_of(record: Record, all: [Row]) -> Bool {
   all.find_last_where(row => row.height is :measured(_)) is some(last)
     and keeps_time(steps_of(all[..last + 1], record.interval), record.interval)
-    and (every index in 0..=last {
-      is_on_time(
-        place_of(all, index, record.interval),
-        steps_of(all, record.interval)[..index].sum(),
-        record.interval,
-      )
-    })
     and any placed: List<Int?> {
       is_laid_out(placed, all[..last + 1], record.interval)
         and is_unstuck(record.readings, placed, 10_000_000.ceil_div(record.interval))
@@ -28,31 +21,41 @@ pub spec fn is_plain_column(all: [Row]) -> Bool {
     and every row in all { row.time is none and row.height != :too_large }
 }
 
-// Each row has a place of its own, and all the places in between are missing.
 pub spec fn is_laid_out(readings: [Int?], all: [Row], interval: Int) -> Bool {
-  require interval > 0
-
-  readings.size == place_of(all, all.size - 1, interval) + 1
-    and every index in 0..all.size { is_in_place(readings, all, index, interval) }
+  any places: List<Int> {
+    are_places_for(places, steps_of(all, interval), interval) and has_rows_at(readings, all, places)
+  }
 }
 
-pub spec fn is_in_place(readings: [Int?], all: [Row], index: Int, interval: Int) -> Bool {
-  require 0 <= index < all.size and interval > 0
+// Each row has a place of its own, and all the places in between are missing.
+pub spec fn has_rows_at(readings: [Int?], all: [Row], places: [Int]) -> Bool {
+  places.size == all.size
+    and places.last() == readings.size - 1
+    and every index in 0..all.size { is_in_place(readings, all, places, index) }
+}
 
-  (earlier, place) = (place_of(all, index - 1, interval), place_of(all, index, interval))
+pub spec fn is_in_place(readings: [Int?], all: [Row], places: [Int], index: Int) -> Bool {
+  require 0 <= index < all.size and index < places.size
+
+  (earlier, place) = (if index == 0 { -1 } else { places[index - 1] }, places[index])
   -1 <= earlier < place < readings.size
     and readings[place] == height_of(all[index])
     and every at in earlier + 1..place { readings[at] is none }
 }
 
-// A row is as many places after the one before as there are intervals between their times, to the
-// nearest whole one. Without times, it has the next place.
-pub spec fn place_of(all: [Row], index: Int, interval: Int) -> Int {
-  require index < all.size and interval > 0
-
-  if index <= 0 { return index }
-  step = time_between(all[index - 1], all[index]) else interval
-  place_of(all, index - 1, interval) + (2 * step + interval).floor_div(2 * interval)
+// Every row is on time, and has a gap before it exactly if its step is an interval and a half or
+// more.
+pub spec fn are_places_for(places: [Int], steps: [Int], interval: Int) -> Bool {
+  places.size == steps.size + 1
+    and places[0] == 0
+    and (every i, place in places { is_on_time(place, steps[..i].sum(), interval) })
+    and every i, step in steps {
+      if 2 * step < 3 * interval {
+        places[i + 1] == places[i] + 1
+      } else {
+        places[i + 1] > places[i] + 1
+      }
+    }
 }
 
 // A row in this place is shown within 5 s of its `time`, counting from the first row.

@@ -1,6 +1,7 @@
 // Turns pasted text into an evenly spaced record. Wherever the gauge can't be trusted, the record
 // has a gap, so that it's never mistaken for calm water.
-import ./faithful { is_flat, is_stuck, place_of }
+import ./faithful { is_flat, is_stuck }
+import ./placing
 import ./record { Interval, Record, micros_per_second }
 import ./rows { Row, Unit }
 import ./spacing
@@ -91,7 +92,6 @@ fn space_evenly(untimed: [Row], interval: Interval) -> Pasted {
   claim faithful.is_laid_out(result.record.readings, untimed, interval)
   claim faithful.keeps_time(faithful.steps_of(untimed, interval), interval)
 
-  prove every index in -1..untimed.size { place_of(untimed, index, interval) == index }
   Pasted { record: Record { readings: untimed.map(row => row.height.reading()), interval } }
 }
 
@@ -114,26 +114,30 @@ fn space_by_time(timed: [Row]) -> Pasted fails Problem {
   usual = spacing.find_interval(steps)
   interval = record.interval_near(usual) else fail Problem.bad_interval(usual)
   if spacing.is_too_coarse(steps, interval) { fail Problem.too_coarse }
-  var readings: List<Int?> = [timed[0].height.reading()]
-  for i, step in steps {
-    invariant readings.size == place_of(timed, i, interval) + 1
-    invariant every index in 0..=i { faithful.is_in_place(readings, timed, index, interval) }
-
-    slots = spacing.slots_in(step, interval)
-    prove slots == (2 * step + interval).floor_div(2 * interval)
-    if slots == 0 { fail Problem.too_close(timed[i + 1].line) }
-    if readings.size + slots > most_readings { fail Problem.too_long }
-    readings.grow_by(slots - 1, none)
-    readings.push(timed[i + 1].height.reading())
+  if steps.find_where(step => spacing.slots_in(step, interval) == 0) is some(i) {
+    fail Problem.too_close(timed[i + 1].line)
   }
 
   if not spacing.is_steady(steps, interval) { fail Problem.unsteady }
+  places = placing.place(steps, interval) else fail Problem.unsteady
+  if places[steps.size] >= most_readings { fail Problem.too_long }
+  readings = readings_at(places, timed)
   first = time_of(timed[0])
   clock_start = if first.style == :elapsed { 0 } else { first.micros.floor_mod(micros_per_day) }
   Pasted {
     record: Record { readings, interval, clock_start: clock_start / micros_per_second },
     has_doubtful_gaps: spacing.doubtful_count(steps, interval) > 1,
   }
+}
+
+fn readings_at(places: [Int], timed: [Row]) -> List<Int?> {
+  var readings = List<Int?>()
+  for i, row in timed {
+    readings.grow_by(places[i] - readings.size, none)
+    readings.push(row.height.reading())
+  }
+
+  readings
 }
 
 fn steps_between(timed: [Row]) -> List<Int> {

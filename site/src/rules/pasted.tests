@@ -442,22 +442,35 @@ fn expect_on_time(found: Record, times: [Int]) {
 }
 
 // The gauge takes `Kept` readings and then has a longer step, and does that `Repeats` times.
-type Jump = Int where 0 <= it <= 70_000
+type Slip = Int where 700 <= it <= 1500
+type Outage = Int where 10_000 <= it <= 70_000
+type Jump = slip(Slip) | skip(Lost) | outage(Outage)
 type Repeats = Int where 1 <= it <= 40
 type Spurts = List<(Kept, Jump, Repeats)> where 1 <= it.size <= 3
 
 test "whatever opens has every row within 5 s of its time" (pace: Pace, spurts: Spurts) {
   var times: List<Int> = [0]
   for (kept, jump, repeats) in spurts {
+    longer = match jump {
+      :slip(late) => pace + late
+      :skip(lost) => pace + lost * 250
+      :outage(length) => length
+    }
+
     for at in 1..=kept * repeats {
-      times.push(times[times.size - 1] + pace + if at % kept == 0 { jump } else { 0 })
+      times.push(times[times.size - 1] + if at % kept == 0 { longer } else { pace })
     }
   }
 
   found = in_metres(timed(times)) catch _ {
-    expect spurts.any(((_, jump, _)) => jump > 0 and pace + jump < 10_000)
+    expect spurts.any(((_, jump, _)) => jump is not :outage(_))
     return
   }
 
   expect_on_time(found, times)
+}
+
+test "a record is refused if its gaps are too short to put the clock right" {
+  times = List.filled_by(61, at => at * 669 + at / 4 * 335)
+  expect in_metres(timed(times)) fails Problem.unsteady
 }

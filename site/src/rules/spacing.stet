@@ -17,6 +17,8 @@ fn least_interval(tick: Int) -> Int { (tick * 5).ceil_div(2) }
 // How many intervals a step lasts. If it's more than one, readings were lost.
 pub fn slots_in(step: Int, interval: Int) -> Int { (step + interval / 2) / interval }
 
+pub fn is_jump(step: Int, interval: Int) -> Bool { slots_in(step, interval) > 1 }
+
 // Within the limit in README.md, rounding never makes a step look a reading longer or shorter.
 pub proof fn rounding_keeps_the_count(step: Size, slots: Size, interval: Size, tick: Size) {
   require tick > 0 and interval * 2 >= tick * 5
@@ -57,7 +59,7 @@ pub fn is_steady(steps: [Int], interval: Interval) -> Bool {
     invariant is_the_most(gained, steps[..at], interval, 1)
     invariant is_the_most(lost, steps[..at], interval, -1)
 
-    if slots_in(step, interval) > 1 {
+    if is_jump(step, interval) {
       (gained, lost) = (0, 0)
       continue
     }

@@ -1,6 +1,6 @@
 // Carries a lull's length, and the rule that it has no missing data, back to the rows that were
 // pasted.
-import ./faithful { is_laid_out, place_of, steps_of, time_between }
+import ./faithful { are_places_for, has_rows_at, is_laid_out, steps_of, time_between }
 import ./record { Record }
 import ./rows { Row }
 import ./sea { Sea }
@@ -49,9 +49,16 @@ pub proof fn a_lull_has_all_its_rows(all: [Row], sea: Sea, limit: Int, lull: Spe
     }
   } by {
     prove readings[lull.start..lull.end + 1] == placed[lull.start..lull.end + 1]
-    row = row_at(all[..last + 1], last, lull.start, interval)
-    rows_follow_on(placed, all[..last + 1], interval, row, lull.start, lull.end + 1)
-    rows_keep_time(all, last, interval, row, row + lull.end - lull.start)
+    prove every places: List<Int> {
+      if are_places_for(places, steps_of(all[..last + 1], interval), interval)
+          and has_rows_at(placed, all[..last + 1], places) {
+        any first in 0..all.size { is_lull_from(lull, sea.record, all, first) }
+      }
+    } by {
+      row = row_at(places, last, lull.start)
+      rows_follow_on(placed, all[..last + 1], places, interval, row, lull.start, lull.end + 1)
+      rows_keep_time(all, last, interval, row, row + lull.end - lull.start)
+    }
   }
 }
 
@@ -70,23 +77,32 @@ proof fn rows_keep_time(all: [Row], last: Int, interval: Int, from: Int, to: Int
 }
 
 // The first row whose place is `at` or later, given that the row at `last` has such a place.
-spec fn row_at(all: [Row], last: Int, at: Int, interval: Int) -> Int {
-  require interval > 0 and 0 <= last < all.size and 0 <= at <= place_of(all, last, interval)
+spec fn row_at(places: [Int], last: Int, at: Int) -> Int {
+  require 0 <= last < places.size and at <= places[last]
   claim 0 <= result <= last
-  claim place_of(all, result - 1, interval) < at <= place_of(all, result, interval)
+  claim at <= places[result] and (result == 0 or places[result - 1] < at)
 
-  if place_of(all, last - 1, interval) < at { last } else { row_at(all, last - 1, at, interval) }
+  if last == 0 or places[last - 1] < at { last } else { row_at(places, last - 1, at) }
 }
 
-proof fn rows_follow_on(placed: [Int?], all: [Row], interval: Int, first: Int, from: Int, to: Int) {
-  require interval > 0 and is_laid_out(placed, all, interval)
+proof fn rows_follow_on(
+  placed: [Int?],
+  all: [Row],
+  places: [Int],
+  interval: Int,
+  first: Int,
+  from: Int,
+  to: Int,
+) {
+  require are_places_for(places, steps_of(all, interval), interval)
+  require has_rows_at(placed, all, places)
   require 0 <= from < to <= placed.size and every at in from..to { placed[at] is not none }
   require 0 <= first < all.size
-  require place_of(all, first - 1, interval) < from <= place_of(all, first, interval)
+  require from <= places[first] and (first == 0 or places[first - 1] < from)
 
   claim comes_from(placed[from..to], all, first, interval)
-  claim place_of(all, first + to - from - 1, interval) == to - 1
+  claim places[first + to - from - 1] == to - 1
 
-  if to - 1 > from { rows_follow_on(placed, all, interval, first, from, to - 1) }
+  if to - 1 > from { rows_follow_on(placed, all, places, interval, first, from, to - 1) }
   prove placed[to - 1] is not none
 }
