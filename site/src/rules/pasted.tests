@@ -474,3 +474,37 @@ test "a record is refused if its gaps are too short to put the clock right" {
   times = List.filled_by(61, at => at * 669 + at / 4 * 335)
   expect in_metres(timed(times)) fails Problem.unsteady
 }
+
+// Adds `count` outages of `length` ms, each followed by a burst of readings at these offsets.
+fn with_bursts(take times: List<Int>, count: Int, length: Int, offsets: [Int]) -> List<Int> {
+  for _ in 0..count {
+    start = times[times.size - 1] + length
+    times.extend(offsets.map(offset => start + offset))
+  }
+
+  times
+}
+
+test "a record opens though most of its steps are outages" {
+  times = with_bursts(List.filled_by(100, at => at * 2000), 150, 11_000, [0])
+  expect_on_time(in_metres(timed(times)), times)
+}
+
+test "an outage doesn't hide the beat of a gauge that loses most of its readings" {
+  stuttering =
+    List.filled_by(900, at => at * 1000).filter(time => time <= 150_000 or time % 2000 == 0)
+  times = with_bursts(stuttering, 1, 10_300, [0, 1000])
+  expect_on_time(in_metres(timed(times)), times)
+}
+
+test "a gauge whose first time after each outage is late isn't taken for a faster one" {
+  times = with_bursts(List.filled_by(4000, at => at * 500), 400, 10_000, [130, 500, 1000, 1500])
+  expect_on_time(in_metres(timed(times)), times)
+}
+
+test "a steady gauge that's just past the slowest or the fastest rate keeps time" {
+  slow = List.filled_by(6000, at => at * 2001)
+  expect_on_time(in_metres(timed(slow)), slow)
+  fast = List.filled_by(300_000, at => at * 19_981 / 1000)
+  expect_on_time(in_metres(timed(fast)), fast)
+}
