@@ -508,3 +508,28 @@ test "a steady gauge that's just past the slowest or the fastest rate keeps time
   fast = List.filled_by(300_000, at => at * 19_981 / 1000)
   expect_on_time(in_metres(timed(fast)), fast)
 }
+
+type AnyPace = Int where 250 <= it <= 2000
+type Burst = Int where 1 <= it <= 4
+type Many = Int where 100 <= it <= 400
+type Blackouts = List<(Outage, Burst, Many)> where it.size <= 2
+
+test "a steady gauge opens whatever its outages, with its times exact, rounded or wobbling" (
+  pace: AnyPace,
+  blackouts: Blackouts,
+  seed: u32,
+) {
+  var exact = List.filled_by(300, at => at * pace)
+  for (length, burst, count) in blackouts {
+    exact = with_bursts(exact, count, length + 100, List.filled_by(burst, at => at * pace))
+  }
+
+  var rng = random.new(seed)
+  rounded = exact.map(time => time / 100 * 100)
+  wobbling = exact.map(time => time + rng.below(pace / 10))
+  for times in [exact, rounded, wobbling] {
+    found = in_metres(timed(times))
+    expect found.gap_count() == blackouts.sum(((_, _, count)) => count)
+    expect_on_time(found, times)
+  }
+}
