@@ -43,13 +43,17 @@ taken for a slower gauge's.
 
 Times may wobble, but the rate has to be steady. A record is refused if any stretch without a gap would be
 shown as longer or shorter than its times say, by more than a second and a hundredth of its length. A
-rate that comes out within a thousandth past 0.5 or 50 a second is taken to be that limit.
+rate that comes out within a thousandth past 0.5 or 50 a second is taken to be that limit, if that keeps time.
 
 **Each row is shown within 5 s of its own time,** counting from the first row. The page's clock counts readings
 at one steady rate, so if a row after a jump in the times would be more than a second out, the gap is made
 longer or shorter to put it right. A gap also makes room for any drift that follows it. No gap is ever added or
 closed, and if that isn't enough, the record is refused as speeding up or slowing down. The clock starts at the
 first row's whole second, or at 0:00:00 if the times are in seconds.
+
+Outages of 10 s or more don't get a record refused, however many there are. If the rate from all of the times
+doesn't fit, the rate of the longest stretch between outages is tried. Outages do count towards the 400,000
+readings, and one of 12 hours or more needs dates, since a time of day alone would seem to have gone back.
 
 Coarser times can't tell rounding from a lost reading, so they have to be exact, as whole seconds are at
 one reading a second. A longer step among them is a gap. They're refused as uneven or too coarse if they

@@ -3,7 +3,7 @@ import icons { Icon }
 import uploads
 import widgets/dialog
 import ./rules/pasted
-import ./rules/record { Interval, micros_per_second }
+import ./rules/record { NominalInterval, micros_per_second }
 import ./rules/rows { Unit }
 import ./rules/sea { Sea }
 import ./rules/simulation
@@ -34,8 +34,8 @@ fn open(name: Str, text: Str) -> Text? {
   none
 }
 
-fn interval_of(rate: F64?) -> Interval? {
-  Interval.of(try (F64(micros_per_second) / (try rate)).round().to_int())
+fn interval_of(rate: F64?) -> NominalInterval? {
+  NominalInterval.of(try (F64(micros_per_second) / (try rate)).round().to_int())
 }
 
 // Ten minutes of a simulated swell, to show the layout.

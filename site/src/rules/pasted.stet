@@ -2,7 +2,7 @@
 // has a gap, so that it's never mistaken for calm water.
 import ./faithful { is_flat, is_stuck }
 import ./placing
-import ./record { Interval, Record, micros_per_second }
+import ./record { Interval, NominalInterval, Record, micros_per_second }
 import ./rows { Row, Unit }
 import ./spacing
 import ./timestamps { micros_per_day }
@@ -22,6 +22,7 @@ pub type Problem =
   | too_close(line: Int)
   | too_coarse
   | unsteady
+  | adrift(interval: Interval)
   | bad_interval(micros: Int)
   | no_interval
   | too_long
@@ -40,7 +41,7 @@ pub fn Problem.message(self) -> Text {
     :too_coarse =>
       "These times are uneven or too coarse, or many readings are missing. Tenths of a "
         + "second will do for up to 4 readings a second, and hundredths for up to 40."
-    :unsteady =>
+    :unsteady | :adrift(_) =>
       "These readings speed up or slow down. They must be evenly spaced, so if the gauge changed "
         + "its rate, paste each part on its own."
     :bad_interval(micros) => "These readings are {F64(micros) / 1e6} s apart. To show waves, they must be 0.02 to 2 s apart."
@@ -53,7 +54,7 @@ pub fn Problem.message(self) -> Text {
 pub data Pasted { record: Record, has_doubtful_gaps: Bool = false }
 
 // `interval` is only used if the text has no times.
-pub fn read(text: Str, unit: Unit, interval: Interval?) -> Pasted fails Problem {
+pub fn read(text: Str, unit: Unit, interval: NominalInterval?) -> Pasted fails Problem {
   claim if succeeds { faithful.is_record_of(result.record, rows.parse(text, unit)) }
 
   // A column of good heights always opens, and at the rate that was given.
@@ -112,14 +113,37 @@ fn space_by_time(timed: [Row]) -> Pasted fails Problem {
   }
 
   usual = spacing.find_interval(steps)
-  interval = record.interval_near(usual) else fail Problem.bad_interval(usual)
+  space_at(record.interval_near(usual) else usual, timed, steps) catch problem {
+    if problem == :too_coarse { fail problem }
+    for guess in spacing.second_guesses(steps) {
+      // If only the clock was wrong, putting it right mustn't add a gap or close one.
+      if problem is :adrift(tried) and not spacing.has_same_jumps(steps, tried, guess) { continue }
+      return space_at(guess, timed, steps) catch _ { continue }
+    }
+
+    fail problem
+  }
+}
+
+fn space_at(micros: Int, timed: [Row], steps: [Int]) -> Pasted fails Problem {
+  proved require steps.size == timed.size - 1
+  proved require every i, step in steps { faithful.time_between(timed[i], timed[i + 1]) == step }
+  claim if succeeds {
+    faithful.is_laid_out(result.record.readings, timed, result.record.interval)
+  }
+
+  claim if succeeds {
+    faithful.keeps_time(faithful.steps_of(timed, result.record.interval), result.record.interval)
+  }
+
+  interval = Interval.of(micros) else fail Problem.bad_interval(micros)
   if spacing.is_too_coarse(steps, interval) { fail Problem.too_coarse }
   if steps.find_where(step => spacing.slots_in(step, interval) == 0) is some(i) {
     fail Problem.too_close(timed[i + 1].line)
   }
 
   if not spacing.is_steady(steps, interval) { fail Problem.unsteady }
-  places = placing.place(steps, interval) else fail Problem.unsteady
+  places = placing.place(steps, interval) else fail Problem.adrift(interval)
   if places[steps.size] >= most_readings { fail Problem.too_long }
   readings = readings_at(places, timed)
   first = time_of(timed[0])

@@ -470,9 +470,17 @@ test "whatever opens has every row within 5 s of its time" (pace: Pace, spurts: 
   expect_on_time(found, times)
 }
 
-test "a record is refused if its gaps are too short to put the clock right" {
-  times = List.filled_by(61, at => at * 669 + at / 4 * 335)
-  expect in_metres(timed(times)) fails Problem.unsteady
+test "gaps that are too short to put the clock right get a record refused, unless a rate fits" {
+  slipping = List.filled_by(61, at => at * 669 + at / 4 * 335)
+  expect_on_time(in_metres(timed(slipping)), slipping)
+  after_a_steady_start = List.filled_by(400, at => at * 669 + max(at - 100, 0) / 4 * 335)
+  expect message_for(timed(after_a_steady_start)).contains("speed up or slow down")
+}
+
+test "a gap isn't closed by a rate that would keep better time" {
+  // The long step is a gap at 2 s a reading, but wouldn't be at 2.001 s.
+  times = List.filled_by(12_000, at => at * 2001 + if at < 6000 { 0 } else { 999 })
+  expect message_for(timed(times)).contains("speed up or slow down")
 }
 
 // Adds `count` outages of `length` ms, each followed by a burst of readings at these offsets.

@@ -3,12 +3,15 @@
 pub const micros_per_second = 1_000_000
 pub const seconds_per_day = 86_400
 
-// The time between readings, in microseconds. More than two seconds can't show a wave's shape.
-pub type Interval = Int where 20_000 <= it <= 2_000_000
+// The time between a gauge's readings, in microseconds. More than two seconds can't show a wave's
+// shape.
+pub type NominalInterval = Int where 20_000 <= it <= 2_000_000
 
 // Wobbling times, or a clock that's a little off, can put a gauge at either limit just past it. So
 // this allows a thousandth.
-pub fn interval_near(micros: Int) -> Interval? {
+pub type Interval = Int where 19_980 <= it <= 2_002_000
+
+pub fn interval_near(micros: Int) -> NominalInterval? {
   claim (result is none) == (micros < 19_980 or micros > 2_002_000)
   claim if 20_000 <= micros <= 2_000_000 { result == micros }
 

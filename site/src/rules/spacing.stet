@@ -8,6 +8,9 @@ import ./record { Interval, micros_per_second }
 // After a gap of more readings than this, the gauge may have started again on another beat.
 const longest_skip = 16
 
+// A step this long is an outage, which says nothing about the gauge's rate.
+const outage = 10 * micros_per_second
+
 // A slip in the times is a pattern, and not an accident, once it has happened this often.
 const often = 12
 
@@ -45,6 +48,20 @@ pub fn find_interval(steps: [Int]) -> Int {
   mean = single.sum() / single.size
   if single.all(step => step == mean) { return mean }
   steady_interval(steps, mean, tick) else mean
+}
+
+// What else the interval may be, if outages threw off the one that was found. These are from the
+// longest stretch without one: the interval of that alone, and then the one that spans it exactly.
+pub fn second_guesses(steps: [Int]) -> List<Int> {
+  // It takes three steps to show a wave.
+  stretches = steps.chunks_by(step => step < outage).filter(run => run[0] < outage and run.size >= 3)
+  longest = stretches.max_by(run => run.size) else return []
+  own = find_interval(longest)
+  [own, longest.sum() / longest.sum(step => slots_in(step, own))]
+}
+
+pub fn has_same_jumps(steps: [Int], interval: Int, other: Int) -> Bool {
+  steps.all(step => is_jump(step, interval) == is_jump(step, other))
 }
 
 // Each step is rounded to a whole reading, and if the rate changes, those errors add up.
