@@ -109,10 +109,14 @@ waves that have passed. The last half hour's would keep that rule, and follow a 
 `stet prove` proves these for every record and setting. They're in site/src/rules. That nothing crashes is
 only tested.
 
-**Every time and length below is by the page's own clock,** which counts readings at one steady rate from
-the first. That it shows the times that were pasted is only tested, and after many gaps it can be minutes out
-(REVIEWS.md, bug 2). A part or an hour then has other waves than the pasted times would give it.
+Every time and length below is by the page's own clock, which counts readings at one steady rate from the first.
 
+- **In any record that opens, each row is within 5 s of its own time on that clock,** counting from the first
+  row. The page then shows the clock in whole seconds, rounded down. (pasted.stet, faithful.stet)
+  - At the rate that's tried, the rows are placed whenever any lengths of the gaps would put them all on
+    time. (placing.stet)
+  - *It's only tested* that outages don't get a steady gauge refused, that a gap changes no more than is
+    described above, and that the clock starts at the first row's time.
 - **Each complete wave runs from one upward crossing of the mean level by the steadied water to the next,
   and is counted once.** None is left out, none overlaps another, and none has a missing reading. Its
   height is its highest reading less its lowest, once the tide is gone. A slow gauge can miss the true crest.
@@ -131,10 +135,9 @@ the first. That it shows the times that were pasted is only tested, and after ma
 - **A lull contains no wave above the limit and no missing data.** Every wave is in exactly one set or
   lull, each of those is as long as it can be, and taking the tide away never fills a gap. (spells.stet,
   tide.stet)
-  - The record ends at the last row that has a height. Up to there, each row comes as many readings after
-    the one before as their times say, to the nearest whole reading. The gaps are exactly the readings that
-    this skips, the rows with no usable height, and any 10 seconds or more of the very same reading.
-    (pasted.stet, faithful.stet)
+  - The record ends at the last row that has a height. Up to there, it has every row, in order. The gaps are
+    exactly the steps of one and a half readings or more, the rows with no usable height, and any 10 seconds
+    or more of the very same reading. (pasted.stet, faithful.stet)
   - So a lull is an unbroken run of the pasted rows. Each has a height, and if they have times, no step
     between them is as much as one and a half readings long. Its length is within a second and a hundredth
     of what those times say. (unbroken.stet, spacing.stet)

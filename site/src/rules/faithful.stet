@@ -21,10 +21,25 @@ pub spec fn is_plain_column(all: [Row]) -> Bool {
     and every row in all { row.time is none and row.height != :too_large }
 }
 
+// No two rows are less than half an interval apart, and there's a place for each.
 pub spec fn is_laid_out(readings: [Int?], all: [Row], interval: Int) -> Bool {
-  any places: List<Int> {
-    are_places_for(places, steps_of(all, interval), interval) and has_rows_at(readings, all, places)
+  steps = steps_of(all, interval)
+  (every step in steps { interval <= 2 * step }) and any places: List<Int> {
+    are_places_for(places, steps, interval) and has_rows_at(readings, all, places)
   }
+}
+
+pub proof fn these_places_lay_it_out(
+  places: List<Int>,
+  readings: [Int?],
+  all: [Row],
+  interval: Int,
+) {
+  require every step in steps_of(all, interval) { interval <= 2 * step }
+  require are_places_for(places, steps_of(all, interval), interval)
+  require has_rows_at(readings, all, places)
+
+  claim is_laid_out(readings, all, interval)
 }
 
 // Each row has a place of its own, and all the places in between are missing.

@@ -88,12 +88,18 @@ pub fn read(text: Str, unit: Unit, interval: NominalInterval?) -> Pasted fails P
 }
 
 fn space_evenly(untimed: [Row], interval: Interval) -> Pasted {
+  proved require untimed.size > 0
   proved require every index in 1..untimed.size { untimed[index].time is none }
   claim result.record.interval == interval
   claim faithful.is_laid_out(result.record.readings, untimed, interval)
   claim faithful.keeps_time(faithful.steps_of(untimed, interval), interval)
 
-  Pasted { record: Record { readings: untimed.map(row => row.height.reading()), interval } }
+  readings = untimed.map(row => row.height.reading())
+  spec places = List.filled_by(untimed.size, index => index)
+  spec steps = faithful.steps_of(untimed, interval)
+  prove every index in 0..untimed.size { steps[..index].sum() == index * interval }
+  proof faithful.these_places_lay_it_out(places, readings, untimed, interval)
+  Pasted { record: Record { readings, interval } }
 }
 
 // A step between times that's longer than the interval leaves a gap.
@@ -126,7 +132,7 @@ fn space_by_time(timed: [Row]) -> Pasted fails Problem {
 }
 
 fn space_at(micros: Int, timed: [Row], steps: [Int]) -> Pasted fails Problem {
-  proved require steps.size == timed.size - 1
+  proved require steps.size == timed.size - 1 and every step in steps { step > 0 }
   proved require every i, step in steps { faithful.time_between(timed[i], timed[i + 1]) == step }
   claim if succeeds {
     faithful.is_laid_out(result.record.readings, timed, result.record.interval)
@@ -146,6 +152,8 @@ fn space_at(micros: Int, timed: [Row], steps: [Int]) -> Pasted fails Problem {
   places = placing.place(steps, interval) else fail Problem.adrift(interval)
   if places[steps.size] >= most_readings { fail Problem.too_long }
   readings = readings_at(places, timed)
+  prove steps == faithful.steps_of(timed, interval)
+  proof faithful.these_places_lay_it_out(places, readings, timed, interval)
   first = time_of(timed[0])
   clock_start = if first.style == :elapsed { 0 } else { first.micros.floor_mod(micros_per_day) }
   Pasted {
@@ -155,8 +163,15 @@ fn space_at(micros: Int, timed: [Row], steps: [Int]) -> Pasted fails Problem {
 }
 
 fn readings_at(places: [Int], timed: [Row]) -> List<Int?> {
+  proved require places.size == timed.size and places.first() == 0
+  proved require every i in 1..places.size { places[i - 1] < places[i] }
+  claim faithful.has_rows_at(result, timed, places)
+
   var readings = List<Int?>()
   for i, row in timed {
+    invariant readings.size == if i == 0 { 0 } else { places[i - 1] + 1 }
+    invariant every index in 0..i { faithful.is_in_place(readings, timed, places, index) }
+
     readings.grow_by(places[i] - readings.size, none)
     readings.push(row.height.reading())
   }

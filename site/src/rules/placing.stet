@@ -27,6 +27,16 @@ pub fn place(steps: [Int], interval: Interval) -> List<Int>? {
   if not rooms[0].first <= 0 <= rooms[0].last { return none }
   var places: List<Int> = [0]
   for i, step in steps {
+    invariant places.size == i + 1 and places[0] == 0
+    invariant every at, own in places { rooms[at].first <= own <= rooms[at].last }
+    invariant every at in 0..i {
+      if 2 * steps[at] < 3 * interval {
+        places[at + 1] == places[at] + 1
+      } else {
+        places[at + 1] > places[at] + 1
+      }
+    }
+
     if is_jump(step, interval) {
       room = rooms[i + 1]
       wanted = place_after_gap(places[i] + slots_in(step, interval), times[i + 1], interval)
@@ -56,12 +66,38 @@ fn times_of(steps: [Int]) -> List<Int> {
 
 // This works back from the last row, so that a gap can make room for the drift that follows it.
 fn rooms_for(steps: [Int], times: [Int], interval: Interval) -> List<Room>? {
+  proved require times.size == steps.size + 1
+  proved require every i, time in times { time == steps[..i].sum() }
+  claim if result is some(rooms) {
+    rooms.size == times.size
+      and (every i, room in rooms { is_all_on_time(room, times[i], interval) })
+      and every i, step in steps { leads_into(rooms[i], rooms[i + 1], step, interval) }
+  }
+
+  claim every places: List<Int> {
+    if faithful.are_places_for(places, steps, interval) {
+      result is some(rooms) and rooms[0].first <= 0 <= rooms[0].last
+    }
+  }
+
   var rooms = times.map(time => Room {
     first: (time - most_drift).ceil_div(interval),
     last: (time + most_drift).floor_div(interval),
   })
 
   for i in reverse 0..steps.size {
+    invariant rooms.size == times.size
+    invariant every at, room in rooms { is_all_on_time(room, times[at], interval) }
+    invariant every at in i + 1..steps.size {
+      leads_into(rooms[at], rooms[at + 1], steps[at], interval)
+    }
+
+    invariant every places: List<Int> {
+      if faithful.are_places_for(places, steps, interval) {
+        every at, room in rooms { room.first <= places[at] <= room.last }
+      }
+    }
+
     (own, next) = (rooms[i], rooms[i + 1])
     rooms[i] = if is_jump(steps[i], interval) {
       Room { first: own.first, last: min(own.last, next.last - 2) }
@@ -73,4 +109,19 @@ fn rooms_for(steps: [Int], times: [Int], interval: Interval) -> List<Room>? {
   }
 
   rooms
+}
+
+spec fn is_all_on_time(room: Room, time: Int, interval: Int) -> Bool {
+  room.first <= room.last
+    and time - 5_000_000 <= room.first * interval
+    and room.last * interval <= time + 5_000_000
+}
+
+// From any place in `room`, the step can reach one in `next`.
+spec fn leads_into(room: Room, next: Room, step: Int, interval: Int) -> Bool {
+  if 2 * step < 3 * interval {
+    next.first <= room.first + 1 and room.last + 1 <= next.last
+  } else {
+    room.last + 2 <= next.last
+  }
 }

@@ -20,7 +20,11 @@ fn least_interval(tick: Int) -> Int { (tick * 5).ceil_div(2) }
 // How many intervals a step lasts. If it's more than one, readings were lost.
 pub fn slots_in(step: Int, interval: Int) -> Int { (step + interval / 2) / interval }
 
-pub fn is_jump(step: Int, interval: Int) -> Bool { slots_in(step, interval) > 1 }
+pub fn is_jump(step: Int, interval: Int) -> Bool {
+  claim if interval > 0 { result == (2 * step >= 3 * interval) }
+
+  slots_in(step, interval) > 1
+}
 
 // Within the limit in README.md, rounding never makes a step look a reading longer or shorter.
 pub proof fn rounding_keeps_the_count(step: Size, slots: Size, interval: Size, tick: Size) {
@@ -54,7 +58,8 @@ pub fn find_interval(steps: [Int]) -> Int {
 // longest stretch without one: the interval of that alone, and then the one that spans it exactly.
 pub fn second_guesses(steps: [Int]) -> List<Int> {
   // It takes three steps to show a wave.
-  stretches = steps.chunks_by(step => step < outage).filter(run => run[0] < outage and run.size >= 3)
+  stretches =
+    steps.chunks_by(step => step < outage).filter(run => run[0] < outage and run.size >= 3)
   longest = stretches.max_by(run => run.size) else return []
   own = find_interval(longest)
   [own, longest.sum() / longest.sum(step => slots_in(step, own))]

@@ -103,6 +103,9 @@ proof fn rows_follow_on(
   claim comes_from(placed[from..to], all, first, interval)
   claim places[first + to - from - 1] == to - 1
 
-  if to - 1 > from { rows_follow_on(placed, all, places, interval, first, from, to - 1) }
+  if to - 1 > from {
+    rows_follow_on(placed, all, places, interval, first, from, to - 1)
+  }
+
   prove placed[to - 1] is not none
 }
