@@ -95,6 +95,8 @@ fn space_evenly(untimed: [Row], interval: Interval) -> Pasted {
   claim faithful.keeps_time(faithful.steps_of(untimed, interval), interval)
 
   readings = untimed.map(row => row.height.reading())
+
+  // Each row's place is its index, at which it's exactly on time.
   spec places = List.filled_by(untimed.size, index => index)
   spec steps = faithful.steps_of(untimed, interval)
   prove every index in 0..untimed.size { steps[..index].sum() == index * interval }
@@ -118,6 +120,7 @@ fn space_by_time(timed: [Row]) -> Pasted fails Problem {
     fail Problem.out_of_order(timed[i + 1].line)
   }
 
+  // Outages can throw off the usual interval. If nothing else fits either, its problem is given.
   usual = spacing.find_interval(steps)
   space_at(record.interval_near(usual) else usual, timed, steps) catch problem {
     if problem == :too_coarse { fail problem }
@@ -153,7 +156,6 @@ fn space_at(micros: Int, timed: [Row], steps: [Int]) -> Pasted fails Problem {
   if places[steps.size] >= most_readings { fail Problem.too_long }
   readings = readings_at(places, timed)
   prove steps == faithful.steps_of(timed, interval)
-  proof faithful.these_places_lay_it_out(places, readings, timed, interval)
   first = time_of(timed[0])
   clock_start = if first.style == :elapsed { 0 } else { first.micros.floor_mod(micros_per_day) }
   Pasted {

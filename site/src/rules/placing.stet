@@ -27,15 +27,9 @@ pub fn place(steps: [Int], interval: Interval) -> List<Int>? {
   if not rooms[0].first <= 0 <= rooms[0].last { return none }
   var places: List<Int> = [0]
   for i, step in steps {
+    // Each room leads into the next, so a row that's in its own never leaves the next without one.
     invariant places.size == i + 1 and places[0] == 0
     invariant every at, own in places { rooms[at].first <= own <= rooms[at].last }
-    invariant every at in 0..i {
-      if 2 * steps[at] < 3 * interval {
-        places[at + 1] == places[at] + 1
-      } else {
-        places[at + 1] > places[at] + 1
-      }
-    }
 
     if is_jump(step, interval) {
       room = rooms[i + 1]

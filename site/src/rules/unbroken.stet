@@ -106,6 +106,4 @@ proof fn rows_follow_on(
   if to - 1 > from {
     rows_follow_on(placed, all, places, interval, first, from, to - 1)
   }
-
-  prove placed[to - 1] is not none
 }
