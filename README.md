@@ -15,16 +15,19 @@ It's written in Stet, whose pages are experimental, and has only been tried in C
 2. Set the **manageable height** and the **time to get clear**. These two are kept for the next visit.
 3. Click or drag on either chart to drop the launch marker, and see the waves that it meets. On the
    close-up, the arrow keys move it a second, Shift ten, and Page Up and Page Down a minute.
+   Each press is rounded up to whole readings, so at some rates an arrow key moves it well over a second.
    **Paddle out** plays the launch.
 4. See the sea **hour by hour**, and press an hour, or give **From** and **To**, to teach from that part.
 5. Below that, compare six habits of waiting, and see how long the lulls and sets last.
 6. **Practise launching** hides the future, lets a client call the moment, and then shows what each
-   habit would have done.
+   habit would have done. It keeps to the longest unbroken stretches: if any round has 10 minutes to watch
+   with nothing missing, only such rounds are dealt (or else those with 5, 2 or 1), so they may not be typical.
 
 A record has a height on each line, or a time and a height, in metres, centimetres or feet. Times are
 seconds, `07:30:12.5` or `2026-07-01 07:30:12.5`. It can have 0.5 to 50 readings a second, and 400,000
 in all. Beside a tab or a semicolon, a comma is a decimal mark, and never separates thousands. The record
-is forgotten when the page is reloaded.
+is forgotten when the page is reloaded. A first column of row numbers is taken for seconds, whatever
+**Readings per second** says, so take it out first.
 
 While a message about a file is showing, **Find the waves** tries that file again, with the unit and rate now
 chosen. Changing the text or closing the dialog goes back to the text. The line of facts about your own record
@@ -99,10 +102,6 @@ unknown for the same reasons.
   behind a sea that's building or dying down.
 - If the habit ties with an older one in both percentage and wait, as the table shows them, the advice
   names the older one.
-
-**A question for the owner:** is the size so far what you meant? The ticket doesn't say which waves count,
-and its cases don't settle it. The whole record's figure would break the brief's rule that a habit uses only
-waves that have passed. The last half hour's would keep that rule, and follow a changing sea more closely.
 
 ## The rules, and what's proved
 
@@ -217,17 +216,21 @@ or sum that the compiler couldn't prove safe.
 - A big wave is one above the manageable height, and one of exactly that height is manageable. A set
   is any unbroken run of big waves, even just one.
 - Every crossing by the steadied water counts, so a ripple at the mean level that survives the steadying
-  is a wave of its own.
+  is a wave of its own. **So short chop on a long swell can split a big wave into small ones,** even with a
+  perfect gauge.
 - A wave counts against a launch if she's out for any part of it, and she's taken to be at the gauge
   throughout.
 - The incomplete waves at each end of the record and beside a gap are treated as missing data. A
-  launch that runs into them is unknown, unless it also meets a big wave.
+  launch that runs into them is unknown, unless it also meets a big wave. **An incomplete wave isn't
+  counted as big, even if what was read of it is already over the limit.**
 - Missing data is a blank, a word such as NaN, a spreadsheet's error such as `#N/A` or `#####`, -999,
   a height of 99 m (or 99 ft) or more, a jump in the times, or 10 seconds of the very same reading,
   which is taken for a stuck gauge. If that leaves nothing, and some height other than -999 was too
   large, the message says to check the unit.
 - **A shorter stick, or one whose last digit flickers, isn't caught.** Water so calm that a coarse gauge
   reads the same for 10 seconds is taken for a gap.
+- **A gauge that runs out of range isn't noticed,** unless it reads the same for 10 seconds, so crests or
+  troughs that are cut off can make big waves look small.
 - A line that begins with `#` is a comment above the readings, or among readings that have times. Within
   a single column it's a missing reading, since nothing there shows whether it stands for one.
 - If two times in a row each have a zone, such as `-07:00`, a change in it isn't a jump. The page's
