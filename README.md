@@ -34,8 +34,8 @@ chosen. Changing the text or closing the dialog goes back to the text. The line 
 names the unit that it was read in.
 
 Times may be rounded or cut short, if **readings are at least 2½ times as far apart as the last digit is
-worth**. So tenths will do for up to 4 readings a second, and hundredths for up to 40. Such times give the
-same gaps as exact ones, and one lost reading is still a gap. The rate is taken to be the plainest that
+worth**. So tenths will do for up to 4 readings a second, and hundredths for up to 40. Such times give gaps
+in the same places as exact ones, and one lost reading is still a gap. The rate is taken to be the plainest that
 fits them, such as 4 a second and not 3.9997. Zeros that end every time don't count as digits, and tenths
 that are all even count as fifths.
 
@@ -56,7 +56,8 @@ first row's whole second, or at 0:00:00 if the times are in seconds.
 
 Outages of 10 s or more don't get a record refused, however many there are. If the rate from all of the times
 doesn't fit, the rate of the longest stretch between outages is tried. Outages do count towards the 400,000
-readings, and one of 12 hours or more needs dates, since a time of day alone would seem to have gone back.
+readings. One of 12 hours or more that passes midnight needs dates, since a time of day alone would seem to
+have gone back.
 
 Coarser times can't tell rounding from a lost reading, so they have to be exact, as whole seconds are at
 one reading a second. A longer step among them is a gap. They're refused as uneven or too coarse if they
@@ -114,8 +115,8 @@ Every time and length below is by the page's own clock, which counts readings at
   row. The page then shows the clock in whole seconds, rounded down. (pasted.stet, faithful.stet)
   - At the rate that's tried, the rows are placed whenever any lengths of the gaps would put them all on
     time. (placing.stet)
-  - *It's only tested* that outages don't get a steady gauge refused, that a gap changes no more than is
-    described above, and that the clock starts at the first row's time.
+  - *It's only tested* that outages don't get a steady gauge refused, that a gap keeps its step's length
+    unless the clock needs otherwise, and that the clock starts at the first row's time.
 - **Each complete wave runs from one upward crossing of the mean level by the steadied water to the next,
   and is counted once.** None is left out, none overlaps another, and none has a missing reading. Its
   height is its highest reading less its lowest, once the tide is gone. A slow gauge can miss the true crest.
@@ -128,9 +129,8 @@ Every time and length below is by the page's own clock, which counts readings at
     millimetre, and then averaging those means in the same way. Missing readings are left out. (tide.stet,
     sea.stet)
   - *It's only tested* that the mean level follows a tide well, and that 3 cm of noise splits no ten-second
-    wave of 0.7 to 3 m, from 4 readings a second up. So is that a few milliseconds' wobble in the times
-    doesn't change that. **Stronger or slower noise can still split a big wave into small ones, and noise
-    adds to heights.**
+    wave of 0.7 to 3 m, from 4 readings a second up, even if the times wobble by a few milliseconds.
+    **Stronger or slower noise can still split a big wave into small ones, and noise adds to heights.**
 - **A lull contains no wave above the limit and no missing data.** Every wave is in exactly one set or
   lull, each of those is as long as it can be, and taking the tide away never fills a gap. (spells.stet,
   tide.stet)
