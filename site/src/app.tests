@@ -1,4 +1,5 @@
-import test_tabs { becomes_true, css, open_tab }
+import test_tabs { css, open_tab }
+import ./helpers { lede_of, open_as_file }
 
 with test_tabs
 
@@ -49,12 +50,9 @@ test "a whole day at four readings a second can be opened and used" {
     "{F64(at) / 4.0},{if at % 40 < 20 { "" } else { "-" }}{half}"
   })
 
-  tab = open_tab("/")
-  tab.add_file("day.csv", "text/csv", day.join("\n").bytes)
-  tab.click("Paste a record")
-  tab.drop_files(css(".drop-zone"), ["day.csv"])
-  expect becomes_true(10s, () => tab.value("Record") == "own")
-  expect tab.has_text(css("#lulls-title + p"), "864 of 864 last the 45 s")
+  tab = open_as_file("day.csv", day.join("\n"))
+  expect tab.value("Record") == "own"
+  expect lede_of(tab, "lulls").contains("864 of 864 last the 45 s")
   tab.type("Time to get clear", "65")
-  expect tab.has_text(css("#lulls-title + p"), "863 of 864 last the 65 s")
+  expect lede_of(tab, "lulls").contains("863 of 864 last the 65 s")
 }

@@ -1,6 +1,6 @@
 // The habit of waiting for a big set, wherever the page shows it.
 import test_tabs { BrowserTab, css, role, wait }
-import ./helpers { choose_part, lede_of, morning, open_text, tries_of, two_kinds_of_set }
+import ./helpers { choose_part, habit_row, lede_of, morning, open_text, two_kinds_of_set }
 
 with test_tabs
 
@@ -15,26 +15,19 @@ fn open_at_eight(text: Str) -> BrowserTab {
   tab
 }
 
-fn cell(tab: BrowserTab, habit: Str, selector: Str) -> Text {
-  row = tab.texts(css(".habit strong")).find(habit) else panic("every habit has a row")
-  tab.texts(css(".habit-table tbody {selector}"))[row]
-}
-
-fn mean_wait(tab: BrowserTab, habit: Str) -> Text { cell(tab, habit, "td:nth-child(3)") }
-
 // What becomes of going after any set, and of waiting for a big one.
 fn fates(tab: BrowserTab) -> List<Text> {
-  [cell(tab, after_set, ".status"), cell(tab, big_set, ".status")]
+  [habit_row(tab, after_set).fate, habit_row(tab, big_set).fate]
 }
 
 test "where the long lulls follow the big sets, waiting for one does best" {
   tab = open_at_eight(morning(two_kinds_of_set))
-  expect cell(tab, big_set, ".habit small")
+  expect habit_row(tab, big_set).rule
     == "Go behind the first small wave after a set that tops the sea's size."
-  expect tries_of(tab, big_set) == ["360 of 360", "0", "0"]
-  expect mean_wait(tab, big_set) == "2 min 13 s"
-  expect tries_of(tab, after_set)[0] == "126 of 360"
-  expect tries_of(tab, "Count 3 small waves")[0] == "180 of 360"
+  expect habit_row(tab, big_set).tries() == ["360 of 360", "0", "0"]
+  expect habit_row(tab, big_set).wait == "2 min 13 s"
+  expect habit_row(tab, after_set).clear == "126 of 360"
+  expect habit_row(tab, "Count 3 small waves").clear == "180 of 360"
   expect lede_of(tab, "habits")
     == "“Wait for a big set” does best here, with 100% of launches clear, against 35% for just going."
   expect tab.texts(css(".hour-table td:last-child"))[1] == "“Wait for a big set”, 100%"
@@ -55,14 +48,16 @@ test "if every set is big it ties with going after any, and with no sets it give
   tab = open_at_eight(morning(two_kinds_of_set))
   tab.type("Manageable height", "1500")
   for habit in [after_set, big_set] {
-    expect tries_of(tab, habit) == ["360 of 360", "0", "0"]
-    expect mean_wait(tab, habit) == "2 min 3 s"
+    expect habit_row(tab, habit).tries() == ["360 of 360", "0", "0"]
+    expect habit_row(tab, habit).wait == "2 min 3 s"
   }
 
   expect lede_of(tab, "habits").starts_with("“Go after a set” does best here")
   expect tab.texts(css(".habit strong"))[..2] == [after_set, big_set]
   tab.type("Manageable height", "2100")
-  for habit in [after_set, big_set] { expect tries_of(tab, habit) == ["No launches", "360", "0"] }
+  for habit in [after_set, big_set] {
+    expect habit_row(tab, habit).tries() == ["No launches", "360", "0"]
+  }
 
   expect lede_of(tab, "habits").starts_with("Waiting gains little here.")
 }
@@ -70,23 +65,23 @@ test "if every set is big it ties with going after any, and with no sets it give
 test "a gap while she waits makes the try unknown, and one before she arrives doesn't" {
   // These are the readings from 8:00:40.0 to 8:00:44.5.
   tab = open_at_eight(morning(two_kinds_of_set, blank: (7280, 7290)))
-  expect tries_of(tab, big_set) == ["355 of 355", "0", "5"]
-  expect cell(tab, big_set, ".status") == "The record can't tell"
+  expect habit_row(tab, big_set).tries() == ["355 of 355", "0", "5"]
+  expect habit_row(tab, big_set).fate == "The record can't tell"
 }
 
 test "if no set stands out from the others, it never goes" {
   tab = open_at_eight(morning(second => if second % 100 < 60 { 0.7 } else { 1.5 }))
-  expect tries_of(tab, big_set) == ["No launches", "360", "0"]
-  expect tries_of(tab, after_set) == ["360 of 360", "0", "0"]
+  expect habit_row(tab, big_set).tries() == ["No launches", "360", "0"]
+  expect habit_row(tab, after_set).tries() == ["360 of 360", "0", "0"]
   expect lede_of(tab, "habits").starts_with("“Go after a set” does best here")
 }
 
 test "a storm after the part changes nothing in it, and one before it makes its sets look small" {
   later = open_at_eight(morning(at => if at >= 7800 { 4.0 } else { two_kinds_of_set(at) }))
-  expect tries_of(later, big_set) == ["360 of 360", "0", "0"]
-  expect mean_wait(later, big_set) == "2 min 13 s"
+  expect habit_row(later, big_set).tries() == ["360 of 360", "0", "0"]
+  expect habit_row(later, big_set).wait == "2 min 13 s"
   earlier = open_at_eight(morning(at => if at < 3000 { 4.0 } else { two_kinds_of_set(at) }))
-  expect tries_of(earlier, big_set) == ["No launches", "360", "0"]
+  expect habit_row(earlier, big_set).tries() == ["No launches", "360", "0"]
 }
 
 test "a round of practice ends with all six habits, which fit a phone" {

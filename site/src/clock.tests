@@ -1,6 +1,6 @@
 // Whether the page's clock keeps to the times that were pasted.
-import test_tabs { BrowserTab, becomes_true, css, open_tab, role }
-import ./helpers { choose_part, clock_of, lede_of, level_of, open_text }
+import test_tabs { BrowserTab, css, role }
+import ./helpers { choose_part, clock_of, lede_of, level_of, open_as_file, open_text }
 
 with test_tabs
 
@@ -37,16 +37,11 @@ fn open_pieces(pieces: [(Int, F64)], digits: Int) -> BrowserTab {
     start += F64(count) * pace
   }
 
-  tab = open_tab("/")
-  tab.add_file("log.csv", "text/csv", text.bytes)
-  tab.click("Paste a record")
-  tab.drop_files(css(".drop-zone"), ["log.csv"])
-  tab
+  open_as_file("log.csv", text)
 }
 
 fn is_refused(tab: BrowserTab) -> Bool {
-  becomes_true(10s, () => tab.texts(role(:alert)).join("").contains("speed up or slow down"))
-    and tab.value("Record") == "groundswell"
+  tab.has_text(role(:alert), "speed up or slow down") and tab.value("Record") == "groundswell"
 }
 
 test "an hour at another rate is refused, since all that follows would be late" {

@@ -1,7 +1,7 @@
 // What the whole page says when a gauge fails in a rough sea.
 import math { tau }
 import test_tabs { BrowserTab, css, open_tab }
-import ./helpers { paste }
+import ./helpers { habit_row, lede_of, paste }
 
 with test_tabs
 
@@ -28,19 +28,12 @@ fn open_gauge(per_second: Int, reading: fn(Int) -> Int?) -> BrowserTab {
   tab
 }
 
-fn lede(tab: BrowserTab, panel: Str) -> Text { tab.texts(css("#{panel}-title + p")).join("") }
-
-fn in_row_of(tab: BrowserTab, habit: Str, selector: Str) -> Text {
-  row = tab.texts(css(".habit strong")).find(habit) else panic("every habit has a row")
-  tab.texts(css(".habit-table tbody tr:nth-child({row + 1}) {selector}")).join("")
-}
-
 test "a gauge with no fault shows the sets, the lulls and the habit that suits them" {
   tab = open_gauge(2, time => swell(time))
-  expect lede(tab, "sets").starts_with("18 of 59 waves are over your limit, in 6 sets.")
-  expect lede(tab, "lulls").starts_with("6 of 6 last the 45 s")
-  expect lede(tab, "lulls").ends_with("The longest is 70 s.")
-  expect lede(tab, "habits")
+  expect lede_of(tab, "sets").starts_with("18 of 59 waves are over your limit, in 6 sets.")
+  expect lede_of(tab, "lulls").starts_with("6 of 6 last the 45 s")
+  expect lede_of(tab, "lulls").ends_with("The longest is 70 s.")
+  expect lede_of(tab, "habits")
     == "“Go after a set” does best here, with 100% of launches clear, against 28% for just going."
 }
 
@@ -52,10 +45,10 @@ fn flickering(time: Int) -> Int {
 test "a flicker at the mean level doesn't cut the big waves into small ones" {
   set_time_limit(2m)
   tab = open_gauge(25, time => flickering(time))
-  expect lede(tab, "sets").starts_with("18 of 59 waves are over your limit, in 6 sets.")
+  expect lede_of(tab, "sets").starts_with("18 of 59 waves are over your limit, in 6 sets.")
   expect tab.texts(css("[aria-labelledby=sets-title] tbody td"))[3] == "1.56 m"
-  expect lede(tab, "lulls").starts_with("6 of 6 last the 45 s")
-  expect lede(tab, "habits")
+  expect lede_of(tab, "lulls").starts_with("6 of 6 last the 45 s")
+  expect lede_of(tab, "habits")
     == "“Go after a set” does best here, with 100% of launches clear, against 28% for just going."
 }
 
@@ -66,10 +59,10 @@ fn without_crests(height: Int) -> Int? {
 
 test "there's no advice if the gauge loses every big crest" {
   tab = open_gauge(2, time => without_crests(swell(time)))
-  expect lede(tab, "habits")
+  expect lede_of(tab, "habits")
     == "Too much is unknown to give advice. The record hides the end of 44 of 61 tries at just going."
-  expect in_row_of(tab, "Just go", ".rate small") == "17 of 17"
-  expect lede(tab, "sets") == "No recorded wave is over your limit, but the gaps may hide some."
+  expect habit_row(tab, "Just go").clear == "17 of 17"
+  expect lede_of(tab, "sets") == "No recorded wave is over your limit, but the gaps may hide some."
 }
 
 test "if it loses the crests of just one set, the advice says how much is unknown" {
@@ -77,18 +70,18 @@ test "if it loses the crests of just one set, the advice says how much is unknow
     without_crests(level_at(time, if 270_000 <= time < 300_000 { 1500 } else { 700 }))
   })
 
-  expect lede(tab, "habits")
+  expect lede_of(tab, "habits")
     == "Waiting gains little here. Just going is clear 100% of the time (13 of 61 tries unknown)."
-  expect lede(tab, "sets") == "No recorded wave is over your limit, but the gaps may hide some."
+  expect lede_of(tab, "sets") == "No recorded wave is over your limit, but the gaps may hide some."
 }
 
 test "one lost reading is still a gap, and each percentage then has its own unknown tries" {
   set_time_limit(2m)
   tab = open_gauge(25, time => if time == 133_000 { none } else { flickering(time) })
   expect tab.has_text(css(".facts"), "with 1 gap and")
-  expect lede(tab, "sets").starts_with("18 of 58 waves are over your limit")
-  expect lede(tab, "lulls").starts_with("5 of 7 last the 45 s")
-  expect lede(tab, "habits")
+  expect lede_of(tab, "sets").starts_with("18 of 58 waves are over your limit")
+  expect lede_of(tab, "lulls").starts_with("5 of 7 last the 45 s")
+  expect lede_of(tab, "habits")
     == "“Go after a set” does best here, with 100% of launches clear (26 of 61 tries unknown), "
       + "against 25% for just going (5 of 61 tries unknown)."
 }
@@ -99,8 +92,8 @@ test "wherever an outage falls, the advice owns up to the tries that the table c
   tab = open_gauge(2, time => if from <= time / 1000 < from + seconds { none } else { swell(time) })
   for limit in ["1000", "1600"] {
     tab.type("Manageable height", limit)
-    said = lede(tab, "habits")
-    unknown = in_row_of(tab, "Just go", "td:nth-child(5)").to_int() else panic("it's a number")
+    said = lede_of(tab, "habits")
+    unknown = habit_row(tab, "Just go").unknown.to_int() else panic("it's a number")
     if unknown * 4 > 61 {
       expect said.starts_with("Too much is unknown") and said.contains(" {unknown} of 61 tries")
       expect not said.has('%') and not said.contains("best")
@@ -110,14 +103,12 @@ test "wherever an outage falls, the advice owns up to the tries that the table c
       expect said.ends_with(" ({unknown} of 61 tries unknown).")
       if said.starts_with("“") {
         best = said.split_text("”").list()[0].replace("“", "")
-        expect said.contains(
-          "clear ({in_row_of(tab, best, "td:nth-child(5)")} of 61 tries unknown)"
-        )
+        expect said.contains("clear ({habit_row(tab, best).unknown} of 61 tries unknown)")
       }
     }
   }
 
-  expect lede(tab, "sets").contains("the gaps may hide some") == (seconds > 0)
+  expect lede_of(tab, "sets").contains("the gaps may hide some") == (seconds > 0)
 }
 
 test "a habit isn't named best on a handful of launches" {
@@ -128,11 +119,11 @@ test "a habit isn't named best on a handful of launches" {
   })
 
   tab.type("Time to get clear", "65")
-  expect lede(tab, "habits")
+  expect lede_of(tab, "habits")
     == "It's a day to stay on the beach. No habit can be counted on to get you clear. "
       + "The best is “Go after a set”, with 14% of launches clear, against 10% for just going. "
       + "“Wait for a flat one” scores higher, but on too few launches."
-  expect in_row_of(tab, "Wait for a flat one", ".rate small") == "8 of 8"
+  expect habit_row(tab, "Wait for a flat one").clear == "8 of 8"
 }
 
 // The gauge reads 2.1 m from 170.5 s, just as a set begins, up to and including this time.
@@ -143,9 +134,9 @@ fn open_stuck_until(last: Int) -> BrowserTab {
 test "a gauge that sticks through a set doesn't join the lulls on each side" {
   tab = open_stuck_until(199_000)
   expect tab.has_text(css(".facts"), "with 1 gap and")
-  expect lede(tab, "sets").starts_with("15 of 56 waves are over your limit, in 5 sets.")
-  expect lede(tab, "lulls").contains(" of 6 last the 45 s")
-  expect lede(tab, "lulls").ends_with("The longest is 70 s.")
+  expect lede_of(tab, "sets").starts_with("15 of 56 waves are over your limit, in 5 sets.")
+  expect lede_of(tab, "lulls").contains(" of 6 last the 45 s")
+  expect lede_of(tab, "lulls").ends_with("The longest is 70 s.")
 }
 
 test "ten seconds of the very same reading are a gap, and one reading fewer isn't" {
@@ -171,11 +162,11 @@ fn open_flickering(time: fn(Int) -> F64) -> BrowserTab {
 test "a few milliseconds' wobble at four readings a second doesn't hide the big waves" {
   (pace, late) = each((0.25, 0.0), (0.25, 0.007), (0.2525, 0.0))
   tab = open_flickering(i => pace * F64(i) + if i == 2408 { late } else { 0.0 })
-  expect lede(tab, "sets").starts_with("59 of 59 waves are over your limit")
-  expect lede(tab, "habits").starts_with("It's a day to stay on the beach.")
+  expect lede_of(tab, "sets").starts_with("59 of 59 waves are over your limit")
+  expect lede_of(tab, "habits").starts_with("It's a day to stay on the beach.")
 }
 
 test "readings that are 0.253 s apart aren't steadied" {
   tab = open_flickering(i => 0.253 * F64(i))
-  expect lede(tab, "sets") == "There are none, since no wave is over your limit."
+  expect lede_of(tab, "sets") == "There are none, since no wave is over your limit."
 }

@@ -1,5 +1,5 @@
 import math { tau }
-import test_tabs { BrowserTab, css, open_tab }
+import test_tabs { BrowserTab, becomes_true, css, open_tab, role }
 
 // The heights of five minutes of ten-second waves, in centimetres. The 0 is ten seconds that are
 // missing. The waves at each end and on each side of the gap are incomplete, which leaves these
@@ -39,6 +39,22 @@ pub fn open_text(text: Str) -> BrowserTab {
   tab = open_tab("/")
   tab.resize(1280, 900)
   paste(tab, text)
+  tab
+}
+
+// Drops a file on the dialog, and waits until it has been opened or refused.
+pub fn drop_file(tab: BrowserTab, name: Str, text: Str) {
+  tab.add_file(name, if name.ends_with(".csv") { "text/csv" } else { "text/plain" }, text.bytes)
+  tab.drop_files(css(".drop-zone"), [name])
+  expect becomes_true(10s, () => {
+    tab.count(role(:dialog)) == 0 or tab.texts(role(:alert)).any(said => said.starts_with(name))
+  })
+}
+
+pub fn open_as_file(name: Str, text: Str) -> BrowserTab {
+  tab = open_tab("/")
+  tab.click("Paste a record")
+  drop_file(tab, name, text)
   tab
 }
 
@@ -140,9 +156,23 @@ pub fn scope(tab: BrowserTab) -> Text {
   names[0]
 }
 
-// A habit's launches that were clear, its tries that gave up, and those that are unknown.
-pub fn tries_of(tab: BrowserTab, habit: Str) -> List<Text> {
-  row = tab.texts(css(".habit strong")).find(habit) else panic("every habit has a row")
-  cells = ":is(.rate small, .muted, td:nth-child(4), td:nth-child(5))"
-  tab.texts(css(".habit-table tbody tr:nth-child({row + 1}) {cells}"))
+// What a habit's row says. `clear` is as in "8 of 12", and `fate` is from arriving at the marker.
+pub data ShownHabit {
+  rule: Text,
+  clear: Text,
+  wait: Text,
+  gave_up: Text,
+  unknown: Text,
+  fate: Text,
 }
+
+pub fn habit_row(tab: BrowserTab, habit: Str) -> ShownHabit {
+  row = tab.texts(css(".habit strong")).find(habit) else panic("every habit has a row")
+  cells = ":is(small, .muted, td:nth-child(3), td:nth-child(4), td:nth-child(5), .status)"
+  texts = tab.texts(css(".habit-table tbody tr:nth-child({row + 1}) {cells}"))
+  [rule, clear, wait, gave_up, unknown, fate] = texts else panic("a row says six things")
+  ShownHabit { rule, clear, wait, gave_up, unknown, fate }
+}
+
+// Its launches that were clear, its tries that gave up, and those that are unknown.
+pub fn ShownHabit.tries(self) -> List<Text> { [@clear, @gave_up, @unknown] }

@@ -1,5 +1,5 @@
 import test_tabs { BrowserTab, css }
-import ./helpers { building_sea, choose_part, lede_of, open_text, scope, tries_of, twenty_minutes }
+import ./helpers { building_sea, choose_part, habit_row, lede_of, open_text, scope, twenty_minutes }
 
 with test_tabs
 
@@ -44,8 +44,8 @@ test "pressing a row chooses that hour, and a new limit keeps it" {
   expect lede_of(tab, "sets").starts_with("108 of 360 waves are over your limit, in 36 sets.")
   expect lede_of(tab, "lulls").starts_with("36 of 36 last the 45 s")
   expect lede_of(tab, "lulls").ends_with("The longest is 70 s.")
-  expect tries_of(tab, "Go after a set") == ["349 of 349", "11", "0"]
-  expect tries_of(tab, "Count 3 small waves")[0] == "0 of 354"
+  expect habit_row(tab, "Go after a set").tries() == ["349 of 349", "11", "0"]
+  expect habit_row(tab, "Count 3 small waves").clear == "0 of 354"
   expect lede_of(tab, "habits")
     == "“Go after a set” does best here, with 100% of launches clear, against 30% for just going."
   expect rows(tab) == rows_from(["7:00", "8:00", "9:00"])

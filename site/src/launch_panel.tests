@@ -1,5 +1,8 @@
 import test_tabs { BrowserTab, css, open_blank_tab, open_tab }
-import ./helpers { choose_part, launch_at, lesson, open_with, point_at_second, seconds_under }
+import ./helpers {
+  choose_part, launch_at, lesson, morning, open_text, open_with, paste, point_at_second, record_of,
+  seconds_under, two_kinds_of_set,
+}
 
 with test_tabs
 
@@ -100,7 +103,7 @@ test "the launch stays in view through zooming, stepping and a change of record"
     expect tab.count(css(".launch")) == 1
   }
 
-  helpers.paste(tab, helpers.record_of(lesson))
+  paste(tab, record_of(lesson))
   expect time(tab) == "9:03:50" and tab.count(css(".launch")) == 1
 }
 
@@ -139,7 +142,7 @@ test "choosing a part moves the marker to its start, only if it was outside" {
 }
 
 test "on a phone, a heading with a day is as tall whatever its verdict" {
-  tab = helpers.open_text(helpers.morning(helpers.two_kinds_of_set, hours_later: 16))
+  tab = open_text(morning(two_kinds_of_set, hours_later: 16))
   for width in [375, 412, 440, 480, 520] {
     tab.resize(width, 800)
     tab.press_in("Launch marker", "Home")

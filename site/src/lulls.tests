@@ -1,9 +1,7 @@
 import test_tabs { BrowserTab, css }
-import ./helpers { lesson, open_with }
+import ./helpers { lede_of, lesson, open_with }
 
 with test_tabs
-
-fn lede(tab: BrowserTab) -> Text { tab.texts(css("#lulls-title + p")).join("") }
 
 // The indexes of the bins that have a bar of this kind, with each bar's height in percent.
 fn bars(tab: BrowserTab, kind: Str) -> List<(Int, Int)> {
@@ -22,7 +20,7 @@ test "the lulls are counted, and their rate leaves out what wasn't recorded" {
   tab = open_with(lesson)
 
   // They last 20, 60, 20, 30 and 50 seconds, out of 250 seconds of complete waves.
-  expect lede(tab)
+  expect lede_of(tab, "lulls")
     == "2 of 5 last the 45 s that you need. That's one in every 2 min 5 s, on average. The longest is 60 s."
   expect tab.texts(css(".bins .count")).join("") == "0211100000000"
   expect bars(tab, "short") == [(1, 75), (2, 37)] and bars(tab, "long") == [(3, 37), (4, 37)]
@@ -33,8 +31,8 @@ test "the lulls are counted, and their rate leaves out what wasn't recorded" {
 test "it says so if no lull is long enough, or there are none at all" {
   tab = open_with(lesson)
   tab.type("Time to get clear", "65")
-  expect lede(tab) == "None lasts the 65 s that you need. The longest is 60 s."
+  expect lede_of(tab, "lulls") == "None lasts the 65 s that you need. The longest is 60 s."
   tab.type("Manageable height", "100")
-  expect lede(tab) == "There are none, since every wave is over your limit."
+  expect lede_of(tab, "lulls") == "There are none, since every wave is over your limit."
   expect tab.count(css(".bins")) == 0
 }

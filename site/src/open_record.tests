@@ -1,5 +1,5 @@
-import test_tabs { BrowserTab, becomes_true, css, open_tab, role, wait }
-import ./helpers { lesson, open_with, paste, record_of }
+import test_tabs { BrowserTab, css, open_tab, role }
+import ./helpers { drop_file, lede_of, lesson, open_as_file, open_with, paste, record_of }
 
 with test_tabs
 
@@ -53,15 +53,9 @@ test "the example opens" {
 }
 
 test "a dropped file is opened under its own name, and a bad one is named in the message" {
-  tab = open_tab("/")
-  tab.add_file("notes.txt", "text/plain", "1\nsee over".bytes)
-  tab.add_file("cox-bay.csv", "text/csv", record_of(lesson).bytes)
-  tab.click("Paste a record")
-  tab.drop_files(css(".drop-zone"), ["notes.txt"])
-  wait(1s)
+  tab = open_as_file("notes.txt", "1\nsee over")
   expect tab.has_text(role(:alert), "notes.txt: Line 2")
-  tab.drop_files(css(".drop-zone"), ["cox-bay.csv"])
-  wait(1s)
+  drop_file(tab, "cox-bay.csv", record_of(lesson))
   expect tab.has_text(css(".choice select"), "cox-bay.csv") and tab.count(css(".wave")) == 25
 }
 
@@ -115,8 +109,8 @@ fn clock_cut_to_tenths(milliseconds: Int, centimetres: Int) -> Text {
 fn expect_figures(tab: BrowserTab, gaps: Str, waves: Str, lulls: Str) {
   expect tab.texts(role(:alert)) == []
   expect tab.has_text(css(".facts"), "with {gaps} and")
-  expect tab.has_text(css("#sets-title + p"), "{waves} waves are over your limit, in 6 sets.")
-  expect tab.has_text(css("#lulls-title + p"), "{lulls} last the 45 s")
+  expect lede_of(tab, "sets").contains("{waves} waves are over your limit, in 6 sets.")
+  expect lede_of(tab, "lulls").contains("{lulls} last the 45 s")
 }
 
 test "four readings a second open with their times in tenths, however many lines there are" {
@@ -202,13 +196,10 @@ test "the longest record opens with its times in tenths" {
     rounded_to_tenths(at * 250, if at % 40 < 20 { 200 + half } else { 200 - half })
   })
 
-  tab = open_tab("/")
-  tab.add_file("long.csv", "text/csv", lines.join("\n").bytes)
-  tab.click("Paste a record")
-  tab.drop_files(css(".drop-zone"), ["long.csv"])
-  expect becomes_true(10s, () => tab.value("Record") == "own")
+  tab = open_as_file("long.csv", lines.join("\n"))
+  expect tab.value("Record") == "own"
   expect tab.has_text(css(".facts"), "27 h 46 min of readings, with no gaps")
-  expect tab.has_text(css("#lulls-title + p"), "1,000 of 1,000 last the 45 s")
+  expect lede_of(tab, "lulls").contains("1,000 of 1,000 last the 45 s")
 }
 
 // A sea whose lulls and sets each last 30 s, read at these hundredths of a second.
@@ -225,8 +216,7 @@ test "a gauge that loses every other reading for most of the record isn't taken 
   tab = open_tab("/")
   times = List.filled_by(900, at => at * 100)
   paste(tab, short_lulls_at(times.filter(time => time <= 15_000 or time % 200 == 0)))
-  expect tab.texts(css("#lulls-title + p"))
-    == ["None lasts the 45 s that you need. The longest is 30 s."]
+  expect lede_of(tab, "lulls") == "None lasts the 45 s that you need. The longest is 30 s."
   expect tab.has_text(css(".facts"), "with 374 gaps")
 }
 

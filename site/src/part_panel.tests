@@ -1,5 +1,8 @@
 import test_tabs { BrowserTab, css, role }
-import ./helpers { building_sea, choose_part, lede_of, open_text, scope, tries_of, twenty_minutes }
+import ./helpers {
+  building_sea, choose_part, clock_of, habit_row, in_sets, lede_of, lesson, level_of, open_text,
+  record_of, scope, twenty_minutes,
+}
 
 with test_tabs
 
@@ -19,9 +22,9 @@ test "a part's edges shorten its sets and lulls, and its tries run on past it" {
   expect lede_of(tab, "lulls")
     == "3 of 4 last the 45 s that you need. That's one in every 2 min, on average. The longest is 70 s."
   expect tab.texts(css(".bins .count")).join("") == "0010300000000"
-  expect tries_of(tab, "Go after a set") == ["36 of 36", "0", "0"]
-  expect tries_of(tab, "Just go") == ["12 of 36", "0", "0"]
-  expect tries_of(tab, "Wait for a flat one") == ["No launches", "36", "0"]
+  expect habit_row(tab, "Go after a set").tries() == ["36 of 36", "0", "0"]
+  expect habit_row(tab, "Just go").tries() == ["12 of 36", "0", "0"]
+  expect habit_row(tab, "Wait for a flat one").tries() == ["No launches", "36", "0"]
   expect tab.texts(css(".habit-table tbody td:nth-child(5)")) == List.filled(6, "0")
 
   tab.click("8:03:00")
@@ -82,7 +85,7 @@ test "a setting keeps the part, and every new record starts whole" {
   choose_part(tab, "10:03", "10:09")
   tab.click("Paste a record")
   tab.click("Clear")
-  tab.paste("Readings", helpers.record_of(helpers.lesson))
+  tab.paste("Readings", record_of(lesson))
   tab.click("Find the waves")
   expect scope(tab) == "The whole record" and fields(tab) == ["9:00", "9:05"]
 }
@@ -127,7 +130,7 @@ test "a record that ends at midnight has no days, and runs to 24:00" {
 test "a short record has parts too, down to one in which nobody arrives" {
   tab = open_text(building_sea(last: 1200))
   choose_part(tab, "7:02", "7:05")
-  expect tries_of(tab, "Just go") == ["18 of 18", "0", "0"]
+  expect habit_row(tab, "Just go").tries() == ["18 of 18", "0", "0"]
   choose_part(tab, "7:10", "7:20")
   expect scope(tab) == "7:10 to 7:10:01"
   expect lede_of(tab, "habits")
@@ -137,7 +140,7 @@ test "a short record has parts too, down to one in which nobody arrives" {
 test "a record whose last reading is at 23:59:59 has 24:00 as To, which is accepted" {
   lines = List.filled_by(3600, at => {
     second = 22 * 3600 + 1 + 2 * at
-    "{helpers.clock_of(second)},{helpers.level_of(helpers.in_sets(second), F64(second)).to_fixed(3)}"
+    "{clock_of(second)},{level_of(in_sets(second), F64(second)).to_fixed(3)}"
   })
 
   tab = open_text(lines.join("\n"))

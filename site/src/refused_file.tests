@@ -1,6 +1,6 @@
 // What “Find the waves” opens after a file has been refused.
 import test_tabs { BrowserTab, css, open_tab, role, wait }
-import ./helpers { in_sets, lede_of, level_of }
+import ./helpers { drop_file, in_sets, lede_of, level_of }
 
 with test_tabs
 
@@ -13,12 +13,6 @@ fn ten_minutes(per_metre: F64) -> Text {
   }
 
   text
-}
-
-fn drop(tab: BrowserTab, name: Str, text: Str) {
-  tab.add_file(name, "text/csv", text.bytes)
-  tab.drop_files(css(".drop-zone"), [name])
-  wait(1s)
 }
 
 fn find_the_waves(tab: BrowserTab) {
@@ -41,7 +35,7 @@ fn refuse_centimetres(has_text: Bool) -> BrowserTab {
   }
 
   tab.click("Paste a record")
-  drop(tab, "cm.csv", ten_minutes(100.0))
+  drop_file(tab, "cm.csv", ten_minutes(100.0))
   expect tab.texts(role(:alert)) == [check_the_unit]
   tab
 }
@@ -98,11 +92,11 @@ test "the button opens the file that the message is about, or else the text" {
   tab.type("Readings per second", "")
   detour = each(Detour.all)
   if detour != :tries_the_example { tab.paste("Readings", "1\n1\n-1\n-1\n".repeat(20)) }
-  drop(tab, "first.csv", column)
+  drop_file(tab, "first.csv", column)
   expect tab.has_text(role(:alert), "first.csv: ")
   match detour {
     :nothing => {}
-    :another_file => drop(tab, "second.csv", column)
+    :another_file => drop_file(tab, "second.csv", column)
     :types => tab.type("Readings", "2\n2\n-2\n-2\n".repeat(20))
     :pastes => tab.paste("Readings", "2\n2\n-2\n-2\n".repeat(20))
     :tries_the_example => tab.click("Try an example")

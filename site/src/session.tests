@@ -1,6 +1,6 @@
 // The rules are proved for any settings. These tests see that they're given the ones on the page.
 import test_tabs { BrowserTab, css, open_tab }
-import ./helpers { lesson, open_with }
+import ./helpers { habit_row, lede_of, lesson, open_with }
 
 with test_tabs
 
@@ -23,9 +23,9 @@ fn open_lull(readings: Int) -> BrowserTab {
 // At this rate, 45 s is 57.6 readings.
 test "a lull that's only just low enough and long enough gets her clear" {
   tab = open_lull(58)
-  expect tab.has_text(css("#sets-title + p"), "2 of 31 waves are over your limit, in 2 sets.")
+  expect lede_of(tab, "sets").contains("2 of 31 waves are over your limit, in 2 sets.")
   expect tab.texts(css(".spell.long")) == ["45 s lull"]
-  expect tab.has_text(css("#lulls-title + p"), "1 of 1 lasts the 45 s")
+  expect lede_of(tab, "lulls").contains("1 of 1 lasts the 45 s")
   expect tab.texts(css(".headline h2")) == ["A clear launch at 0:00:03"]
   expect tab.is_visible("Goes at once, gets clear")
 }
@@ -33,7 +33,7 @@ test "a lull that's only just low enough and long enough gets her clear" {
 test "a lull that's one reading too short is too short everywhere on the page" {
   tab = open_lull(57)
   expect tab.texts(css(".spell.lull:not(.long)")) == ["44 s lull"]
-  expect tab.has_text(css("#lulls-title + p"), "None lasts the 45 s")
+  expect lede_of(tab, "lulls").contains("None lasts the 45 s")
   expect tab.texts(css(".headline h2")) == ["Caught out at 0:00:03"]
   expect tab.is_visible("Goes at once, is caught")
 }
@@ -46,6 +46,5 @@ test "the habits at the marker go by her limit and her count" {
 
   // She sees 1.3 m and 1.6 m, and then four that are small. The next that's over 1.35 m is at 150
   // s.
-  row = tab.texts(css(".habit strong")).find("Count 4 small waves") else panic("it has a row")
-  expect tab.texts(css(".habit-table .status"))[row] == "Waits 60 s, gets clear"
+  expect habit_row(tab, "Count 4 small waves").fate == "Waits 60 s, gets clear"
 }

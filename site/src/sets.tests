@@ -1,9 +1,7 @@
 import test_tabs { BrowserTab, css }
-import ./helpers { choose_part, lesson, morning, open_text, open_with, two_kinds_of_set }
+import ./helpers { choose_part, lede_of, lesson, morning, open_text, open_with, two_kinds_of_set }
 
 with test_tabs
-
-fn lede(tab: BrowserTab) -> Text { tab.texts(css("#sets-title + p")).join("") }
 
 fn rows(tab: BrowserTab) -> List<Text> {
   tab.texts(css("[aria-labelledby=sets-title] tbody td")).chunks(4).map(cells => cells.join(" | "))
@@ -11,7 +9,7 @@ fn rows(tab: BrowserTab) -> List<Text> {
 
 test "the sets are measured and listed, biggest first" {
   tab = open_with(lesson)
-  expect lede(tab)
+  expect lede_of(tab, "sets")
     == "7 of 25 waves are over your limit, in 4 sets. That's one set in every 62 s, on average."
   expect rows(tab) == [
     "9:04:40 | 1 | 10 s | 1.80 m",
@@ -31,10 +29,10 @@ test "choosing a set puts the marker at its start" {
 test "a sea that's all manageable has no sets" {
   tab = open_with(lesson)
   tab.type("Manageable height", "1800")
-  expect lede(tab) == "No recorded wave is over your limit, but the gaps may hide some."
+  expect lede_of(tab, "sets") == "No recorded wave is over your limit, but the gaps may hide some."
   expect rows(tab) == []
   unbroken = open_with(List.filled(10, 60))
-  expect lede(unbroken) == "There are none, since no wave is over your limit."
+  expect lede_of(unbroken, "sets") == "There are none, since no wave is over your limit."
   expect rows(unbroken) == []
 }
 

@@ -1,6 +1,6 @@
 // When the page says to stay ashore, and what it goes on to say.
 import test_tabs { BrowserTab, css, open_tab }
-import ./helpers { choose_part, lede_of, morning, open_text, tries_of, two_kinds_of_set }
+import ./helpers { choose_part, habit_row, lede_of, morning, open_text, two_kinds_of_set }
 
 with test_tabs
 
@@ -39,7 +39,7 @@ test "on a day to stay on the beach, the best habit is still compared with just 
 test "a habit with exactly half of its launches clear still does best" {
   tab = open_text(morning(second => if second < 3600 { 3.0 } else { two_kinds_of_set(second) }))
   choose_part(tab, "8:00", "9:00")
-  expect tries_of(tab, "Count 3 small waves")[0] == "180 of 360"
+  expect habit_row(tab, "Count 3 small waves").clear == "180 of 360"
   expect lede_of(tab, "habits").starts_with("“Count 3 small waves” does best here, with 50% ")
 }
 
