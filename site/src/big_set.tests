@@ -1,6 +1,7 @@
 // The habit of waiting for a big set, wherever the page shows it.
 import test_tabs { BrowserTab, css, role, wait }
-import ./helpers { choose_part, habit_row, lede_of, morning, open_text, two_kinds_of_set }
+import ./helpers { choose_part, habit_row, lede_of, open_text }
+import ./samples { morning, two_kinds_of_set }
 
 with test_tabs
 
@@ -63,8 +64,7 @@ test "if every set is big it ties with going after any, and with no sets it give
 }
 
 test "a gap while she waits makes the try unknown, and one before she arrives doesn't" {
-  // These are the readings from 8:00:40.0 to 8:00:44.5.
-  tab = open_at_eight(morning(two_kinds_of_set, blank: (7280, 7290)))
+  tab = open_at_eight(morning(two_kinds_of_set, blank: ("8:00:40", "8:00:45")))
   expect habit_row(tab, big_set).tries() == ["355 of 355", "0", "5"]
   expect habit_row(tab, big_set).fate == "The record can't tell"
 }

@@ -1,6 +1,7 @@
 // Whether the page's clock keeps to the times that were pasted.
 import test_tabs { BrowserTab, css, role }
-import ./helpers { choose_part, clock_of, lede_of, level_of, open_as_file, open_text }
+import ./helpers { choose_part, lede_of, open_as_file, open_text }
+import ./samples { clock_of, level_of }
 
 with test_tabs
 

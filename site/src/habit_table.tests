@@ -1,7 +1,6 @@
 import test_tabs { BrowserTab, css, open_tab }
-import ./helpers {
-  building_sea, choose_part, launch_at, lede_of, lesson, open_text, open_with, twenty_minutes,
-}
+import ./helpers { choose_part, launch_at, lede_of, open_text, open_with }
+import ./samples { building_sea, lesson }
 
 with test_tabs
 
@@ -135,7 +134,7 @@ test "the advice adds that the sea changes, going by the hours within the part" 
 }
 
 test "the hours of a change have their days, and their unknown tries if there's a gap" {
-  tab = open_text(building_sea(hours_later: 16, blank: twenty_minutes))
+  tab = open_text(building_sea(first_hour: 23, blank: ("0:20:00", "0:40:00")))
   expect lede_of(tab, "habits").ends_with(
     "The sea changes: just going is 100% clear in the hour from 23:00 on day 1 (1 of 360 tries "
       + "unknown), and 0% in the hour from 1:00 on day 2 (1 of 360 tries unknown)."
@@ -143,7 +142,7 @@ test "the hours of a change have their days, and their unknown tries if there's 
 }
 
 test "a part with no advice says nothing of a change, though two of its hours differ" {
-  tab = open_text(building_sea(blank: (7300, 14_300)))
+  tab = open_text(building_sea(blank: ("8:00:50", "8:59:10")))
   expect tab.texts(css(".hour-table td:last-child"))
     == ["Just go", "Too much unknown", "Stay ashore"]
   expect lede_of(tab, "habits").starts_with("Too much is unknown")

@@ -1,33 +1,6 @@
-import math { tau }
+// How the page's tests work the page, and read it back. The records are in tests.
 import test_tabs { BrowserTab, becomes_true, css, open_tab, role }
-
-// The heights of five minutes of ten-second waves, in centimetres. The 0 is ten seconds that are
-// missing. The waves at each end and on each side of the gap are incomplete, which leaves these
-// spells:
-//
-//     lull 10-30, set 30-60, lull 60-120, set 120-130, lull 130-150, set 150-170, lull 170-200,
-//     lull 230-280, set 280-290
-pub const lesson: List<Int> = [
-  50, 60, 70, 130, 160, 120, 80, 40, 50, 60, 70, 90, 110, 60, 70,
-  140, 150, 90, 60, 50, 60, 0, 50, 60, 70, 80, 30, 60, 180, 50,
-]
-
-// Two readings a second from 9:00:00, on a rising tide, so that a count of readings can't pass for
-// a count of seconds. Each wave has its crest after two seconds. It's half a centimetre short, so
-// that it's shown as its height in the list once it has been rounded up.
-pub fn record_of(heights: [Int]) -> Text {
-  crest = [0.4, 0.6, 0.8, 0.9, 1.0, 0.9, 0.8, 0.6, 0.5, 0.4]
-  var text = "time,height\n"
-  for at in 0..heights.size * 20 {
-    if heights[at / 20] == 0 { continue }
-    half = (F64(heights[at / 20]) - 0.5) / if at % 20 < 10 { 200.0 } else { -200.0 }
-    level = 2.0 + F64(at) * 0.0001 + half * crest[at % 10]
-    clock = "09:{(at / 120).zero_pad(2)}:{(at / 2 % 60).zero_pad(2)}.{at % 2 * 5}"
-    text.add("{clock},{level.to_fixed(4)}\n")
-  }
-
-  text
-}
+import ./samples { record_of }
 
 pub fn paste(tab: BrowserTab, text: Str) {
   tab.click("Paste a record")
@@ -81,63 +54,6 @@ pub fn launch_at(tab: BrowserTab, second: Int) {
   tab.pointer_down()
   tab.pointer_up()
 }
-
-// Three hours of ten-second waves, read twice a second from 7:00:02. `height` gives their metres at
-// each second from 7:00. The times are `hours_later`, `blank` has the readings that are lost, and
-// `last` is the last one. Those two count half seconds from 7:00.
-pub fn morning(
-  height: fn(Int) -> F64,
-  hours_later: Int = 0,
-  blank: (Int, Int) = (0, 0),
-  last: Int = 21_599,
-) -> Text {
-  var text = ""
-  for at in 4..=last {
-    level = 2.0 + height(at / 2) / 2.0 * (tau * F64(at) / 20.0).sin()
-    hour = (7 + hours_later + at / 7200) % 24
-    text.add("{hour.zero_pad(2)}:{(at / 120 % 60).zero_pad(2)}:{(at / 2 % 60).zero_pad(2)}")
-    text.add(".{at % 2 * 5},{if blank.0 <= at < blank.1 { "" } else { level.to_fixed(3) }}\n")
-  }
-
-  text
-}
-
-// A morning whose waves are all 0.7 m in the first hour and all 1.5 m in the third. In the second,
-// every 100 s has seven small and then three big.
-pub fn building_sea(hours_later: Int = 0, blank: (Int, Int) = (0, 0), last: Int = 21_599) -> Text {
-  morning(
-    second => if second < 3600 or (second < 7200 and second % 100 < 70) { 0.7 } else { 1.5 },
-    hours_later,
-    blank,
-    last,
-  )
-}
-
-// The level of ten-second waves that are `height` metres high, about a mean of 2 m.
-pub fn level_of(height: F64, second: F64) -> F64 {
-  2.0 + height / 2.0 * (tau * second / 10.0).sin()
-}
-
-// In every 100 s, seven waves are 0.7 m high and then three are 1.5 m.
-pub fn in_sets(second: Int) -> F64 {
-  if second % 100 < 70 { 0.7 } else { 1.5 }
-}
-
-pub fn clock_of(second: Int) -> Text {
-  "{(second / 3600).zero_pad(2)}:{(second / 60 % 60).zero_pad(2)}:{(second % 60).zero_pad(2)}"
-}
-
-// Every 200 s has a small set with a short lull behind it, and then a big set with a long one.
-pub fn two_kinds_of_set(second: Int) -> F64 {
-  match second % 200 {
-    0..=19 | 80..=89 => 1.2
-    50..=79 => 2.0
-    else => 0.7
-  }
-}
-
-// From 8:20:00.0 to 8:39:59.5 of the building sea.
-pub const twenty_minutes = (9600, 12_000)
 
 pub fn choose_part(tab: BrowserTab, from: Str, to: Str) {
   tab.type("From", from)

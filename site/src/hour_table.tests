@@ -1,5 +1,6 @@
 import test_tabs { BrowserTab, css }
-import ./helpers { building_sea, choose_part, habit_row, lede_of, open_text, scope, twenty_minutes }
+import ./helpers { choose_part, habit_row, lede_of, open_text, scope }
+import ./samples { building_sea }
 
 with test_tabs
 
@@ -70,28 +71,28 @@ test "the keyboard chooses an hour too, and keeps its place" {
 }
 
 test "an hour that's lost twenty minutes has no advice" {
-  tab = open_text(building_sea(blank: twenty_minutes))
+  tab = open_text(building_sea(blank: ("8:20:00", "8:40:00")))
   expect rows(tab)[1]
     == "8:00 | 71 of 239 | 1.50 m | 24 | 30%, 121 of 360 unknown | Too much unknown"
   expect lede_of(tab, "hours").ends_with("gaps may hide waves that are over your limit.")
 }
 
 test "an hour that's all lost isn't shown as calm, and its gap puts the unknown beside any habit" {
-  tab = open_text(building_sea(blank: (3, 7190)))
+  tab = open_text(building_sea(blank: ("7:00:00", "7:59:55")))
   expect rows(tab)[0]
     == "7:00 | No complete wave | – | – | No launches, 360 of 360 unknown | Too much unknown"
   expect rows(tab)[1].ends_with("“Go after a set”, 100%, 0 of 360 unknown")
 }
 
 test "the rows have their days if the record passes midnight" {
-  tab = open_text(building_sea(hours_later: 16))
+  tab = open_text(building_sea(first_hour: 23))
   expect rows(tab) == rows_from(["23:00 on day 1", "0:00 on day 2", "1:00 on day 2"])
   tab.click("23:00 on day 1")
   expect scope(tab) == "23:00:02 on day 1 to 0:00 on day 2"
 }
 
 test "a record within one hour has no table, and a simulated morning has four rows" {
-  tab = open_text(building_sea(last: 1200))
+  tab = open_text(building_sea(last: "7:10:00"))
   expect tab.count(css(".hour-table, #hours-title")) == 0
   choose_part(tab, "7:02", "7:05")
   tab.type("Record", "groundswell")
@@ -100,7 +101,7 @@ test "a record within one hour has no table, and a simulated morning has four ro
 }
 
 test "one reading is enough to touch an hour" {
-  tab = open_text(building_sea(last: 7200))
+  tab = open_text(building_sea(last: "8:00:00"))
   expect rows(tab)[1]
     == "8:00 | No complete wave | – | – | No launches, 0 of 0 unknown | Too much unknown"
 }
@@ -114,7 +115,7 @@ test "every hour of a long record is listed" {
 }
 
 test "the table and the fields fit a phone and a tablet, with days and gaps" {
-  tab = open_text(building_sea(hours_later: 16, blank: (100, 120)))
+  tab = open_text(building_sea(first_hour: 23, blank: ("23:00:50", "23:01:00")))
   for width in [320, 375, 640, 704, 768, 900] {
     tab.resize(width, 800)
     expect not tab.overflows_horizontally(css("html"))

@@ -1,8 +1,8 @@
 import test_tabs { BrowserTab, css, open_blank_tab, open_tab }
 import ./helpers {
-  choose_part, launch_at, lesson, morning, open_text, open_with, paste, point_at_second, record_of,
-  seconds_under, two_kinds_of_set,
+  choose_part, launch_at, open_text, open_with, paste, point_at_second, seconds_under,
 }
+import ./samples { lesson, morning, record_of, two_kinds_of_set }
 
 with test_tabs
 
@@ -142,7 +142,7 @@ test "choosing a part moves the marker to its start, only if it was outside" {
 }
 
 test "on a phone, a heading with a day is as tall whatever its verdict" {
-  tab = open_text(morning(two_kinds_of_set, hours_later: 16))
+  tab = open_text(morning(two_kinds_of_set, first_hour: 23))
   for width in [375, 412, 440, 480, 520] {
     tab.resize(width, 800)
     tab.press_in("Launch marker", "Home")

@@ -1,5 +1,6 @@
 import test_tabs { BrowserTab, css }
-import ./helpers { lede_of, lesson, open_with }
+import ./helpers { lede_of, open_with }
+import ./samples { lesson }
 
 with test_tabs
 

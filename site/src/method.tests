@@ -1,5 +1,6 @@
 import test_tabs { css }
-import ./helpers { lesson, open_with }
+import ./helpers { open_with }
+import ./samples { lesson }
 
 test "the swell is summed up as a forecast would put it" with test_tabs {
   // The highest nine of the 25 waves are 180, 160, 150, 140, 130, 120, 110, 90 and 90 cm.

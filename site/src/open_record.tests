@@ -1,5 +1,6 @@
 import test_tabs { BrowserTab, css, open_tab, role }
-import ./helpers { drop_file, lede_of, lesson, open_as_file, open_with, paste, record_of }
+import ./helpers { drop_file, lede_of, open_as_file, open_with, paste }
+import ./samples { lesson, record_of }
 
 with test_tabs
 

@@ -1,5 +1,6 @@
 import test_tabs { css }
-import ./helpers { choose_part, lesson, open_with, point_at_second, seconds_under }
+import ./helpers { choose_part, open_with, point_at_second, seconds_under }
+import ./samples { lesson }
 
 with test_tabs
 

@@ -1,8 +1,6 @@
 import test_tabs { BrowserTab, css, role }
-import ./helpers {
-  building_sea, choose_part, clock_of, habit_row, in_sets, lede_of, lesson, level_of, open_text,
-  record_of, scope, twenty_minutes,
-}
+import ./helpers { choose_part, habit_row, lede_of, open_text, scope }
+import ./samples { building_sea, clock_of, in_sets, lesson, level_of, record_of }
 
 with test_tabs
 
@@ -91,7 +89,7 @@ test "a setting keeps the part, and every new record starts whole" {
 }
 
 test "a part in a gap has no complete wave, and a gap elsewhere is still warned of" {
-  tab = open_text(building_sea(blank: twenty_minutes))
+  tab = open_text(building_sea(blank: ("8:20:00", "8:40:00")))
   choose_part(tab, "8:25", "8:35")
   expect lede_of(tab, "sets") == "This part has no complete wave."
   expect lede_of(tab, "lulls") == "This part has no complete wave."
@@ -105,7 +103,7 @@ test "a part in a gap has no complete wave, and a gap elsewhere is still warned 
 }
 
 test "a record that passes midnight has days" {
-  tab = open_text(building_sea(hours_later: 16))
+  tab = open_text(building_sea(first_hour: 23))
   expect fields(tab) == ["23:00", "2:00"]
   expect tab.value("From day") == "1" and tab.value("To day") == "2"
   choose_part(tab, "23:30", "0:30")
@@ -121,14 +119,14 @@ test "a record that passes midnight has days" {
 }
 
 test "a record that ends at midnight has no days, and runs to 24:00" {
-  tab = open_text(building_sea(hours_later: 16, last: 7199))
+  tab = open_text(building_sea(first_hour: 23, last: "23:59:59.5"))
   expect fields(tab) == ["23:00", "24:00"] and not tab.is_visible("To day")
   choose_part(tab, "23:30", "24:00")
   expect scope(tab) == "23:30 to 24:00"
 }
 
 test "a short record has parts too, down to one in which nobody arrives" {
-  tab = open_text(building_sea(last: 1200))
+  tab = open_text(building_sea(last: "7:10:00"))
   choose_part(tab, "7:02", "7:05")
   expect habit_row(tab, "Just go").tries() == ["18 of 18", "0", "0"]
   choose_part(tab, "7:10", "7:20")

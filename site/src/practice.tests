@@ -1,5 +1,6 @@
 import test_tabs { BrowserTab, css, open_tab, role, wait }
-import ./helpers { building_sea, choose_part, open_text, open_with, twenty_minutes }
+import ./helpers { choose_part, open_text, open_with }
+import ./samples { building_sea }
 
 with test_tabs
 
@@ -137,7 +138,7 @@ test "every round begins within the part" {
 }
 
 test "a part in which no round can begin says so" {
-  tab = open_text(building_sea(blank: twenty_minutes))
+  tab = open_text(building_sea(blank: ("8:20:00", "8:40:00")))
   choose_part(tab, "8:25", "8:35")
   tab.click("Practise launching")
   expect tab.has_text(role(:dialog), "No round can begin from 8:25 to 8:35")

@@ -1,6 +1,7 @@
 // What “Find the waves” opens after a file has been refused.
 import test_tabs { BrowserTab, css, open_tab, role, wait }
-import ./helpers { drop_file, in_sets, lede_of, level_of }
+import ./helpers { drop_file, lede_of }
+import ./samples { in_sets, level_of }
 
 with test_tabs
 

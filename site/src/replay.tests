@@ -1,5 +1,6 @@
 import test_tabs { BrowserTab, css, wait }
-import ./helpers { launch_at, lesson, open_with }
+import ./helpers { launch_at, open_with }
+import ./samples { lesson }
 
 with test_tabs
 

@@ -1,6 +1,7 @@
 // The rules are proved for any settings. These tests see that they're given the ones on the page.
 import test_tabs { BrowserTab, css, open_tab }
-import ./helpers { habit_row, lede_of, lesson, open_with }
+import ./helpers { habit_row, lede_of, open_with }
+import ./samples { lesson }
 
 with test_tabs
 

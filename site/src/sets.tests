@@ -1,5 +1,6 @@
 import test_tabs { BrowserTab, css }
-import ./helpers { choose_part, lede_of, lesson, morning, open_text, open_with, two_kinds_of_set }
+import ./helpers { choose_part, lede_of, open_text, open_with }
+import ./samples { lesson, morning, two_kinds_of_set }
 
 with test_tabs
 
@@ -51,7 +52,7 @@ fn all_times(tab: BrowserTab) -> List<Text> {
 }
 
 test "the sets and the launch have their days, only if the record passes midnight" {
-  tab = open_text(morning(two_kinds_of_set, hours_later: 16))
+  tab = open_text(morning(two_kinds_of_set, first_hour: 23))
   tab.resize(375, 800)
   tab.click("23:00:50 on day 1")
   expect tab.texts(css(".headline h2")) == ["Caught out at 23:00:50 on day 1"]

@@ -1,6 +1,7 @@
 // When the page says to stay ashore, and what it goes on to say.
 import test_tabs { BrowserTab, css, open_tab }
-import ./helpers { choose_part, habit_row, lede_of, morning, open_text, two_kinds_of_set }
+import ./helpers { choose_part, habit_row, lede_of, open_text }
+import ./samples { morning, two_kinds_of_set }
 
 with test_tabs
 
@@ -53,7 +54,7 @@ test "an hour's row says to stay ashore at 48%, and names its habit at 51%" {
 }
 
 test "with a gap, the best habit's percentage has its unknown tries beside it" {
-  tab = open_text(morning(one_lull, blank: (100, 120)))
+  tab = open_text(morning(one_lull, blank: ("7:00:50", "7:01:00")))
   tab.click("8:00")
   expect lede_of(tab, "habits").contains("with 1% of launches clear (0 of 360 tries unknown).")
 }

@@ -1,5 +1,6 @@
 import test_tabs { css }
-import ../helpers { lesson, open_with, seconds_under }
+import ../helpers { open_with, seconds_under }
+import ../samples { lesson }
 
 with test_tabs
 
