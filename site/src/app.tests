@@ -1,5 +1,6 @@
 import test_tabs { css, open_tab }
 import ./helpers { lede_of, open_as_file }
+import ./samples { square_waves }
 
 with test_tabs
 
@@ -43,12 +44,10 @@ test "no run of clicks and keys breaks the page" {
 
 test "a whole day at four readings a second can be opened and used" {
   set_time_limit(3m)
-
-  // In every 100 seconds there are seven waves of 0.5 m and then three of 1.5 m.
-  day = List.filled_by(345_600, at => {
-    half = if at / 40 % 10 < 7 { "0.25" } else { "0.75" }
-    "{F64(at) / 4.0},{if at % 40 < 20 { "" } else { "-" }}{half}"
-  })
+  day = square_waves(
+    (time, centimetres) => "{F64(time) / 1000.0},{F64(centimetres - 200) / 100.0}",
+    count: 24 * 3600 * 4,
+  )
 
   tab = open_as_file("day.csv", day.join("\n"))
   expect tab.value("Record") == "own"

@@ -1,6 +1,6 @@
 import test_tabs { BrowserTab, css, open_tab, role }
 import ./helpers { drop_file, lede_of, open_as_file, open_with, paste }
-import ./samples { lesson, record_of }
+import ./samples { lesson, record_of, square_waves }
 
 with test_tabs
 
@@ -86,17 +86,6 @@ test "the last text is there to correct, or to clear for another" {
   expect tab.value("Readings") == ""
 }
 
-// Ten minutes of ten-second waves about a level of 2 m. In every 100 seconds, seven are 0.5 m high
-// and then three are 1.5 m. `line` writes a reading, given its milliseconds and centimetres.
-// The steadied water only ends the last wave at the reading after 600 s.
-fn ten_minutes(per_second: Int, line: fn(Int, Int) -> Text) -> List<Text> {
-  List.filled_by(600 * per_second + 2, at => {
-    second = at / per_second
-    half = if second % 100 < 70 { 25 } else { 75 }
-    line(at * 1000 / per_second, if second % 10 < 5 { 200 + half } else { 200 - half })
-  })
-}
-
 fn rounded_to_tenths(milliseconds: Int, centimetres: Int) -> Text {
   tenths = (milliseconds + 50) / 100
   "{tenths / 10}.{tenths % 10},{F64(centimetres) / 100.0}"
@@ -116,7 +105,7 @@ fn expect_figures(tab: BrowserTab, gaps: Str, waves: Str, lulls: Str) {
 
 test "four readings a second open with their times in tenths, however many lines there are" {
   set_time_limit(2m)
-  lines = ten_minutes(4, rounded_to_tenths)
+  lines = square_waves(rounded_to_tenths)
   for count in [2402, 2401, 2400, 2399, 2398] {
     tab = open_tab("/")
     paste(tab, lines[..count].join("\n"))
@@ -127,14 +116,14 @@ test "four readings a second open with their times in tenths, however many lines
 
 test "times of day may be cut short to tenths" {
   tab = open_tab("/")
-  paste(tab, ten_minutes(4, clock_cut_to_tenths).join("\n"))
+  paste(tab, square_waves(clock_cut_to_tenths).join("\n"))
   expect_figures(tab, gaps: "no gaps", waves: "18 of 59", lulls: "6 of 6")
 }
 
 test "one reading that's lost among rounded times is still a gap" {
   for (lines, lost, launch) in [
-    (ten_minutes(4, rounded_to_tenths), "235.3,", "0:03:30"),
-    (ten_minutes(4, clock_cut_to_tenths), "07:03:55.2,", "7:03:30"),
+    (square_waves(rounded_to_tenths), "235.3,", "0:03:30"),
+    (square_waves(clock_cut_to_tenths), "07:03:55.2,", "7:03:30"),
   ] {
     tab = open_tab("/")
     paste(tab, lines.filter(line => not line.starts_with(lost)).join("\n"))
@@ -151,7 +140,7 @@ test "one reading that's lost among rounded times is still a gap" {
 
 test "eight readings a second in tenths are refused, and the times are blamed" {
   tab = open_tab("/")
-  paste(tab, ten_minutes(8, rounded_to_tenths).join("\n"))
+  paste(tab, square_waves(rounded_to_tenths, count: 4802, per_second: 8).join("\n"))
   expect tab.has_text(role(:alert), "times are uneven or too coarse, or many readings are missing")
   expect tab.value("Record") == "groundswell"
 }
@@ -159,7 +148,7 @@ test "eight readings a second in tenths are refused, and the times are blamed" {
 test "if times that may be too coarse leave no wave, the message says both" {
   set_time_limit(2m)
   tab = open_tab("/")
-  paste(tab, ten_minutes(8, rounded_to_tenths)[..20].join("\n"))
+  paste(tab, square_waves(rounded_to_tenths, count: 20, per_second: 8).join("\n"))
   expect tab.has_text(role(:alert), "no complete wave") and tab.has_text(role(:alert), "too coarse")
   for text in ["0,1\n1,2\n2,3\n4,4\n5,5", "1\nNaN\n".repeat(50)] {
     tab.type("Readings", text)
@@ -172,7 +161,7 @@ test "if times that may be too coarse leave no wave, the message says both" {
 
 test "centimetres that are read as metres are refused as too large, until the unit is changed" {
   tab = open_tab("/")
-  text = ten_minutes(4, (time, centimetres) => "{F64(time) / 1000.0},{centimetres}").join("\n")
+  text = square_waves((time, centimetres) => "{F64(time) / 1000.0},{centimetres}").join("\n")
   paste(tab, text)
   expect tab.texts(role(:alert))
     == ["These heights are too large for metres. Check the unit under “Heights are in”."]
@@ -192,11 +181,7 @@ test "text with nothing but missing heights has no readings" {
 
 test "the longest record opens with its times in tenths" {
   set_time_limit(3m)
-  lines = List.filled_by(400_000, at => {
-    half = if at / 40 % 10 < 7 { 25 } else { 75 }
-    rounded_to_tenths(at * 250, if at % 40 < 20 { 200 + half } else { 200 - half })
-  })
-
+  lines = square_waves(rounded_to_tenths, count: 400_000)
   tab = open_as_file("long.csv", lines.join("\n"))
   expect tab.value("Record") == "own"
   expect tab.has_text(css(".facts"), "27 h 46 min of readings, with no gaps")

@@ -1,6 +1,6 @@
 import test_tabs { BrowserTab, css, role }
 import ./helpers { choose_part, habit_row, lede_of, open_text, scope }
-import ./samples { building_sea, clock_of, in_sets, lesson, level_of, record_of }
+import ./samples { building_sea, by_the_clock, lesson, record_of }
 
 with test_tabs
 
@@ -136,12 +136,7 @@ test "a short record has parts too, down to one in which nobody arrives" {
 }
 
 test "a record whose last reading is at 23:59:59 has 24:00 as To, which is accepted" {
-  lines = List.filled_by(3600, at => {
-    second = 22 * 3600 + 1 + 2 * at
-    "{clock_of(second)},{level_of(in_sets(second), F64(second)).to_fixed(3)}"
-  })
-
-  tab = open_text(lines.join("\n"))
+  tab = open_text(by_the_clock("22:00:01", "23:59:59", seconds_apart: 2).join("\n"))
   expect fields(tab) == ["22:00", "24:00"]
   tab.type("From", "23:00")
   tab.click("Show this part")

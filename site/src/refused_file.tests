@@ -1,20 +1,9 @@
 // What “Find the waves” opens after a file has been refused.
 import test_tabs { BrowserTab, css, open_tab, role, wait }
 import ./helpers { drop_file, lede_of }
-import ./samples { in_sets, level_of }
+import ./samples { ten_minutes, usual_level }
 
 with test_tabs
-
-// Two readings a second from 2 s to 602 s, in a unit of which there are `per_metre` to a metre.
-fn ten_minutes(per_metre: F64) -> Text {
-  var text = ""
-  for at in 4..=1204 {
-    second = F64(at) / 2.0
-    text.add("{second},{(level_of(in_sets(at / 2), second).round_to(3) * per_metre).to_fixed(3)}\n")
-  }
-
-  text
-}
 
 fn find_the_waves(tab: BrowserTab) {
   tab.click("Find the waves")
@@ -36,7 +25,7 @@ fn refuse_centimetres(has_text: Bool) -> BrowserTab {
   }
 
   tab.click("Paste a record")
-  drop_file(tab, "cm.csv", ten_minutes(100.0))
+  drop_file(tab, "cm.csv", ten_minutes(second => usual_level(second) * 100.0))
   expect tab.texts(role(:alert)) == [check_the_unit]
   tab
 }
@@ -72,7 +61,7 @@ test "the file is refused again if the unit is still wrong, and new text takes i
   find_the_waves(tab)
   expect tab.texts(role(:alert)) == [check_the_unit] and lede_of(tab, "sets") == before
   tab.click("Clear")
-  tab.paste("Readings", ten_minutes(1.0))
+  tab.paste("Readings", ten_minutes(second => usual_level(second)))
   find_the_waves(tab)
   expect name_of_her_record(tab) == ["Pasted record"]
   expect tab.has_text(css(".facts"), "The heights were read in metres.")

@@ -29,15 +29,21 @@ pub fn record_of(heights: [Int]) -> Text {
   text
 }
 
-// The level of ten-second waves that are `height` metres high, about a mean of 2 m.
+// The level of ten-second waves that are `height` metres high, about a mean of 2 m. It's to the
+// millimetre.
 pub fn level_of(height: F64, second: F64) -> F64 {
-  2.0 + height / 2.0 * (tau * second / 10.0).sin()
+  (2.0 + height / 2.0 * (tau * second / 10.0).sin()).round_to(3)
 }
 
-// In every 100 s, seven waves are 0.7 m high and then three are 1.5 m.
-pub fn in_sets(second: Int) -> F64 {
-  if second % 100 < 70 { 0.7 } else { 1.5 }
+// In every 100 s, seven waves are small and then three are big.
+fn is_in_a_set(second: Int) -> Bool { second % 100 >= 70 }
+
+// The height of the usual waves.
+fn usual_height(second: Int) -> F64 {
+  if is_in_a_set(second) { 1.5 } else { 0.7 }
 }
+
+pub fn usual_level(second: F64) -> F64 { level_of(usual_height(second.to_int_clamped()), second) }
 
 // Every 200 s has a small set with a short lull behind it, and then a big set with a long one.
 pub fn two_kinds_of_set(second: Int) -> F64 {
@@ -85,13 +91,61 @@ fn half_seconds(clock: Str, hour: Int) -> Int {
   ((seconds_of(clock) * 2.0).to_int_clamped() - hour * 7200).floor_mod(24 * 7200)
 }
 
-// A morning whose waves are all 0.7 m in the first hour, in sets in the second, and all 1.5 m in
-// the third.
+// A morning whose waves are all 0.7 m in the first hour, the usual ones in the second, and all 1.5
+// m in the third.
 pub fn building_sea(first_hour: Int = 7, blank: (Str, Str)? = none, last: Str? = none) -> Text {
   morning(
-    second => if second < 3600 { 0.7 } else if second < 7200 { in_sets(second) } else { 1.5 },
+    second => if second < 3600 { 0.7 } else if second < 7200 { usual_height(second) } else { 1.5 },
     first_hour,
     blank,
     last,
   )
+}
+
+// What a gauge reads from 2 s to 602 s, with its times in seconds. Each habit has 61 tries in it.
+// `level` gives the reading at each time, or none if that one is lost.
+pub fn ten_minutes(level: fn(F64) -> F64?, per_second: Int = 2) -> Text {
+  lines = List.filled_by(600 * per_second + 1, at => {
+    second = F64(2000 + at * 1000 / per_second) / 1000.0
+    "{second},{level(second).map(metres => metres.to_fixed(3)) else ""}"
+  })
+
+  lines.join("\n")
+}
+
+// The lines of a record of the usual waves, with a time of day in whole seconds on each.
+pub fn by_the_clock(first: Str, last: Str, seconds_apart: Int) -> List<Text> {
+  var lines = List<Text>()
+  for second in seconds_of(first).to_int_clamped()..=seconds_of(last)
+      .to_int_clamped() by seconds_apart {
+    lines.push("{clock_of(second)},{usual_level(F64(second)).to_fixed(3)}")
+  }
+
+  lines
+}
+
+// The lines of a record of square ten-second waves about a level of 2 m, which are 1.5 m high in
+// the sets and 0.5 m between them. `line` writes a reading, given its milliseconds and centimetres.
+// It takes 2,402 readings to show ten minutes, since the steadied water only ends the last wave at
+// the reading after 600 s.
+pub fn square_waves(
+  line: fn(Int, Int) -> Text,
+  count: Int = 2402,
+  per_second: Int = 4,
+) -> List<Text> {
+  List.filled_by(count, at => {
+    second = at / per_second
+    half = if is_in_a_set(second) { 75 } else { 25 }
+    line(at * 1000 / per_second, if second % 10 < 5 { 200 + half } else { 200 - half })
+  })
+}
+
+// The reading of a gauge that loses every level above 2.6 m, which is the crest of every big wave.
+pub fn without_crests(level: F64) -> F64? {
+  if level > 2.6 { none } else { level }
+}
+
+// The usual waves, whose readings at 25 a second are 3 cm too high and too low by turns.
+pub fn flickering(second: F64) -> F64 {
+  usual_level(second) + if (second * 25.0).round().to_int_clamped() % 2 == 0 { 0.03 } else { -0.03 }
 }
