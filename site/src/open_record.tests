@@ -1,8 +1,71 @@
-import test_tabs { BrowserTab, css, open_tab, role }
+// Opening a record, from text or from a file. pasted_times.tests has what becomes of its times.
+import test_tabs { BrowserTab, css, open_tab, role, wait }
 import ./helpers { drop_file, lede_of, open_as_file, open_with, paste }
-import ./samples { lesson, record_of, square_waves }
+import ./samples { lesson, record_of, square_waves, ten_minutes, usual_level }
 
 with test_tabs
+
+// Text that opens.
+
+test "the example opens" {
+  tab = open_tab("/")
+  tab.click("Paste a record")
+  tab.click("Try an example")
+  tab.click("Find the waves")
+  expect tab.value("Record") == "own" and tab.count(role(:dialog)) == 0
+}
+
+test "a single column is read in the unit and at the rate that she gives" {
+  tab = open_tab("/")
+  tab.click("Paste a record")
+  tab.paste("Readings", "1\n1\n-1\n-1\n".repeat(30))
+  tab.type("Heights are in", "feet")
+  tab.type("Readings per second", "0")
+  tab.click("Find the waves")
+  expect tab.texts(role(:alert))
+    == ["These readings have no times, so give from 0.5 to 50 readings per second."]
+  tab.type("Readings per second", "4")
+  tab.click("Find the waves")
+  expect tab.texts(css(".spell")) == ["28 s lull"]
+  expect tab.texts(css(".wave")) == List.filled(28, "0.61")
+}
+
+test "readings that have times don't need a rate" {
+  tab = open_tab("/")
+  tab.click("Paste a record")
+  tab.type("Readings per second", "")
+  tab.paste("Readings", record_of(lesson))
+  tab.click("Find the waves")
+  expect tab.value("Record") == "own"
+}
+
+test "no lull runs through a reading that's missing, however that's written" {
+  calm = "0.2\n0.2\n-0.2\n-0.2\n".repeat(20)
+  tab = open_tab("/")
+  paste(tab, calm + each("\n", "#N/A\n", "#N/D\n", "# 1.9\n", "0.1\n".repeat(60)) + calm)
+
+  // Each side has 18 complete waves. If they were joined, there would be time to get clear.
+  expect tab.texts(css(".spell")) == ["36 s lull", "36 s lull"]
+}
+
+test "the last text is there to correct, or to clear for another" {
+  tab = open_with(lesson)
+  tab.click("Paste a record")
+  expect tab.value("Readings") == record_of(lesson)
+  tab.click("Clear")
+  expect tab.value("Readings") == ""
+}
+
+test "her own record is still there after a look at a simulated one" {
+  tab = open_with(lesson)
+  expect tab.is_disabled("Simulate another morning")
+  tab.type("Record", "wind_chop")
+  expect tab.count(css(".wave")) > 35
+  tab.type("Record", "own")
+  expect tab.count(css(".wave")) == 25
+}
+
+// Text that's refused.
 
 test "a mistake is explained, and leaves both the text and the open record as they were" {
   tab = open_tab("/")
@@ -21,142 +84,11 @@ test "readings with no wave in them are refused" {
   expect tab.has_text(role(:alert), "no complete wave")
 }
 
-test "a single column is read in the unit and at the rate that she gives" {
+test "text with nothing but missing heights has no readings" {
   tab = open_tab("/")
-  tab.click("Paste a record")
-  tab.paste("Readings", "1\n1\n-1\n-1\n".repeat(30))
-  tab.type("Heights are in", "feet")
-  tab.type("Readings per second", "0")
-  tab.click("Find the waves")
+  paste(tab, "0,NaN\n1,-999\n2,")
   expect tab.texts(role(:alert))
-    == ["These readings have no times, so give from 0.5 to 50 readings per second."]
-  tab.type("Readings per second", "4")
-  tab.click("Find the waves")
-  expect tab.texts(css(".spell")) == ["28 s lull"]
-  expect tab.texts(css(".wave")) == List.filled(28, "0.61")
-}
-
-test "no lull runs through a reading that's missing, however that's written" {
-  calm = "0.2\n0.2\n-0.2\n-0.2\n".repeat(20)
-  tab = open_tab("/")
-  paste(tab, calm + each("\n", "#N/A\n", "#N/D\n", "# 1.9\n", "0.1\n".repeat(60)) + calm)
-
-  // Each side has 18 complete waves. If they were joined, there would be time to get clear.
-  expect tab.texts(css(".spell")) == ["36 s lull", "36 s lull"]
-}
-
-test "the example opens" {
-  tab = open_tab("/")
-  tab.click("Paste a record")
-  tab.click("Try an example")
-  tab.click("Find the waves")
-  expect tab.value("Record") == "own" and tab.count(role(:dialog)) == 0
-}
-
-test "a dropped file is opened under its own name, and a bad one is named in the message" {
-  tab = open_as_file("notes.txt", "1\nsee over")
-  expect tab.has_text(role(:alert), "notes.txt: Line 2")
-  drop_file(tab, "cox-bay.csv", record_of(lesson))
-  expect tab.has_text(css(".choice select"), "cox-bay.csv") and tab.count(css(".wave")) == 25
-}
-
-test "her own record is still there after a look at a simulated one" {
-  tab = open_with(lesson)
-  expect tab.is_disabled("Simulate another morning")
-  tab.type("Record", "wind_chop")
-  expect tab.count(css(".wave")) > 35
-  tab.type("Record", "own")
-  expect tab.count(css(".wave")) == 25
-}
-
-test "readings that have times don't need a rate" {
-  tab = open_tab("/")
-  tab.click("Paste a record")
-  tab.type("Readings per second", "")
-  tab.paste("Readings", record_of(lesson))
-  tab.click("Find the waves")
-  expect tab.value("Record") == "own"
-}
-
-test "the last text is there to correct, or to clear for another" {
-  tab = open_with(lesson)
-  tab.click("Paste a record")
-  expect tab.value("Readings") == record_of(lesson)
-  tab.click("Clear")
-  expect tab.value("Readings") == ""
-}
-
-fn rounded_to_tenths(milliseconds: Int, centimetres: Int) -> Text {
-  tenths = (milliseconds + 50) / 100
-  "{tenths / 10}.{tenths % 10},{F64(centimetres) / 100.0}"
-}
-
-fn clock_cut_to_tenths(milliseconds: Int, centimetres: Int) -> Text {
-  (second, tenth) = (milliseconds / 1000, milliseconds / 100 % 10)
-  "07:{(second / 60).zero_pad(2)}:{(second % 60).zero_pad(2)}.{tenth},{F64(centimetres) / 100.0}"
-}
-
-fn expect_figures(tab: BrowserTab, gaps: Str, waves: Str, lulls: Str) {
-  expect tab.texts(role(:alert)) == []
-  expect tab.has_text(css(".facts"), "with {gaps} and")
-  expect lede_of(tab, "sets").contains("{waves} waves are over your limit, in 6 sets.")
-  expect lede_of(tab, "lulls").contains("{lulls} last the 45 s")
-}
-
-test "four readings a second open with their times in tenths, however many lines there are" {
-  set_time_limit(2m)
-  lines = square_waves(rounded_to_tenths)
-  for count in [2402, 2401, 2400, 2399, 2398] {
-    tab = open_tab("/")
-    paste(tab, lines[..count].join("\n"))
-    waves = if count == 2402 { "18 of 59" } else { "17 of 58" }
-    expect_figures(tab, gaps: "no gaps", waves: waves, lulls: "6 of 6")
-  }
-}
-
-test "times of day may be cut short to tenths" {
-  tab = open_tab("/")
-  paste(tab, square_waves(clock_cut_to_tenths).join("\n"))
-  expect_figures(tab, gaps: "no gaps", waves: "18 of 59", lulls: "6 of 6")
-}
-
-test "one reading that's lost among rounded times is still a gap" {
-  for (lines, lost, launch) in [
-    (square_waves(rounded_to_tenths), "235.3,", "0:03:30"),
-    (square_waves(clock_cut_to_tenths), "07:03:55.2,", "7:03:30"),
-  ] {
-    tab = open_tab("/")
-    paste(tab, lines.filter(line => not line.starts_with(lost)).join("\n"))
-    expect_figures(tab, gaps: "1 gap", waves: "18 of 58", lulls: "5 of 7")
-    tab.press_in("Launch marker", "home")
-    for _ in 0..3 {
-      tab.press_in("Launch marker", "pageup")
-      tab.press_in("Launch marker", "shift+right")
-    }
-
-    expect tab.texts(css(".headline h2")) == ["No telling at {launch}"]
-  }
-}
-
-test "eight readings a second in tenths are refused, and the times are blamed" {
-  tab = open_tab("/")
-  paste(tab, square_waves(rounded_to_tenths, count: 4802, per_second: 8).join("\n"))
-  expect tab.has_text(role(:alert), "times are uneven or too coarse, or many readings are missing")
-  expect tab.value("Record") == "groundswell"
-}
-
-test "if times that may be too coarse leave no wave, the message says both" {
-  set_time_limit(2m)
-  tab = open_tab("/")
-  paste(tab, square_waves(rounded_to_tenths, count: 20, per_second: 8).join("\n"))
-  expect tab.has_text(role(:alert), "no complete wave") and tab.has_text(role(:alert), "too coarse")
-  for text in ["0,1\n1,2\n2,3\n4,4\n5,5", "1\nNaN\n".repeat(50)] {
-    tab.type("Readings", text)
-    tab.click("Find the waves")
-    expect tab.texts(role(:alert)) == [
-      "There's no complete wave in these readings. The water has to rise through its mean level twice, with nothing missing in between.",
-    ]
-  }
+    == ["There are no readings here. Paste one height to a line, or a time and a height."]
 }
 
 test "centimetres that are read as metres are refused as too large, until the unit is changed" {
@@ -169,47 +101,115 @@ test "centimetres that are read as metres are refused as too large, until the un
   expect tab.value("Heights are in") == "metres"
   tab.type("Heights are in", "centimetres")
   tab.click("Find the waves")
-  expect_figures(tab, gaps: "no gaps", waves: "18 of 59", lulls: "6 of 6")
+  expect tab.texts(role(:alert)) == [] and tab.has_text(css(".facts"), "with no gaps and")
+  expect lede_of(tab, "sets").contains("18 of 59 waves are over your limit, in 6 sets.")
+  expect lede_of(tab, "lulls").contains("6 of 6 last the 45 s")
 }
 
-test "text with nothing but missing heights has no readings" {
+// Files, and what “Find the waves” opens after one has been refused.
+
+test "a dropped file is opened under its own name, and a bad one is named in the message" {
+  tab = open_as_file("notes.txt", "1\nsee over")
+  expect tab.has_text(role(:alert), "notes.txt: Line 2")
+  drop_file(tab, "cox-bay.csv", record_of(lesson))
+  expect tab.has_text(css(".choice select"), "cox-bay.csv") and tab.count(css(".wave")) == 25
+}
+
+fn find_the_waves(tab: BrowserTab) {
+  tab.click("Find the waves")
+  wait(1s)
+}
+
+fn name_of_her_record(tab: BrowserTab) -> List<Text> { tab.texts(css("option[value=own]")) }
+
+const check_the_unit =
+  "cm.csv: These heights are too large for metres. Check the unit under “Heights are in”."
+
+// The dialog is left open, with the message about cm.csv.
+fn refuse_centimetres(has_text: Bool) -> BrowserTab {
   tab = open_tab("/")
-  paste(tab, "0,NaN\n1,-999\n2,")
-  expect tab.texts(role(:alert))
-    == ["There are no readings here. Paste one height to a line, or a time and a height."]
+  if has_text {
+    tab.click("Paste a record")
+    tab.click("Try an example")
+    tab.click("Find the waves")
+  }
+
+  tab.click("Paste a record")
+  drop_file(tab, "cm.csv", ten_minutes(second => usual_level(second) * 100.0))
+  expect tab.texts(role(:alert)) == [check_the_unit]
+  tab
 }
 
-test "the longest record opens with its times in tenths" {
+test "correcting a file's unit opens that file, whatever is in the box" {
+  tab = refuse_centimetres(each(true, false))
+  tab.type("Heights are in", "centimetres")
+  find_the_waves(tab)
+  expect name_of_her_record(tab) == ["cm.csv"] and tab.count(role(:dialog)) == 0
+  expect lede_of(tab, "sets").starts_with("18 of 59 waves are over your limit")
+  expect lede_of(tab, "habits").ends_with("against 28% for just going.")
+  expect tab.has_text(css(".facts"), "The heights were read in centimetres.")
+}
+
+test "the facts keep the unit that her record was read in, and a simulated morning has none" {
+  tab = refuse_centimetres(false)
+  tab.type("Heights are in", "centimetres")
+  find_the_waves(tab)
+  facts = tab.texts(css(".facts"))
+  tab.click("Paste a record")
+  tab.type("Heights are in", "feet")
+  tab.click("Cancel")
+  expect tab.texts(css(".facts")) == facts
+  tab.type("Record", "groundswell")
+  expect tab.texts(css(".facts"))[0].ends_with(" m of tide.")
+  tab.type("Record", "own")
+  expect tab.texts(css(".facts")) == facts
+}
+
+test "the file is refused again if the unit is still wrong, and new text takes its place" {
+  tab = refuse_centimetres(true)
+  before = lede_of(tab, "sets")
+  find_the_waves(tab)
+  expect tab.texts(role(:alert)) == [check_the_unit] and lede_of(tab, "sets") == before
+  tab.click("Clear")
+  tab.paste("Readings", ten_minutes(second => usual_level(second)))
+  find_the_waves(tab)
+  expect name_of_her_record(tab) == ["Pasted record"]
+  expect tab.has_text(css(".facts"), "The heights were read in metres.")
+  expect lede_of(tab, "sets").starts_with("18 of 59 waves are over your limit")
+}
+
+// What she does between the refusal and pressing the button.
+type Detour = nothing | another_file | types | pastes | tries_the_example | cancels | escapes
+
+test "the button opens the file that the message is about, or else the text" {
   set_time_limit(3m)
-  lines = square_waves(rounded_to_tenths, count: 400_000)
-  tab = open_as_file("long.csv", lines.join("\n"))
-  expect tab.value("Record") == "own"
-  expect tab.has_text(css(".facts"), "27 h 46 min of readings, with no gaps")
-  expect lede_of(tab, "lulls").contains("1,000 of 1,000 last the 45 s")
-}
-
-// A sea whose lulls and sets each last 30 s, read at these hundredths of a second.
-fn short_lulls_at(times: [Int]) -> Text {
-  times
-    .map(time => {
-      half = if time % 6000 < 3000 { 0.25 } else { 0.75 }
-      "{F64(time) / 100.0},{if time % 1000 < 500 { half } else { -half }}"
-    })
-    .join("\n")
-}
-
-test "a gauge that loses every other reading for most of the record isn't taken for a slower one" {
   tab = open_tab("/")
-  times = List.filled_by(900, at => at * 100)
-  paste(tab, short_lulls_at(times.filter(time => time <= 15_000 or time % 200 == 0)))
-  expect lede_of(tab, "lulls") == "None lasts the 45 s that you need. The longest is 30 s."
-  expect tab.has_text(css(".facts"), "with 374 gaps")
-}
+  tab.click("Paste a record")
 
-test "a gauge that changes its rate is refused, since no one rate gives its lulls their length" {
-  tab = open_tab("/")
-  times = List.filled_by(600, at => at * 25) + List.filled_by(3000, at => 15_000 + at * 45)
-  paste(tab, short_lulls_at(times))
-  expect tab.has_text(role(:alert), "These readings speed up or slow down.")
-  expect tab.value("Record") == "groundswell"
+  // The file needs both another unit and a rate, and it's refused for one or the other.
+  column = "200\n200\n190\n190\n".repeat(30)
+  tab.type("Heights are in", each("metres", "centimetres"))
+  tab.type("Readings per second", "")
+  detour = each(Detour.all)
+  if detour != :tries_the_example { tab.paste("Readings", "1\n1\n-1\n-1\n".repeat(20)) }
+  drop_file(tab, "first.csv", column)
+  expect tab.has_text(role(:alert), "first.csv: ")
+  match detour {
+    :nothing => {}
+    :another_file => drop_file(tab, "second.csv", column)
+    :types => tab.type("Readings", "2\n2\n-2\n-2\n".repeat(20))
+    :pastes => tab.paste("Readings", "2\n2\n-2\n-2\n".repeat(20))
+    :tries_the_example => tab.click("Try an example")
+    :cancels => tab.click("Cancel")
+    :escapes => tab.press_in("Readings", "escape")
+  }
+
+  if detour is :cancels | :escapes { tab.click("Paste a record") }
+  tab.type("Heights are in", "centimetres")
+  tab.type("Readings per second", "1")
+  about = tab.texts(role(:alert)).first().map(message => Text(message.cut(':').0))
+  expect (about is none) == (detour is not :nothing | :another_file)
+  find_the_waves(tab)
+  expect name_of_her_record(tab) == [about else "Pasted record"]
+  expect tab.has_text(css(".facts"), "2 min of readings") == (about is not none)
 }
