@@ -1,6 +1,6 @@
 import test_tabs { BrowserTab, css, open_tab }
-import ./helpers { launch_at, lede_of, open_with }
-import ./samples { lesson }
+import ./helpers { habit_row, launch_at, lede_of, open_text, open_with }
+import ./samples { lesson, ten_minutes, usual_level }
 
 with test_tabs
 
@@ -76,6 +76,23 @@ test "of the habits that tie, the one with the shortest wait is listed first" {
   tab = open_with(List.filled(30, 40))
   expect cells(tab, ".habit strong")[..3]
     == ["Just go", "Wait for a flat one", "Count 3 small waves"]
+}
+
+test "the habits can be sorted by their wait, which doesn't change the advice" {
+  tab = open_text(ten_minutes(second => usual_level(second)))
+  tab.click("Average wait")
+  expect cells(tab, ".habit strong") == [
+    "Just go",
+    "Count 3 small waves",
+    "Go after a set",
+    "Wait for a big set",
+    "Trust the seventh wave",
+    "Wait for a flat one",
+  ]
+  expect cells(tab, "td:nth-child(3)") == ["0 s", "52 s", "71 s", "71 s", "102 s", "–"]
+  expect habit_row(tab, "Wait for a flat one").clear == "No launches"
+  expect lede_of(tab, "habits")
+    == "“Go after a set” does best here, with 100% of launches clear, against 28% for just going."
 }
 
 test "the slider stays in its place, however long the advice beside it is" {

@@ -15,6 +15,16 @@ pub fn open_text(text: Str) -> BrowserTab {
   tab
 }
 
+// Pastes text with this as “Readings per second”.
+pub fn open_at_rate(text: Str, per_second: Str) -> BrowserTab {
+  tab = open_tab("/")
+  tab.click("Paste a record")
+  tab.paste("Readings", text)
+  tab.type("Readings per second", per_second)
+  tab.click("Find the waves")
+  tab
+}
+
 // Drops a file on the dialog, and waits until it has been opened or refused.
 pub fn drop_file(tab: BrowserTab, name: Str, text: Str) {
   tab.add_file(name, if name.ends_with(".csv") { "text/csv" } else { "text/plain" }, text.bytes)
@@ -61,6 +71,8 @@ pub fn choose_part(tab: BrowserTab, from: Str, to: Str) {
   tab.click("Show this part")
 }
 
+pub fn facts(tab: BrowserTab) -> Text { tab.texts(css(".facts")).join("") }
+
 pub fn lede_of(tab: BrowserTab, panel: Str) -> Text {
   tab.texts(css("#{panel}-title + p")).join("")
 }
@@ -75,6 +87,7 @@ pub fn scope(tab: BrowserTab) -> Text {
 // What a habit's row says. `clear` is as in "8 of 12", and `fate` is from arriving at the marker.
 pub data ShownHabit {
   rule: Text,
+  percent: Text?,
   clear: Text,
   wait: Text,
   gave_up: Text,
@@ -84,10 +97,12 @@ pub data ShownHabit {
 
 pub fn habit_row(tab: BrowserTab, habit: Str) -> ShownHabit {
   row = tab.texts(css(".habit strong")).find(habit) else panic("every habit has a row")
+  in_row = ".habit-table tbody tr:nth-child({row + 1})"
   cells = ":is(small, .muted, td:nth-child(3), td:nth-child(4), td:nth-child(5), .status)"
-  texts = tab.texts(css(".habit-table tbody tr:nth-child({row + 1}) {cells}"))
-  [rule, clear, wait, gave_up, unknown, fate] = texts else panic("a row says six things")
-  ShownHabit { rule, clear, wait, gave_up, unknown, fate }
+  texts = tab.texts(css("{in_row} {cells}"))
+  [rule, clear, wait, gave_up, unknown, fate] = texts else panic("every row has these")
+  percent = tab.texts(css("{in_row} .rate strong")).first()
+  ShownHabit { rule, percent, clear, wait, gave_up, unknown, fate }
 }
 
 // Its launches that were clear, its tries that gave up, and those that are unknown.

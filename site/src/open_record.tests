@@ -1,6 +1,6 @@
 // Opening a record, from text or from a file. pasted_times.tests has what becomes of its times.
 import test_tabs { BrowserTab, css, open_tab, role, wait }
-import ./helpers { drop_file, lede_of, open_as_file, open_with, paste }
+import ./helpers { drop_file, facts, lede_of, open_as_file, open_at_rate, open_with, paste }
 import ./samples { lesson, record_of, square_waves, ten_minutes, usual_level }
 
 with test_tabs
@@ -28,6 +28,19 @@ test "a single column is read in the unit and at the rate that she gives" {
   tab.click("Find the waves")
   expect tab.texts(css(".spell")) == ["28 s lull"]
   expect tab.texts(css(".wave")) == List.filled(28, "0.61")
+}
+
+const one_wave = "2.3\n2.3\n1.7\n1.7\n"
+
+test "a single column opens at 0.5 and at 50 readings a second, and not just past either" {
+  for (rate, length) in [("0.5", "13 min 20 s"), ("50", "8 s")] {
+    expect facts(open_at_rate(one_wave.repeat(100), rate)).starts_with("{length} of readings")
+  }
+
+  for rate in ["0.4998", "50.02"] {
+    expect open_at_rate(one_wave.repeat(100), rate).texts(role(:alert))
+      == ["These readings have no times, so give from 0.5 to 50 readings per second."]
+  }
 }
 
 test "readings that have times don't need a rate" {
@@ -115,6 +128,22 @@ test "a dropped file is opened under its own name, and a bad one is named in the
   expect tab.has_text(css(".choice select"), "cox-bay.csv") and tab.count(css(".wave")) == 25
 }
 
+test "the longest file opens, and one that's too long or too large leaves it open" {
+  set_time_limit(3m)
+  longest = one_wave.repeat(100_000)
+  tab = open_as_file("long.csv", longest)
+  before = facts(tab)
+  expect before.starts_with("55 h 33 min of readings")
+  tab.click("Paste a record")
+  drop_file(tab, "long.csv", longest + "2.3\n")
+  expect tab.texts(role(:alert))
+    == ["long.csv: This record is too long. It can have up to 400,000 readings, counting the gaps."]
+  expect facts(tab) == before
+  drop_file(tab, "big.csv", "1".repeat(40_000_001))
+  expect tab.texts(role(:alert)) == ["big.csv is too large. A file can be up to 40 MB."]
+  expect facts(tab) == before and name_of_her_record(tab) == ["long.csv"]
+}
+
 fn find_the_waves(tab: BrowserTab) {
   tab.click("Find the waves")
   wait(1s)
@@ -154,15 +183,15 @@ test "the facts keep the unit that her record was read in, and a simulated morni
   tab = refuse_centimetres(false)
   tab.type("Heights are in", "centimetres")
   find_the_waves(tab)
-  facts = tab.texts(css(".facts"))
+  before = facts(tab)
   tab.click("Paste a record")
   tab.type("Heights are in", "feet")
   tab.click("Cancel")
-  expect tab.texts(css(".facts")) == facts
+  expect facts(tab) == before
   tab.type("Record", "groundswell")
-  expect tab.texts(css(".facts"))[0].ends_with(" m of tide.")
+  expect facts(tab).ends_with(" m of tide.")
   tab.type("Record", "own")
-  expect tab.texts(css(".facts")) == facts
+  expect facts(tab) == before
 }
 
 test "the file is refused again if the unit is still wrong, and new text takes its place" {

@@ -143,6 +143,11 @@ test "a record whose last reading is at 23:59:59 has 24:00 as To, which is accep
   expect scope(tab) == "23:00 to 24:00" and tab.count(role(:alert)) == 0
 }
 
+test "a record whose last reading is at 9:59:59 runs to 10:00, and is within one hour" {
+  tab = open_text(by_the_clock("09:00:01", "09:59:59", seconds_apart: 2).join("\n"))
+  expect fields(tab) == ["9:00", "10:00"] and tab.count(css(".hour-table, #hours-title")) == 0
+}
+
 test "every minute of the day is read back as it's written" {
   for seconds in 0..=seconds_per_day by 60 {
     expect timestamps.parse_minute(wording.time_of_day(seconds)) == seconds

@@ -1,7 +1,9 @@
 // What the page makes of a record's times.
 import test_tabs { BrowserTab, css, open_tab, role }
-import ./helpers { choose_part, lede_of, open_as_file, open_text, paste }
-import ./samples { clock_of, level_of, square_waves }
+import ./helpers {
+  choose_part, facts, habit_row, lede_of, open_as_file, open_at_rate, open_text, paste,
+}
+import ./samples { by_the_clock, clock_of, level_of, square_waves, usual_level }
 
 with test_tabs
 
@@ -165,4 +167,32 @@ test "an hour at another rate is refused, since all that follows would be late" 
 
 test "a slight change of rate is refused, if it would put the middle a minute out" {
   expect is_refused(open_pieces([(4, 0.504), (4, 0.5)], 3))
+}
+
+test "a night's outage needs dates, and then opens as one gap" {
+  evening = by_the_clock("17:00:00", "17:09:59", seconds_apart: 1)
+  next_day = by_the_clock("07:00:00", "07:09:59", seconds_apart: 1)
+  tab = open_text((evening + next_day).join("\n"))
+  expect tab.texts(role(:alert)) == ["The time on line 601 isn't later than the one before it."]
+
+  dated = evening.map(line => "2026-07-01 {line}") + next_day.map(line => "2026-07-02 {line}")
+  tab.click("Clear")
+  tab.paste("Readings", dated.join("\n"))
+  tab.click("Find the waves")
+  expect facts(tab).starts_with("14 h 10 min of readings, with 1 gap and")
+  expect lede_of(tab, "sets").starts_with("34 of 118 waves are over your limit")
+  expect lede_of(tab, "habits").starts_with("Too much is unknown to give advice.")
+}
+
+test "row numbers are taken for seconds, whatever rate she gives" {
+  (is_numbered, length, percent) = each((false, "10 min", "28%"), (true, "40 min", "56%"))
+  lines = List.filled_by(2400, row => {
+    level = usual_level(2.0 + F64(row) / 4.0).to_fixed(3)
+    if is_numbered { "{row},{level}" } else { level }
+  })
+
+  tab = open_at_rate(lines.join("\n"), "4")
+  expect facts(tab).starts_with("{length} of readings")
+  expect habit_row(tab, "Just go").percent == percent
+  expect lede_of(tab, "sets").starts_with("18 of 59 waves are over your limit")
 }

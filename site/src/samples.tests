@@ -103,9 +103,9 @@ pub fn building_sea(first_hour: Int = 7, blank: (Str, Str)? = none, last: Str? =
 }
 
 // What a gauge reads from 2 s to 602 s, with its times in seconds. Each habit has 61 tries in it.
-// `level` gives the reading at each time, or none if that one is lost.
-pub fn ten_minutes(level: fn(F64) -> F64?, per_second: Int = 2) -> Text {
-  lines = List.filled_by(600 * per_second + 1, at => {
+// `level` gives the reading at each time, or none if that one is lost. `last` ends it sooner.
+pub fn ten_minutes(level: fn(F64) -> F64?, per_second: Int = 2, last: Int = 602) -> Text {
+  lines = List.filled_by((last - 2) * per_second + 1, at => {
     second = F64(2000 + at * 1000 / per_second) / 1000.0
     "{second},{level(second).map(metres => metres.to_fixed(3)) else ""}"
   })

@@ -1,6 +1,6 @@
 // The rules are proved for any settings. These tests see that they're given the ones on the page.
-import test_tabs { BrowserTab, css, open_tab }
-import ./helpers { habit_row, lede_of, open_with }
+import test_tabs { BrowserTab, css }
+import ./helpers { habit_row, lede_of, open_at_rate, open_with }
 import ./samples { lesson }
 
 with test_tabs
@@ -11,11 +11,7 @@ with test_tabs
 fn open_lull(readings: Int) -> BrowserTab {
   big = "0.501\n-0.5\n".repeat(2)
   lull = "0.5\n-0.5\n".repeat(readings / 2) + "-0.5\n".repeat(readings % 2)
-  tab = open_tab("/")
-  tab.click("Paste a record")
-  tab.paste("Readings", big + lull + big)
-  tab.type("Readings per second", "1.28")
-  tab.click("Find the waves")
+  tab = open_at_rate(big + lull + big, "1.28")
   for key in ["Home", "ArrowRight", "ArrowRight"] { tab.press_in("Launch marker", key) }
 
   tab

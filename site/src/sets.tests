@@ -1,6 +1,6 @@
 import test_tabs { BrowserTab, css }
-import ./helpers { choose_part, lede_of, open_text, open_with }
-import ./samples { lesson, morning, two_kinds_of_set }
+import ./helpers { choose_part, habit_row, lede_of, open_text, open_with }
+import ./samples { lesson, level_of, morning, ten_minutes, two_kinds_of_set }
 
 with test_tabs
 
@@ -35,6 +35,21 @@ test "a sea that's all manageable has no sets" {
   unbroken = open_with(List.filled(10, 60))
   expect lede_of(unbroken, "sets") == "There are none, since no wave is over your limit."
   expect rows(unbroken) == []
+}
+
+// Waves of 0.7 m, and then of 3 m from 590 s until the record ends.
+fn open_late_set(last: Int) -> BrowserTab {
+  text = ten_minutes(second => level_of(if second < 590.0 { 0.7 } else { 3.0 }, second), last: last)
+  open_text(text)
+}
+
+test "a big wave at the record's end only counts once it's complete" {
+  cut_short = open_late_set(last: 599)
+  expect lede_of(cut_short, "sets") == "There are none, since no wave is over your limit."
+  expect habit_row(cut_short, "Just go").percent == "100%"
+  complete = open_late_set(last: 602)
+  expect lede_of(complete, "sets").starts_with("1 of 59 waves is over your limit")
+  expect habit_row(complete, "Just go").percent == "91%"
 }
 
 // Only the rows in view are drawn, so this scrolls through them all.
