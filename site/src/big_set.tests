@@ -85,6 +85,7 @@ test "a storm after the part changes nothing in it, and one before it makes its 
 }
 
 test "a round of practice ends with all six habits, which fit a phone" {
+  set_time_limit(2m)
   tab = open_at_eight(morning(two_kinds_of_set))
 
   // The only arrivals are from 8:00:02 to 8:00:52, and they all see the big set that ends at

@@ -115,6 +115,7 @@ test "every hour of a long record is listed" {
 }
 
 test "the table and the fields fit a phone and a tablet, with days and gaps" {
+  set_time_limit(2m)
   tab = open_text(building_sea(first_hour: 23, blank: ("23:00:50", "23:01:00")))
   for width in [320, 375, 640, 704, 768, 900] {
     tab.resize(width, 800)

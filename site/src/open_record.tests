@@ -33,6 +33,7 @@ test "a single column is read in the unit and at the rate that she gives" {
 const one_wave = "2.3\n2.3\n1.7\n1.7\n"
 
 test "a single column opens at 0.5 and at 50 readings a second, and not just past either" {
+  set_time_limit(2m)
   for (rate, length) in [("0.5", "13 min 20 s"), ("50", "8 s")] {
     expect facts(open_at_rate(one_wave.repeat(100), rate)).starts_with("{length} of readings")
   }

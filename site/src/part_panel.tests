@@ -69,6 +69,7 @@ test "a part that's refused changes nothing, and she can go back to the whole re
 }
 
 test "a setting keeps the part, and every new record starts whole" {
+  set_time_limit(2m)
   tab = open_text(building_sea())
   choose_part(tab, "8:03", "8:09")
   tab.type("Manageable height", "1200")

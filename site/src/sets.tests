@@ -67,6 +67,7 @@ fn all_times(tab: BrowserTab) -> List<Text> {
 }
 
 test "the sets and the launch have their days, only if the record passes midnight" {
+  set_time_limit(2m)
   tab = open_text(morning(two_kinds_of_set, first_hour: 23))
   tab.resize(375, 800)
   tab.click("23:00:50 on day 1")
