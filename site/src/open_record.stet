@@ -3,6 +3,7 @@ import icons { Icon }
 import uploads
 import widgets/dialog
 import ./rules/pasted
+import ./rules/problem { Problem }
 import ./rules/record { NominalInterval, micros_per_second }
 import ./rules/rows { Unit }
 import ./rules/sea { Sea }
@@ -27,7 +28,7 @@ fn open(name: Str, text: Str) -> Text? {
     no_wave = "There's no complete wave in these readings. The water has to rise through its mean "
       + "level twice, with nothing missing in between."
     if not found.has_doubtful_gaps { return no_wave }
-    return "{no_wave} {pasted.Problem.too_coarse.message()}"
+    return "{no_wave} {Problem.too_coarse.message()}"
   }
 
   session.open(session.OwnRecord { name, unit: @unit, sea })

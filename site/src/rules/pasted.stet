@@ -1,54 +1,13 @@
 // Turns pasted text into an evenly spaced record. Wherever the gauge can't be trusted, the record
 // has a gap, so that it's never mistaken for calm water.
-import ./faithful { is_flat, is_stuck }
+import ./faithful
 import ./placing
-import ./record { Interval, NominalInterval, Record, micros_per_second }
+import ./problem { Problem }
+import ./record { Interval, NominalInterval, Record, micros_per_second, most_readings }
 import ./rows { Row, Unit }
 import ./spacing
+import ./stuck_gauge { blank_stuck_runs, stuck_seconds }
 import ./timestamps { micros_per_day }
-
-// This is a little over a day, at four readings a second.
-pub const most_readings = 400_000
-
-// A gauge that gives the very same reading for this many seconds is stuck.
-const stuck_seconds = 10
-
-pub type Problem =
-  | empty
-  | too_large(Unit)
-  | unreadable(line: Int, text: Text)
-  | unlike_the_first(line: Int)
-  | out_of_order(line: Int)
-  | too_close(line: Int)
-  | too_coarse
-  | unsteady
-  | adrift(interval: Interval)
-  | bad_interval(micros: Int)
-  | no_interval
-  | too_long
-
-pub fn Problem.message(self) -> Text {
-  match self {
-    :empty => "There are no readings here. Paste one height to a line, or a time and a height."
-    :too_large(unit) =>
-      "These heights are too large for {unit.name}. Check the unit under “Heights are in”."
-    :unreadable(line, text) =>
-      "Line {line} should be a height, or a time and a height, but it says “{text}”."
-    :unlike_the_first(line) => "Line {line} isn't laid out like the first reading."
-    :out_of_order(line) => "The time on line {line} isn't later than the one before it."
-    :too_close(line) =>
-      "Line {line} comes too soon after the one before it. Readings must be evenly spaced."
-    :too_coarse =>
-      "These times are uneven or too coarse, or many readings are missing. Tenths of a "
-        + "second will do for up to 4 readings a second, and hundredths for up to 40."
-    :unsteady | :adrift(_) =>
-      "These readings speed up or slow down. They must be evenly spaced, so if the gauge changed "
-        + "its rate, paste each part on its own."
-    :bad_interval(micros) => "These readings are {F64(micros) / 1e6} s apart. To show waves, they must be 0.02 to 2 s apart."
-    :no_interval => "These readings have no times, so give from 0.5 to 50 readings per second."
-    :too_long => "This record is too long. It can have up to {most_readings.with_commas()} readings, counting the gaps."
-  }
-}
 
 // `has_doubtful_gaps` says that several of its gaps might only come from rounding the times.
 pub data Pasted { record: Record, has_doubtful_gaps: Bool = false }
@@ -202,31 +161,3 @@ fn steps_between(timed: [Row]) -> List<Int> {
 }
 
 fn time_of(row: Row) -> timestamps.Timestamp { row.time else panic("every row has a time") }
-
-fn blank_stuck_runs(edit readings: [Int?], shortest: Size) {
-  claim faithful.is_unstuck(readings, old readings, shortest)
-
-  spec before = readings
-  var start = 0
-  for at in 1..readings.size + 1 {
-    invariant readings.size == before.size
-      and 0 <= start < at
-      and (at <= before.size or start == before.size)
-    invariant is_flat(before, start, min(at, before.size))
-    invariant start == 0 or start == before.size or before[start - 1] != before[start]
-    invariant every i in start..before.size { readings[i] == before[i] }
-    invariant every i in 0..start {
-      readings[i] == if is_stuck(before, i, shortest) { none } else { before[i] }
-    }
-
-    if at < readings.size and readings[at] == readings[start] { continue }
-
-    // A run ends here, and its length settles all of its readings.
-    prove every i in start..at { is_stuck(before, i, shortest) == (at - start >= shortest) } by {
-      faithful.a_run_is_stuck_if_long(before, start, at, i, shortest)
-    }
-
-    if at - start >= shortest { readings[start..at].fill(none) }
-    start = at
-  }
-}

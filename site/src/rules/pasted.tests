@@ -1,10 +1,7 @@
 import random
-
-fn in_metres(text: Str) -> Record fails Problem { read(text, :metres, 250_000).record }
-
-fn message_for(text: Str, unit: Unit = :metres) -> Text {
-  _ = read(text, unit, 250_000) catch problem { return problem.message() }
-  "It opens."
+import ./gauges {
+  Kept, Lost, Outages, Pace, Rate, Rounding, Writing, in_metres, message_for, readings_where,
+  readings_with, timed, written,
 }
 
 test "a single column takes the interval that it's given, and ends at its last reading" {
@@ -42,12 +39,6 @@ test "a change of time zone neither hides a gap nor makes one" {
   }
 }
 
-test "a gauge that's stuck for 10 seconds isn't a calm sea" {
-  expect in_metres("1\n" + "2\n".repeat(39) + "1").gap_count() == 0
-  expect in_metres("1\n" + "2\n".repeat(40) + "1").readings.count(it => it is none) == 40
-  expect in_metres("1\n" + "2\n".repeat(40)).readings.count(it => it is none) == 40
-}
-
 test "each mistake is explained" {
   expect in_metres(" \n") fails Problem.empty
   expect in_metres("height\nNaN") fails Problem.empty
@@ -74,62 +65,6 @@ test "every reading lands at its own time, whichever rows were left out" (is_kep
 
 test "no text makes it panic" (text: Text, unit: Unit) {
   _ = read(text, unit, 500_000) catch _ { return }
-}
-
-type Rounding = half_up | half_even | cut_short
-
-// How a gauge's times are written. `start` is the first of them, in milliseconds after 23:59:00, so
-// that most records pass midnight.
-data Writing { style: timestamps.Style, rounding: Rounding, start: u16 }
-
-fn Writing.time(self, micros: Int, tick: Int) -> Text {
-  exact = 86_340_000_000 + Int(@start) * 1000 + micros
-  goes_up = match @rounding {
-    :half_up => exact % tick * 2 >= tick
-    :half_even => exact % tick * 2 + exact / tick % 2 > tick
-    :cut_short => false
-  }
-
-  shown = (exact / tick + if goes_up { 1 } else { 0 }) * tick
-  (second, fraction) = (shown / 1_000_000, (shown % 1_000_000).zero_pad(6))
-  clock = "{second / 3600 % 24}:{second / 60 % 60}:{(second % 60).zero_pad(2)}.{fraction}"
-  match @style {
-    :elapsed => "{second}.{fraction}"
-    :clock => clock
-    :dated => "2026-07-0{1 + second / 86_400} {clock}"
-  }
-}
-
-// A gauge that takes this many readings in this many seconds.
-data Rate { readings: Int, seconds: Int }
-
-// The text of a record whose times are rounded to `tick` microseconds.
-fn written(readings: [Int?], rate: Rate, writing: Writing, tick: Int) -> Text {
-  var text = ""
-  for at, reading in readings {
-    time = writing.time(at * rate.seconds * 1_000_000 / rate.readings, tick)
-    if reading is some(height) { text.add("{time},{height / 1000}\n") }
-  }
-
-  text
-}
-
-fn readings_where(is_kept: [Bool]) -> List<Int?> {
-  List.filled_by(is_kept.size, at => if is_kept[at] { some(at % 7 * 1000) } else { none })
-}
-
-type Lost = Int where 1 <= it <= 40
-type Kept = Int where 4 <= it <= 60
-type Outages = List<(Lost, Kept)> where it.size <= 8
-
-// There's one good stretch, since it takes that to tell a rate from those next to it.
-fn readings_with(outages: Outages) -> List<Int?> {
-  var is_kept = List.filled(300, true)
-  for (lost, kept) in outages {
-    is_kept += List.filled(lost, false) + List.filled(kept, true)
-  }
-
-  readings_where(is_kept)
 }
 
 // The coarsest last digit that README.md allows: there are at least two and a half to a step.
@@ -195,10 +130,6 @@ test "readings that are lost again and again aren't taken for a slower gauge" {
     expect in_metres(written(readings, rate, writing, 100_000))
       == Record { readings, interval: 250_000 }
   }
-}
-
-fn timed(times: [Int]) -> Text {
-  List.filled_by(times.size, at => "{F64(times[at]) / 1000.0},{at % 7}").join("\n")
 }
 
 test "among exact times, a lone step of one and a half is still a gap" {
@@ -358,7 +289,6 @@ test "a gauge that's a little fast for coarse times isn't taken for one that's t
 }
 
 // A gauge that takes `Kept` readings at each of these paces, in milliseconds.
-type Pace = Int where 500 <= it <= 1400
 type Paces = List<(Pace, Kept)> where 1 <= it.size <= 4
 
 test "whatever opens lasts as long as its times say, between any two readings" (paces: Paces) {

@@ -11,6 +11,10 @@ pub type NominalInterval = Int where 20_000 <= it <= 2_000_000
 // this allows a thousandth.
 pub type Interval = Int where 19_980 <= it <= 2_002_000
 
+// The most readings that a record can have, counting the gaps. That's a little over a day, at
+// four readings a second.
+pub const most_readings = 400_000
+
 pub fn interval_near(micros: Int) -> NominalInterval? {
   claim (result is none) == (micros < 19_980 or micros > 2_002_000)
   claim if 20_000 <= micros <= 2_000_000 { result == micros }
