@@ -1,11 +1,14 @@
 // Turns pasted text into an evenly spaced record. Wherever the gauge can't be trusted, the record
 // has a gap, so that it's never mistaken for calm water.
+import ./coarse_times
 import ./faithful
 import ./placing
 import ./problem { Problem }
+import ./rate_guesses
 import ./record { Interval, NominalInterval, Record, micros_per_second, most_readings }
 import ./rows { Row, Unit }
 import ./spacing
+import ./steadiness
 import ./stuck_gauge { blank_stuck_runs, stuck_seconds }
 import ./timestamps { micros_per_day }
 
@@ -73,17 +76,17 @@ fn space_by_time(timed: [Row]) -> Pasted fails Problem {
     faithful.keeps_time(faithful.steps_of(timed, result.record.interval), result.record.interval)
   }
 
-  steps = steps_between(timed)
+  steps = spacing.steps_between(timed)
   if steps.find_where(step => step <= 0) is some(i) {
-    if spacing.is_faster_than_its_times(steps) { fail Problem.too_coarse }
+    if coarse_times.is_faster_than_its_times(steps) { fail Problem.too_coarse }
     fail Problem.out_of_order(timed[i + 1].line)
   }
 
   // Outages can throw off the usual interval. If nothing else fits either, its problem is given.
-  usual = spacing.find_interval(steps)
+  usual = rate_guesses.find_interval(steps)
   space_at(record.interval_near(usual) else usual, timed, steps) catch problem {
     if problem == :too_coarse { fail problem }
-    for guess in spacing.second_guesses(steps) {
+    for guess in rate_guesses.second_guesses(steps) {
       // If only the clock was wrong, putting it right mustn't add a gap or close one.
       if problem is :adrift(tried) and not spacing.has_same_jumps(steps, tried, guess) { continue }
       return space_at(guess, timed, steps) catch _ { continue }
@@ -105,21 +108,21 @@ fn space_at(micros: Int, timed: [Row], steps: [Int]) -> Pasted fails Problem {
   }
 
   interval = Interval.of(micros) else fail Problem.bad_interval(micros)
-  if spacing.is_too_coarse(steps, interval) { fail Problem.too_coarse }
+  if coarse_times.is_too_coarse(steps, interval) { fail Problem.too_coarse }
   if steps.find_where(step => spacing.slots_in(step, interval) == 0) is some(i) {
     fail Problem.too_close(timed[i + 1].line)
   }
 
-  if not spacing.is_steady(steps, interval) { fail Problem.unsteady }
+  if not steadiness.is_steady(steps, interval) { fail Problem.unsteady }
   places = placing.place(steps, interval) else fail Problem.adrift(interval)
   if places[steps.size] >= most_readings { fail Problem.too_long }
   readings = readings_at(places, timed)
   prove steps == faithful.steps_of(timed, interval)
-  first = time_of(timed[0])
+  first = spacing.time_of(timed[0])
   clock_start = if first.style == :elapsed { 0 } else { first.micros.floor_mod(micros_per_day) }
   Pasted {
     record: Record { readings, interval, clock_start: clock_start / micros_per_second },
-    has_doubtful_gaps: spacing.doubtful_count(steps, interval) > 1,
+    has_doubtful_gaps: coarse_times.doubtful_count(steps, interval) > 1,
   }
 }
 
@@ -139,25 +142,3 @@ fn readings_at(places: [Int], timed: [Row]) -> List<Int?> {
 
   readings
 }
-
-fn steps_between(timed: [Row]) -> List<Int> {
-  claim result.size == max(timed.size - 1, 0)
-  claim every i, step in result { faithful.time_between(timed[i], timed[i + 1]) == step }
-
-  var steps = List<Int>()
-  for i in 1..timed.size {
-    (before, now) = (time_of(timed[i - 1]), time_of(timed[i]))
-    var step = now.micros - before.micros
-
-    // No time passes when the clocks are put forward or back.
-    if now.zone is some(zone) and before.zone is some(earlier) { step -= zone - earlier }
-
-    // A time of day with no date starts again at midnight.
-    if now.style == :clock and step < -micros_per_day / 2 { step += micros_per_day }
-    steps.push(step)
-  }
-
-  steps
-}
-
-fn time_of(row: Row) -> timestamps.Timestamp { row.time else panic("every row has a time") }

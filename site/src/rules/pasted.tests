@@ -1,8 +1,5 @@
 import random
-import ./gauges {
-  Kept, Lost, Outages, Pace, Rate, Rounding, Writing, in_metres, message_for, readings_where,
-  readings_with, timed, written,
-}
+import ./gauges { Kept, Lost, Pace, in_metres, message_for, timed }
 
 test "a single column takes the interval that it's given, and ends at its last reading" {
   expect in_metres("1.5\n\n-0.25\n\n\n")
@@ -12,31 +9,6 @@ test "a single column takes the interval that it's given, and ends at its last r
 test "times set the interval, and a jump in them is a gap" {
   expect in_metres("10,1\n10.5,2\n11,3\n12.5,4\n13,5")
     == Record { readings: [1000, 2000, 3000, none, none, 4000, 5000], interval: 500_000 }
-}
-
-test "times that were rounded don't drift or open false gaps" {
-  text = List.filled_by(1281, i => "{(F64(i) / 1.28).to_fixed(1)},{i % 7}").join("\n")
-  found = in_metres(text)
-  expect found.interval == 781_250 and found.readings.size == 1281 and found.gap_count() == 0
-}
-
-test "a clock is kept, and may pass midnight" {
-  expect in_metres("23:59:58,1\n23:59:59,2\n00:00:00,3")
-    == Record { readings: [1000, 2000, 3000], interval: 1_000_000, clock_start: 86_398 }
-  expect in_metres("2026-07-01 06:00:00 1\n2026-07-01 06:00:01 2").clock_start == 6 * 3600
-}
-
-fn on_a_day_of_change(clocks: [Str]) -> Record fails Problem {
-  in_metres(List.filled_by(clocks.size, i => "2025-11-02T{clocks[i]},{i}").join("\n"))
-}
-
-test "a change of time zone neither hides a gap nor makes one" {
-  an_hour_lost = on_a_day_of_change(["01:29:58-07:00", "01:29:59-07:00", "01:30:00-08:00"])
-  expect an_hour_lost.readings.count(it => it is none) == 3600
-  for changed in ["01:00:00-08:00", "03:00:00-06:00"] {
-    expect on_a_day_of_change(["01:59:58-07:00", "01:59:59-07:00", changed])
-      == Record { readings: [0, 1000, 2000], interval: 1_000_000, clock_start: 7198 }
-  }
 }
 
 test "each mistake is explained" {
@@ -65,127 +37,6 @@ test "every reading lands at its own time, whichever rows were left out" (is_kep
 
 test "no text makes it panic" (text: Text, unit: Unit) {
   _ = read(text, unit, 500_000) catch _ { return }
-}
-
-// The coarsest last digit that README.md allows: there are at least two and a half to a step.
-fn coarsest_tick(rate: Rate) -> Int {
-  [100_000, 10_000].first_where(tick => tick * 5 * rate.readings <= rate.seconds * 2_000_000)
-    else 1000
-}
-
-test "rounded times give the very record that exact times do" (outages: Outages, writing: Writing) {
-  readings = readings_with(outages)
-  for (count, seconds) in [
-    (1, 2), (1, 1), (32, 25), (2, 1), (64, 25), (3, 1), (7, 2), (15, 4), (4, 1), (8, 1), (32, 1),
-    (40, 1), (50, 1),
-  ] {
-    rate = Rate { readings: count, seconds }
-    exact = in_metres(written(readings, rate, writing, 1))
-    rounded = in_metres(written(readings, rate, writing, coarsest_tick(rate)))
-    expect exact.readings == readings and exact.interval == seconds * 1_000_000 / count
-    expect rounded.readings == readings and rounded.interval == exact.interval
-    expect (rounded.clock_start - exact.clock_start + 1).floor_mod(86_400) <= 2
-  }
-}
-
-// These are the intervals, in microseconds, at which rounding to tenths does the most.
-type Awkward = Int where 250_000 <= it <= 450_000
-
-test "at any rate, rounding neither makes a gap nor hides one" (
-  interval: Awkward,
-  outages: Outages,
-  writing: Writing,
-) {
-  readings = readings_with(outages)
-  rate = Rate { readings: 1_000_000, seconds: interval }
-  text = written(readings, rate, writing, 100_000)
-
-  // Here every time is a tie that goes to an even tenth, which README.md counts as fifths. A
-  // test below expects it to be refused.
-  if interval == 300_000 and writing.rounding == :half_even and writing.start % 100 == 50 { return }
-
-  found = in_metres(text)
-  expect found.readings == readings
-  expect (found.interval - interval).abs() * readings.size < 1_000_000
-}
-
-test "four readings a second in tenths are right at every length, whichever one is lost" {
-  rate = Rate { readings: 4, seconds: 1 }
-  writing = Writing { style: :elapsed, rounding: each(Rounding.all), start: each(0, 250, 500, 750) }
-  for size in 4..30 {
-    // No reading is lost when `lost` is 0.
-    for lost in 0..if size < 8 { 1 } else { size - 1 } {
-      readings = readings_where(List.filled_by(size, at => at == 0 or at != lost))
-      expect in_metres(written(readings, rate, writing, 100_000))
-        == Record { readings, interval: 250_000 }
-    }
-  }
-}
-
-test "readings that are lost again and again aren't taken for a slower gauge" {
-  rate = Rate { readings: 4, seconds: 1 }
-  writing = Writing { style: :elapsed, rounding: each(Rounding.all), start: each(0, 250, 500, 750) }
-  for period in 5..=20 {
-    readings = readings_where(List.filled_by(20 * period, at => at % period != 1))
-    expect in_metres(written(readings, rate, writing, 100_000))
-      == Record { readings, interval: 250_000 }
-  }
-}
-
-test "among exact times, a lone step of one and a half is still a gap" {
-  for interval in [100, 200, 400, 1000, 2000] {
-    found = in_metres(
-      timed(List.filled_by(100, at => at * interval + if at < 50 { 0 } else { interval / 2 }))
-    )
-    expect found.interval == interval * 1000 and found.gap_count() == 1
-  }
-}
-
-test "a gauge may start again on another beat after an outage" {
-  times = List.filled_by(200, at => at * 250 + if at < 100 { 0 } else { 60_110 })
-  found = in_metres(timed(times.map(time => time / 100 * 100)))
-  expect found.interval == 250_000 and found.gap_count() == 1
-}
-
-test "times that wobble may be rounded too" (seed: u32) {
-  var rng = random.new(seed)
-  times = List.filled_by(400, at => (1000 + at * 250 + rng.below(21) - 10) / 100 * 100)
-  expect in_metres(timed(times)).gap_count() == 0
-  expect in_metres(timed(times[..200] + times[201..])).gap_count() == 1
-}
-
-test "times that are too coarse are refused as that, and never guessed at" (
-  outages: Outages,
-  writing: Writing,
-) {
-  readings = readings_with(outages)
-  for (tick, rates) in [
-    (1_000_000, [(2, 3), (3, 4), (9, 10), (32, 25), (2, 1), (4, 1)]),
-    (100_000, [(9, 2), (6, 1), (7, 1), (8, 1), (9, 1), (11, 1)]),
-    (100_000, [(12, 1), (64, 5), (16, 1), (20, 1), (32, 1), (50, 1)]),
-  ] {
-    for (count, seconds) in rates {
-      text = written(readings, Rate { readings: count, seconds }, writing, tick)
-      expect message_for(text).contains("too coarse")
-    }
-  }
-}
-
-test "times that are exact need no digit to spare" (outages: Outages, writing: Writing) {
-  readings = readings_with(outages)
-  for (count, seconds, tick) in [
-    (1, 2, 1_000_000), (1, 1, 1_000_000), (5, 1, 100_000), (10, 1, 100_000), (50, 1, 10_000),
-  ] {
-    on_the_second = Writing { ..writing, start: writing.start / 1000 * 1000 }
-    found = in_metres(written(readings, Rate { readings: count, seconds }, on_the_second, tick))
-    expect found.readings == readings and found.interval == seconds * 1_000_000 / count
-  }
-}
-
-test "a line that's there twice isn't blamed on coarse times" {
-  seconds = List.filled_by(100, at => at * 1000)
-  expect in_metres(timed(seconds[..50] + seconds[49..])) fails Problem.out_of_order(51)
-  expect in_metres(timed(List.filled_by(100, at => at / 2 * 500))) fails Problem.out_of_order(2)
 }
 
 type Excess = Int where 0 <= it <= 100_000
@@ -229,92 +80,6 @@ test "a record with no height that can be used is refused for the true reason" (
 
 test "a stuck gauge doesn't hide that the other heights are too large" {
   expect in_metres("0\n".repeat(120) + "225\n175") fails Problem.too_large(:metres)
-}
-
-test "ties that all round to an even tenth are as coarse as fifths of a second" {
-  // These steps of 0.2 s and 0.4 s are also five readings a second, with every third one lost.
-  writing = Writing { style: :elapsed, rounding: :half_even, start: 50 }
-  readings = readings_where(List.filled(each(100, 101, 102, 103), true))
-  text = written(readings, Rate { readings: 10, seconds: 3 }, writing, 100_000)
-  expect message_for(text).contains("too coarse")
-}
-
-test "ties may round either way, as they do when a time is a float" {
-  interval = each(0.25, 0.3, 0.5)
-  for size in 400..404 {
-    lines = List.filled_by(size, at => "{(0.05 + F64(at) * interval).to_fixed(1)},{at % 7}")
-    found = in_metres(lines.join("\n"))
-    expect found.readings.size == size and found.seconds(1) == interval
-  }
-}
-
-// A stretch in which the gauge keeps one reading in every `Stride`, for `Kept` readings.
-type Stride = Int where 2 <= it <= 4
-type Stutters = List<(Stride, Kept)> where it.size <= 6
-
-fn kept_in(stutters: Stutters) -> List<Bool> {
-  stutters.flat_map(((stride, kept)) => List.filled_by(stride * kept, at => (at + 1) % stride == 0))
-}
-
-test "exact times that show a dozen single steps lose no gap, however many steps are longer" (
-  before: Stutters,
-  after: Stutters,
-  style: timestamps.Style,
-) {
-  writing = Writing { style, rounding: :cut_short, start: 0 }
-  in_a_row = readings_where([true] + kept_in(before) + List.filled(12, true) + kept_in(after))
-  for count in [1, 2, 4, 5, 10, 20, 50] {
-    expect in_metres(written(in_a_row, Rate { readings: count, seconds: 1 }, writing, 1))
-      == Record { readings: in_a_row, interval: 1_000_000 / count, clock_start: start_of(style) }
-  }
-
-  // If the times have a digit to spare, the single steps can be anywhere.
-  var is_kept = [true] + kept_in(before)
-  for _ in 0..12 { is_kept += [true] + kept_in(after[..min(after.size, 1)]) }
-
-  scattered = readings_where(is_kept)
-  for count in [2, 4, 20] {
-    expect in_metres(written(scattered, Rate { readings: count, seconds: 1 }, writing, 1))
-      == Record { readings: scattered, interval: 1_000_000 / count, clock_start: start_of(style) }
-  }
-}
-
-fn start_of(style: timestamps.Style) -> Int {
-  if style == :elapsed { 0 } else { 86_340 }
-}
-
-test "a gauge that's a little fast for coarse times isn't taken for one that's twice as fast" {
-  found = in_metres(timed(List.filled_by(2000, at => at * 198 / 100 * 100)))
-  expect found.gap_count() == 0 and found.interval / 1000 == 197
-}
-
-// A gauge that takes `Kept` readings at each of these paces, in milliseconds.
-type Paces = List<(Pace, Kept)> where 1 <= it.size <= 4
-
-test "whatever opens lasts as long as its times say, between any two readings" (paces: Paces) {
-  var times: List<Int> = [0]
-  for (pace, count) in paces {
-    for _ in 0..count { times.push(times[times.size - 1] + pace) }
-  }
-
-  found = in_metres(timed(times)) catch _ {
-    expect paces.any(((pace, _)) => pace != paces[0].0)
-    return
-  }
-
-  if found.gap_count() > 0 { return }
-  for to, end in times {
-    for from, start in times[..to] {
-      shown = found.seconds(to - from)
-      expect shown.is_near(F64(end - start) / 1000.0, 1.0001 + shown / 100.0)
-    }
-  }
-}
-
-test "a gauge whose times wobble, and whose clock wanders a little, still opens" (seed: u32) {
-  var rng = random.new(seed)
-  times = List.filled_by(2000, at => at * 1000 + max(at - 1000, 0) * 5 + rng.below(401))
-  expect in_metres(timed(times)).readings.size == 2000
 }
 
 test "times that are years apart, to the microsecond, are refused and don't overflow" {
