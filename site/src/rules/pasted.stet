@@ -2,13 +2,11 @@
 // has a gap, so that it's never mistaken for calm water.
 import ./coarse_times
 import ./faithful
-import ./placing
 import ./problem { Problem }
-import ./rate_guesses
+import ./rate { Layout }
 import ./record { Interval, NominalInterval, Record, micros_per_second, most_readings }
 import ./rows { Row, Unit }
 import ./spacing
-import ./steadiness
 import ./stuck_gauge { blank_stuck_runs, stuck_seconds }
 import ./timestamps { micros_per_day }
 
@@ -68,6 +66,7 @@ fn space_evenly(untimed: [Row], interval: Interval) -> Pasted {
 
 // A step between times that's longer than the interval leaves a gap.
 fn space_by_time(timed: [Row]) -> Pasted fails Problem {
+  proved require timed.size > 1
   claim if succeeds {
     faithful.is_laid_out(result.record.readings, timed, result.record.interval)
   }
@@ -77,45 +76,7 @@ fn space_by_time(timed: [Row]) -> Pasted fails Problem {
   }
 
   steps = spacing.steps_between(timed)
-  if steps.find_where(step => step <= 0) is some(i) {
-    if coarse_times.is_faster_than_its_times(steps) { fail Problem.too_coarse }
-    fail Problem.out_of_order(timed[i + 1].line)
-  }
-
-  // Outages can throw off the usual interval. If nothing else fits either, its problem is given.
-  usual = rate_guesses.find_interval(steps)
-  space_at(record.interval_near(usual) else usual, timed, steps) catch problem {
-    if problem == :too_coarse { fail problem }
-    for guess in rate_guesses.second_guesses(steps) {
-      // If only the clock was wrong, putting it right mustn't add a gap or close one.
-      if problem is :adrift(tried) and not spacing.has_same_jumps(steps, tried, guess) { continue }
-      return space_at(guess, timed, steps) catch _ { continue }
-    }
-
-    fail problem
-  }
-}
-
-fn space_at(micros: Int, timed: [Row], steps: [Int]) -> Pasted fails Problem {
-  proved require steps.size == timed.size - 1 and every step in steps { step > 0 }
-  proved require every i, step in steps { faithful.time_between(timed[i], timed[i + 1]) == step }
-  claim if succeeds {
-    faithful.is_laid_out(result.record.readings, timed, result.record.interval)
-  }
-
-  claim if succeeds {
-    faithful.keeps_time(faithful.steps_of(timed, result.record.interval), result.record.interval)
-  }
-
-  interval = Interval.of(micros) else fail Problem.bad_interval(micros)
-  if coarse_times.is_too_coarse(steps, interval) { fail Problem.too_coarse }
-  if steps.find_where(step => spacing.slots_in(step, interval) == 0) is some(i) {
-    fail Problem.too_close(timed[i + 1].line)
-  }
-
-  if not steadiness.is_steady(steps, interval) { fail Problem.unsteady }
-  places = placing.place(steps, interval) else fail Problem.adrift(interval)
-  if places[steps.size] >= most_readings { fail Problem.too_long }
+  Layout { interval, places } = rate.choose(steps, timed)
   readings = readings_at(places, timed)
   prove steps == faithful.steps_of(timed, interval)
   first = spacing.time_of(timed[0])

@@ -1,5 +1,5 @@
 // Why a record can't be opened, and how the page says so.
-import ./record { Interval, most_readings }
+import ./record { most_readings }
 import ./rows { Unit }
 
 pub type Problem =
@@ -11,7 +11,6 @@ pub type Problem =
   | too_close(line: Int)
   | too_coarse
   | unsteady
-  | adrift(interval: Interval)
   | bad_interval(micros: Int)
   | no_interval
   | too_long
@@ -30,7 +29,7 @@ pub fn Problem.message(self) -> Text {
     :too_coarse =>
       "These times are uneven or too coarse, or many readings are missing. Tenths of a "
         + "second will do for up to 4 readings a second, and hundredths for up to 40."
-    :unsteady | :adrift(_) =>
+    :unsteady =>
       "These readings speed up or slow down. They must be evenly spaced, so if the gauge changed "
         + "its rate, paste each part on its own."
     :bad_interval(micros) => "These readings are {F64(micros) / 1e6} s apart. To show waves, they must be 0.02 to 2 s apart."

@@ -2,7 +2,7 @@
 // been rounded or cut short. Times here are in microseconds, and coarse_times.stet says what a tick
 // is.
 import ./coarse_times { least_interval, often, tick_of }
-import ./record { micros_per_second }
+import ./record { interval_near, micros_per_second }
 import ./spacing { slots_in }
 
 // After a gap of more readings than this, the gauge may have started again on another beat.
@@ -11,8 +11,25 @@ const longest_skip = 16
 // A step this long is an outage, which says nothing about the gauge's rate.
 const outage = 10 * micros_per_second
 
+// The interval of all of the times. If that's just past a limit, it's taken to be that limit.
+pub fn first_guess(steps: [Int]) -> Int {
+  usual = find_interval(steps)
+  interval_near(usual) else usual
+}
+
+// What else the interval may be, if outages threw off the one that was found. These are from the
+// longest stretch without one: the interval of that alone, and then the one that spans it exactly.
+pub fn second_guesses(steps: [Int]) -> List<Int> {
+  // It takes three steps to show a wave.
+  stretches =
+    steps.chunks_by(step => step < outage).filter(run => run[0] < outage and run.size >= 3)
+  longest = stretches.max_by(run => run.size) else return []
+  own = find_interval(longest)
+  [own, longest.sum() / longest.sum(step => slots_in(step, own))]
+}
+
 // Every step has to be positive, and there has to be at least one.
-pub fn find_interval(steps: [Int]) -> Int {
+fn find_interval(steps: [Int]) -> Int {
   tick = tick_of(steps)
   sorted = steps.sorted()
   (shortest, median) = (sorted[0], sorted[(sorted.size - 1) / 2])
@@ -29,17 +46,6 @@ pub fn find_interval(steps: [Int]) -> Int {
   mean = single.sum() / single.size
   if single.all(step => step == mean) { return mean }
   steady_interval(steps, mean, tick) else mean
-}
-
-// What else the interval may be, if outages threw off the one that was found. These are from the
-// longest stretch without one: the interval of that alone, and then the one that spans it exactly.
-pub fn second_guesses(steps: [Int]) -> List<Int> {
-  // It takes three steps to show a wave.
-  stretches =
-    steps.chunks_by(step => step < outage).filter(run => run[0] < outage and run.size >= 3)
-  longest = stretches.max_by(run => run.size) else return []
-  own = find_interval(longest)
-  [own, longest.sum() / longest.sum(step => slots_in(step, own))]
 }
 
 // Whether the times show a gauge that reads this often, even if most of its steps skip a reading.
