@@ -1,11 +1,10 @@
 // The summary that compares the habits of waiting.
 import fields
 import extra/data_table
+import ./advice_words
 import ./habit_words { Fate }
 import ./marker
 import ./part_words { Scope }
-import ./rules/advice { Advice, Figure }
-import ./rules/change { Rating }
 import ./rules/comparison { Score }
 import ./rules/habits { Habit }
 import ./session
@@ -41,7 +40,7 @@ pub view Habits() {
     <header>
       <hgroup>
         <h2 id="habits-title">"Which habit of waiting works? " <Scope/></h2>
-        <p class="lede">{finding()}</p>
+        <p class="lede">{advice_words.in_full()}</p>
       </hgroup>
       <div class="counter">
         <label for="count">"Small waves to count"</label>
@@ -66,67 +65,6 @@ pub view Habits() {
       "points either way is luck."
     </p>
   </section>
-}
-
-fn finding() -> Text {
-  given = advice.advise(session.scores, session.sea.record) else return too_much_unknown()
-  found = change.find(session.by_hour, session.part, session.sea.record) else return in_full(given)
-  "{in_full(given)} The sea changes: just going is {found.best.rash.percent}% clear "
-    + "{in_hour(found.best)}, and {found.worst.rash.percent}% {in_hour(found.worst)}."
-}
-
-fn in_hour(rating: Rating) -> Text {
-  "in the hour from {wording.moment(session.sea.record, rating.begins)}{caveat(rating.rash)}"
-}
-
-fn in_full(given: Advice) -> Text {
-  rash = given.without_waiting
-  verdict = match given.course {
-    :stay_ashore => "It's a {if session.is_whole { "day" } else { "time" }} to stay on the beach. "
-      + "No habit can be counted on to get you clear.{best_of_a_bad_lot(given)}"
-    :just_go =>
-      "Waiting gains little here. Just going is clear {rash.percent}% of the time{caveat(rash)}."
-    :wait => "“{habit_words.title(given.best)}” does best here, {figures(given)}."
-  }
-
-  (shy, flaw) = given.shy else return verdict
-  reason = match flaw {
-    :gives_up => "gives up at least half the time"
-    :too_few_launches => "on too few launches"
-  }
-
-  "{verdict} “{habit_words.title(shy)}” scores higher, but {reason}."
-}
-
-// She still teaches from these figures, though nobody should go.
-fn best_of_a_bad_lot(given: Advice) -> Text {
-  if given.with_best.percent == 0 { return "" }
-  name = if given.best == :just_go { "just going" } else { "“{habit_words.title(given.best)}”" }
-  " The best is {name}, {figures(given)}."
-}
-
-// The best habit's percentage, and just going's if that's another habit.
-fn figures(given: Advice) -> Text {
-  (best, rash) = (given.with_best, given.without_waiting)
-  own = "with {best.percent}% of launches clear{caveat(best)}"
-  if given.best == :just_go { return own }
-  "{own}, against {rash.percent}% for just going{caveat(rash)}"
-}
-
-fn too_much_unknown() -> Text {
-  rash = advice.just_going(session.scores) else panic("every habit has a score")
-  if rash.tries() == 0 {
-    return "Too much is unknown to give advice. No try arrives in this part."
-  }
-
-  "Too much is unknown to give advice. The record hides the end of "
-    + "{rash.unknown.with_commas()} of {rash.tries().with_noun("try", "tries")} at just going."
-}
-
-// A gauge may lose just the biggest waves, so with any gap a percentage can't stand alone.
-fn caveat(figure: Figure) -> Text {
-  if not session.has_gaps { return "" }
-  " ({figure.unknown.with_commas()} of {figure.tries.with_noun("try", "tries")} unknown)"
 }
 
 const columns = [

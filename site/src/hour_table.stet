@@ -1,8 +1,7 @@
 // The table of the sea hour by hour, in which pressing a row chooses that hour.
 import fields
 import extra/data_table
-import ./habit_words
-import ./rules/hours { Hour }
+import ./advice_words
 import ./rules/parts { Part }
 import ./session
 import ./wording
@@ -30,8 +29,8 @@ const columns = [
 
 fn row_of(index: Size) -> HourRow {
   hour = session.by_hour[index]
-  rash = hour.just_going()
-  percent = if rash.percent_clear() is some(clear) { "{clear}%" } else { "No launches" }
+  tally = hour.tally_of(:just_go)
+  percent = if tally.percent_clear() is some(clear) { "{clear}%" } else { "No launches" }
   HourRow {
     index,
     hour: wording.moment(session.sea.record, hour.begins),
@@ -42,19 +41,8 @@ fn row_of(index: Size) -> HourRow {
     },
     highest: hour.highest.map(height => wording.metres(height)) else "–",
     lulls: if hour.waves == 0 { "–" } else { "{hour.long_lulls}" },
-    just_going: "{percent}, {rash.unknown} of {rash.tries()} unknown",
-    advice: in_brief(hour),
-  }
-}
-
-fn in_brief(hour: Hour) -> Text {
-  given = hour.advice else return "Too much unknown"
-  best = given.with_best
-  caveat = if session.has_gaps { ", {best.unknown} of {best.tries} unknown" } else { "" }
-  match given.course {
-    :stay_ashore => "Stay ashore"
-    :just_go => "Just go"
-    :wait => "“{habit_words.title(given.best)}”, {best.percent}%{caveat}"
+    just_going: "{percent}, {tally.unknown} of {tally.tries()} unknown",
+    advice: advice_words.in_brief(hour.advice),
   }
 }
 

@@ -13,14 +13,14 @@ pub type Course = stay_ashore | just_go | wait
 // How often a habit gets clear, and how many of its tries that leaves out as unknown.
 pub data Figure { percent: Int, unknown: Int, tries: Int }
 
-// `with_best` is how the `best` habit does, and `without_waiting` how just going does. `shy` is a
-// habit that scores higher still, but was passed over, and why.
+// `with_best` is how the `best` habit does. `passed_over` is a habit that scores higher still, and
+// why it isn't the best.
 pub data Advice {
   course: Course,
   best: Habit,
   with_best: Figure,
-  without_waiting: Figure,
-  shy: (Habit, Flaw)?,
+  just_going: Figure,
+  passed_over: (Habit, Flaw)?,
 }
 
 pub spec fn has_scored(scores: [Score], habit: Habit, figure: Figure) -> Bool {
@@ -42,21 +42,25 @@ pub spec fn can_be_beaten(scores: [Score], percent: Int) -> Bool {
   any score in scores { can_be_counted_on(score.tally) and beats(score, percent) }
 }
 
+// Some habit that can be counted on to go does at least as well as this.
+pub spec fn can_be_reached(scores: [Score], percent: Int) -> Bool {
+  any score in scores {
+    can_be_counted_on(score.tally) and score.tally.percent_clear() is some(own) and own >= percent
+  }
+}
+
 // Just going has a score, and no more than a quarter of its tries are unknown.
 pub spec fn is_enough_known(scores: [Score]) -> Bool {
   scores.first_where(score => score.habit == :just_go)?.tally is some(tally)
     and 4 * tally.unknown <= tally.clear + tally.caught + tally.gave_up + tally.unknown
 }
 
-// It's none if too much is unknown.
+// It's none if too much is unknown, since the unknown tries may be the very ones that met a set.
 pub fn advise(scores: [Score], record: Record) -> Advice? {
   claim (result is none)
     == (not is_enough_known(scores)
       or comparison.best(scores, record) is none
       or scores.first_where(score => score.habit == :just_go)?.tally.percent_clear() is none)
-
-  // The unknown tries may be the very ones that met a set.
-  claim if not is_enough_known(scores) { result is none }
 
   // No habit is named on launches from fewer than a quarter of its tries.
   claim if result is some(advice) {
@@ -71,30 +75,30 @@ pub fn advise(scores: [Score], record: Record) -> Advice? {
   claim if result is some(advice) {
     comparison.best(scores, record)?.habit == advice.best
       and has_scored(scores, advice.best, advice.with_best)
-      and has_scored(scores, :just_go, advice.without_waiting)
+      and has_scored(scores, :just_go, advice.just_going)
       and not can_be_beaten(scores, advice.with_best.percent)
   }
 
   // She stays ashore exactly when no habit reaches 50%. Otherwise she's told to wait exactly when
   // that does better.
   claim if result is some(advice) {
-    (advice.course == :stay_ashore) == (not can_be_beaten(scores, 49))
+    (advice.course == :stay_ashore) == (not can_be_reached(scores, 50))
       and (advice.course == :wait)
-        == (can_be_beaten(scores, 49) and can_be_beaten(scores, advice.without_waiting.percent))
+        == (can_be_reached(scores, 50) and can_be_beaten(scores, advice.just_going.percent))
   }
 
   // Nobody is sent out by a habit that's caught more often than it's clear.
   claim if result is some(advice) {
     match advice.course {
       :stay_ashore => true
-      :just_go => just_going(scores) is some(tally) and tally.caught <= tally.clear
+      :just_go => tally_of(scores, :just_go) is some(tally) and tally.caught <= tally.clear
       :wait => comparison.best(scores, record)?.tally is some(tally) and tally.caught <= tally.clear
     }
   }
 
   // A higher score in the table never goes unexplained, and the reason that's given is true.
   claim if result is some(advice) {
-    match advice.shy {
+    match advice.passed_over {
       none => every score in scores { not beats(score, advice.with_best.percent) }
       some((habit, flaw)) => any score in scores {
         launches = score.tally.clear + score.tally.caught
@@ -107,27 +111,26 @@ pub fn advise(scores: [Score], record: Record) -> Advice? {
     }
   }
 
-  rash = try just_going(scores)
-  if rash.unknown * 4 > rash.tries() { return none }
-  without_waiting = try figure_of(rash)
+  just_going = try figure_of(try tally_of(scores, :just_go))
+  if just_going.unknown * 4 > just_going.tries { return none }
   best = try comparison.best(scores, record)
   with_best = figure_of(best.tally) else panic("the best habit has launches")
   course: Course = if with_best.percent < least_percent_to_go {
     :stay_ashore
-  } else if with_best.percent <= without_waiting.percent {
+  } else if with_best.percent <= just_going.percent {
     :just_go
   } else {
     :wait
   }
 
-  shy = scores
+  passed_over = scores
     .first_where(score => (score.tally.percent_clear() else 0) > with_best.percent)
     .map(score => (score.habit, comparison.flaw_of(score.tally) else panic("it was passed over")))
-  Advice { course, best: best.habit, with_best, without_waiting, shy }
+  Advice { course, best: best.habit, with_best, just_going, passed_over }
 }
 
-pub fn just_going(scores: [Score]) -> Tally? {
-  scores.first_where(score => score.habit == :just_go)?.tally
+pub fn tally_of(scores: [Score], habit: Habit) -> Tally? {
+  scores.first_where(score => score.habit == habit)?.tally
 }
 
 fn figure_of(tally: Tally) -> Figure? {
@@ -147,10 +150,10 @@ pub proof fn only_the_unknown_withholds_advice(
   require sea.size() > 0
 
   claim if comparison.compare(sea, part, limit, count, timing) returns scores {
-    just_going(scores) is some(rash)
-      and rash.tries() == comparison.arrivals_in(sea, part).size
+    tally_of(scores, :just_go) is some(tally)
+      and tally.tries() == comparison.arrivals_in(sea, part).size
       and (advise(scores, sea.record) is none)
-        == (4 * rash.unknown > rash.tries() or rash.tries() == 0)
-      and if part.has(0) { rash.tries() > 0 }
+        == (4 * tally.unknown > tally.tries() or tally.tries() == 0)
+      and if part.has(0) { tally.tries() > 0 }
   }
 }

@@ -8,7 +8,7 @@ const shortest_minutes = 30
 const least_points = 40
 
 // How just going does in the hour that `begins` then.
-pub data Rating { begins: Int, rash: Figure }
+pub data Rating { begins: Int, just_going: Figure }
 
 pub data Change { best: Rating, worst: Rating }
 
@@ -21,13 +21,13 @@ pub spec fn counts(hour: Hour, part: Part, record: Record) -> Bool {
 }
 
 // Just going's percentage, for an hour that has advice.
-pub spec fn percent_of(hour: Hour) -> Int { hour.advice?.without_waiting.percent else 0 }
+pub spec fn percent_of(hour: Hour) -> Int { hour.advice?.just_going.percent else 0 }
 
 pub spec fn is_from(rating: Rating, all: [Hour], part: Part, record: Record) -> Bool {
   any hour in all {
     counts(hour, part, record)
       and hour.begins == rating.begins
-      and hour.advice?.without_waiting == rating.rash
+      and hour.advice?.just_going == rating.just_going
   }
 }
 
@@ -49,22 +49,24 @@ pub fn find(all: [Hour], part: Part, record: Record) -> Change? {
   claim if result is some(change) {
     every hour in all {
       if counts(hour, part, record) {
-        change.worst.rash.percent <= percent_of(hour) <= change.best.rash.percent
-          and (percent_of(hour) < change.best.rash.percent or change.best.begins <= hour.begins)
-          and (percent_of(hour) > change.worst.rash.percent or change.worst.begins <= hour.begins)
+        change.worst.just_going.percent <= percent_of(hour) <= change.best.just_going.percent
+          and (percent_of(hour) < change.best.just_going.percent
+            or change.best.begins <= hour.begins)
+          and (percent_of(hour) > change.worst.just_going.percent
+            or change.worst.begins <= hour.begins)
       }
     }
   }
 
   ratings = all.filter_map(hour => rating_of(hour, part, record))
-  best = try ratings.min_by(rating => (-rating.rash.percent, rating.begins))
-  worst = try ratings.min_by(rating => (rating.rash.percent, rating.begins))
-  if best.rash.percent - worst.rash.percent < least_points { return none }
+  best = try ratings.min_by(rating => (-rating.just_going.percent, rating.begins))
+  worst = try ratings.min_by(rating => (rating.just_going.percent, rating.begins))
+  if best.just_going.percent - worst.just_going.percent < least_points { return none }
   Change { best, worst }
 }
 
 fn rating_of(hour: Hour, part: Part, record: Record) -> Rating? {
   if hour.part.start < part.start or hour.part.end > part.end { return none }
   if record.whole_seconds(hour.part.end - hour.part.start) < shortest_minutes * 60 { return none }
-  Rating { begins: hour.begins, rash: (try hour.advice).without_waiting }
+  Rating { begins: hour.begins, just_going: (try hour.advice).just_going }
 }

@@ -19,8 +19,8 @@ fn day(percents: [Int?], last: Size = 3600) -> List<Hour> {
       course: :wait,
       best: :after_set,
       with_best: Figure { percent: 100, unknown: 0, tries: 360 },
-      without_waiting: Figure { percent, unknown: 0, tries: 360 },
-      shy: none,
+      just_going: Figure { percent, unknown: 0, tries: 360 },
+      passed_over: none,
     }),
   })
 }

@@ -9,8 +9,8 @@ test "the best habit isn't one that hardly ever goes, and a tie goes to the shor
   lucky = Score { habit: :flat_one, tally: Tally { clear: 2, gave_up: 98 } }
   slow = Score { habit: :count_small, tally: Tally { clear: 80, caught: 20, waited: 9000 } }
   quick = Score { habit: :after_set, tally: Tally { clear: 80, caught: 20, waited: 4000 } }
-  rash = Score { habit: :just_go, tally: Tally { clear: 79, caught: 21 } }
-  expect best([lucky, slow, quick, rash], twice_a_second) == quick
+  just_go_score = Score { habit: :just_go, tally: Tally { clear: 79, caught: 21 } }
+  expect best([lucky, slow, quick, just_go_score], twice_a_second) == quick
   expect best([lucky], twice_a_second) is none
 }
 

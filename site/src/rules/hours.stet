@@ -22,8 +22,8 @@ pub data Hour {
   advice: Advice?,
 }
 
-pub fn Hour.just_going(self) -> Tally {
-  advice.just_going(@scores) else panic("every habit has a score")
+pub fn Hour.tally_of(self, habit: Habit) -> Tally {
+  advice.tally_of(@scores, habit) else panic("every habit has a score")
 }
 
 // Each figure is what choosing that hour gives.

@@ -19,7 +19,7 @@ test "there's a row for each hour that has a reading, even just one" {
   found = hours_of(steady(1802, 2_000_000, 86_399))
   expect found.map(hour => hour.begins) == [82_800, 86_400, 90_000]
   expect found.map(hour => hour.part.end) == [1, 1801, 1802]
-  expect found.map(hour => hour.just_going().tries()) == [1, 360, 0]
+  expect found.map(hour => hour.tally_of(:just_go).tries()) == [1, 360, 0]
   expect found.map(hour => hour.highest is none) == [true, false, true]
 }
 
