@@ -20,7 +20,7 @@ pub view LaunchPanel() {
       tabindex="0"
       aria-label="Launch marker"
       aria-valuemin="0"
-      aria-valuemax={session.sea.size() - 1}
+      aria-valuemax={session.sea.reading_count() - 1}
       aria-valuenow={marker.position}
       aria-valuetext={wording.clock(session.sea.record, marker.position)}
       on.pointerdown={
@@ -57,7 +57,7 @@ fn press(event: KeyEvent) {
     "PageDown" => marker.step_by(-60)
     "PageUp" => marker.step_by(60)
     "Home" => marker.jump_to(0)
-    "End" => marker.jump_to(session.sea.size())
+    "End" => marker.jump_to(session.sea.reading_count())
     "Escape" => marker.cancel_drag()
     else => return
   }

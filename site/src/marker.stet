@@ -13,7 +13,7 @@ pub live launch = session.launch_at(@position)
 pub live shown = frame.around(
   F64(@middle),
   session.sea.record.readings_in(@minutes_shown * 60),
-  session.sea.size(),
+  session.sea.reading_count(),
 )
 
 // These are the nearest lulls on each side that are long enough.
@@ -33,7 +33,7 @@ task start_over {
   jump_to(opening_position())
 }
 
-pub fn drop_at(at: Int) { @position = at.clamp(0, session.sea.size() - 1) }
+pub fn drop_at(at: Int) { @position = at.clamp(0, session.sea.reading_count() - 1) }
 
 pub fn jump_to(at: Int) {
   drop_at(at)

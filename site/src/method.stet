@@ -14,7 +14,7 @@ pub view Method() {
           <span class="swell">
             if session.is_whole { "Here " } else { "In the whole record, " }
             "one comes every {period.to_fixed(1)} s, and the highest third average "
-            "{wording.metres(session.significant_height)}."
+            "{wording.metres(session.overall_size)}."
           </span>
         }
       </p>

@@ -9,7 +9,7 @@ import ./wording
 
 const column_count = 600
 
-live whole = Frame { start: 0.0, span: F64(session.sea.size()) }
+live whole = Frame { start: 0.0, span: F64(session.sea.reading_count()) }
 
 pub view Overview() {
   live close_up = @whole.place(marker.shown.first(), marker.shown.past() - 1)
@@ -35,7 +35,7 @@ pub view Overview() {
       <Levels/>
       <Windows/>
       <Dimmed from={0} to={session.part.start}/>
-      <Dimmed from={session.part.end} to={session.sea.size()}/>
+      <Dimmed from={session.part.end} to={session.sea.reading_count()}/>
       <div class="close-up" style.left="{@close_up.0}%" style.width="{@close_up.1}%"></div>
       <div class="pin" style.left="{@whole.across(F64(marker.position))}%"></div>
     </div>
@@ -78,7 +78,7 @@ view Levels() {
 
   <svg
     class="levels"
-    viewBox="0 {-@top} {session.sea.size()} {@top - @bottom}"
+    viewBox="0 {-@top} {session.sea.reading_count()} {@top - @bottom}"
     preserveAspectRatio="none"
     aria-hidden="true"
   >
@@ -89,11 +89,11 @@ view Levels() {
 
 view Windows() {
   live windows = session.spells.windows.map(lull => block(lull.start, lull.end)).join("")
-  live gaps = paths.gaps(session.sea.surface, 0, session.sea.size())
+  live gaps = paths.gaps(session.sea.surface, 0, session.sea.reading_count())
 
   <svg
     class="ribbon"
-    viewBox="0 0 {session.sea.size()} 1"
+    viewBox="0 0 {session.sea.reading_count()} 1"
     preserveAspectRatio="none"
     aria-hidden="true"
   >

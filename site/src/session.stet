@@ -38,7 +38,7 @@ var seed = 1
 
 // The stretch of the record that the habits, the lulls and the sets describe.
 pub var part = parts.whole(@sea.record)
-pub live is_whole = @part.start == 0 and @part.end == @sea.size()
+pub live is_whole = @part.start == 0 and @part.end == @sea.reading_count()
 
 pub fn set_part(part: Part) { @part = part }
 
@@ -56,7 +56,7 @@ pub live spells = survey.survey(@sea.waves, @limit, @need)
 pub live part_waves = @part.waves_of(@sea.waves).list()
 pub live part_spells = survey.survey(@part_waves, @limit, @need)
 pub live has_gaps = @sea.record.gap_count() > 0
-pub live significant_height = @sea.significant_height() else 0
+pub live overall_size = @sea.overall_size() else 0
 
 // How many small waves the counting habit waits for.
 pub var count: Count = 3

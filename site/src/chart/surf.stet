@@ -18,7 +18,7 @@ pub view Surf(frame: Frame, trip: Trip?, now: F64? = none) {
 
   // The scale only changes for an unusual wave, so that two stretches can be compared by eye.
   live scale = max(
-    max(session.significant_height * 3 / 2, session.limit * 6 / 5),
+    max(session.overall_size * 3 / 2, session.limit * 6 / 5),
     @shown.map(wave => wave.height).max() else 0,
   )
 

@@ -13,7 +13,7 @@ pub type Stage = afloat | paddling | capsized
 
 // A trip ends at the crest of the first wave that's too big, or else once it's clear.
 pub fn last_position(taken: Launch) -> Int {
-  wave = taken.stopper else return min(taken.to, session.sea.size() - 1)
+  wave = taken.stopper else return min(taken.to, session.sea.reading_count() - 1)
   heights = session.sea.surface[wave.start..wave.end].filter_map(reading => reading)
   crest = heights.find(heights.max() else 0) else panic("a wave has a crest")
   (wave.start + crest).clamp(taken.from, taken.to)

@@ -61,12 +61,19 @@ proof fn a_sum_splits<T: Exact>(
 }
 
 pub proof fn the_waves_add_up(all: [Hour], sea: Sea) {
-  require run_up_to(all, sea.size())
+  require run_up_to(all, sea.reading_count())
   require every hour in all { hour.waves == hour.part.waves_of(sea.waves).size }
 
   claim all.sum(hour => hour.waves) == sea.waves.size
 
-  figures_add_up(all, sea.size(), hour => hour.waves, sea.waves, wave => wave.start, _ => 1)
+  figures_add_up(
+    all,
+    sea.reading_count(),
+    hour => hour.waves,
+    sea.waves,
+    wave => wave.start,
+    _ => 1,
+  )
 }
 
 // A tally's five figures are all sums over its tries, so one proof does for them all.

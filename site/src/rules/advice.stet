@@ -147,7 +147,7 @@ pub proof fn only_the_unknown_withholds_advice(
   count: Count,
   timing: Timing,
 ) {
-  require sea.size() > 0
+  require sea.reading_count() > 0
 
   claim if comparison.compare(sea, part, limit, count, timing) returns scores {
     tally_of(scores, :just_go) is some(tally)

@@ -23,11 +23,14 @@ pub fn timing(sea: Sea, seconds_needed: Size) -> Timing {
 
 pub spec fn arrivals(sea: Sea) -> [Int] {
   // Someone arrives every ten seconds, from the start of the record to its end.
-  claim every i, time in result { sea.record.just_covers(time, i * 10) and time < sea.size() }
-  claim result.size * 10 * micros_per_second > (sea.size() - 1) * sea.record.interval
+  claim every i, time in result {
+    sea.record.just_covers(time, i * 10) and time < sea.reading_count()
+  }
+
+  claim result.size * 10 * micros_per_second > (sea.reading_count() - 1) * sea.record.interval
 
   interval = sea.record.interval
-  count = ((sea.size() - 1) * interval).floor_div(10_000_000) + 1
+  count = ((sea.reading_count() - 1) * interval).floor_div(10_000_000) + 1
   range_list(0, count).map(i => (i * 10_000_000).ceil_div(interval))
 }
 
@@ -36,8 +39,8 @@ pub spec fn arrivals(sea: Sea) -> [Int] {
 pub fn arrivals_in(sea: Sea, part: Part) -> List<Size> {
   claim result == arrivals(sea).filter(at => part.start <= at < part.end)
 
-  first = arrivals_before(sea.record, min(part.start, sea.size()))
-  past = arrivals_before(sea.record, min(part.end, sea.size()))
+  first = arrivals_before(sea.record, min(part.start, sea.reading_count()))
+  past = arrivals_before(sea.record, min(part.end, sea.reading_count()))
   times = List.filled_by(past - first, i => {
     sea.record.readings_in((first + i) * seconds_between_arrivals)
   })

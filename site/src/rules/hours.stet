@@ -49,20 +49,20 @@ pub fn summarise(sea: Sea, limit: Int, count: Count, timing: Timing) -> List<Hou
   }
 
   // Every reading, and so every wave and every try, is in exactly one hour.
-  claim run_up_to(result, sea.size())
-  claim every at in 0..sea.size() { result.count(hour => hour.part.has(at)) == 1 }
+  claim run_up_to(result, sea.reading_count())
+  claim every at in 0..sea.reading_count() { result.count(hour => hour.part.has(at)) == 1 }
   claim result.sum(hour => hour.waves) == sea.waves.size
 
-  if sea.size() == 0 { return [] }
+  if sea.reading_count() == 0 { return [] }
   first = sea.record.clock_at(0).floor_div(seconds_per_hour)
-  last = sea.record.clock_at(sea.size() - 1).floor_div(seconds_per_hour)
+  last = sea.record.clock_at(sea.reading_count() - 1).floor_div(seconds_per_hour)
   all = List.filled_by(last - first + 1, i => {
     hour_from((first + i) * seconds_per_hour, sea, limit, count, timing)
   })
 
-  prove run_up_to(all, sea.size())
-  prove every at in 0..sea.size() { all.count(hour => hour.part.has(at)) == 1 } by {
-    adding_up.each_position_is_in_one(all, sea.size(), at)
+  prove run_up_to(all, sea.reading_count())
+  prove every at in 0..sea.reading_count() { all.count(hour => hour.part.has(at)) == 1 } by {
+    adding_up.each_position_is_in_one(all, sea.reading_count(), at)
   }
 
   proof adding_up.the_waves_add_up(all, sea)

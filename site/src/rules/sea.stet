@@ -74,15 +74,10 @@ pub proof fn a_slow_gauge_is_not_steadied(sea: Sea) {
   claim steadied_surface_of(sea.record) == sea.surface
 }
 
-pub fn Sea.size(self) -> Size { @record.readings.size }
+pub fn Sea.reading_count(self) -> Size { @record.readings.size }
 
-// The mean height of the highest third of the waves, which is the figure that forecasts give.
-pub fn Sea.significant_height(self) -> Int? {
-  if @waves.is_empty() { return none }
-  heights = @waves.map(wave => wave.height).sorted().reversed()
-  highest = heights[..heights.size.ceil_div(3)]
-  highest.sum() / highest.size
-}
+// The sea's size once every wave has passed, which forecasts call the significant height.
+pub fn Sea.overall_size(self) -> Int? { @sizes.last() }
 
 // The mean time from one wave to the next, in seconds.
 pub fn Sea.mean_period(self) -> F64? {

@@ -7,7 +7,7 @@ test "a seed always gives the same record, and another seed gives another" {
 
 test "the waves that are cut from a simulated swell have the height and period that it was given" {
   sea = Sea(simulate(:groundswell, 1))
-  expect sea.significant_height() is some(height) and 1250 < height < 1450
+  expect sea.overall_size() is some(height) and 1250 < height < 1450
   expect sea.mean_period() is some(period) and 11.0 < period < 13.5
   expect sea.record.gap_count() == 0
 }
