@@ -82,8 +82,8 @@ view Tools() {
       class="icon"
       aria-label="Previous long lull"
       data-tip="Previous long lull"
-      disabled={marker.earlier_window is none}
-      on.click={if marker.earlier_window is some(lull) { marker.jump_to(lull.start) }}
+      disabled={marker.earlier_long_lull is none}
+      on.click={if marker.earlier_long_lull is some(lull) { marker.jump_to(lull.start) }}
     >
       <Icon name={icons.chevron_left}/>
     </button>
@@ -91,8 +91,8 @@ view Tools() {
       class="icon"
       aria-label="Next long lull"
       data-tip="Next long lull"
-      disabled={marker.later_window is none}
-      on.click={if marker.later_window is some(lull) { marker.jump_to(lull.start) }}
+      disabled={marker.later_long_lull is none}
+      on.click={if marker.later_long_lull is some(lull) { marker.jump_to(lull.start) }}
     >
       <Icon name={icons.chevron_right}/>
     </button>

@@ -12,24 +12,25 @@ pub view Lulls() {
       <h2 id="lulls-title">"The lulls " <Scope/></h2>
       <p class="lede">{summary()}</p>
     </hgroup>
-    if not session.part_spells.lulls.is_empty() { <Histogram/> }
+    if not session.part_survey.lulls.is_empty() { <Histogram/> }
   </section>
 }
 
 fn summary() -> Text {
   if session.part_waves.is_empty() { return no_wave }
-  found = session.part_spells
+  found = session.part_survey
   longest = found.longest_lull() else return "There are none, since every wave is over your limit."
   need = wording.duration(session.seconds)
   record_lull = "The longest is {wording.length(session.sea.record, longest.length())}."
-  spacing = found.window_spacing() else return "None lasts the {need} that you need. {record_lull}"
-  verb = if found.windows.size == 1 { "lasts" } else { "last" }
-  "{found.windows.size.with_commas()} of {found.lulls.size.with_commas()} {verb} the {need} that you need. "
+  spacing =
+    found.long_lull_spacing() else return "None lasts the {need} that you need. {record_lull}"
+  verb = if found.long_lulls.size == 1 { "lasts" } else { "last" }
+  "{found.long_lulls.size.with_commas()} of {found.lulls.size.with_commas()} {verb} the {need} that you need. "
     + "That's one in every {wording.length(session.sea.record, spacing)}, on average. {record_lull}"
 }
 
 view Histogram() {
-  live bins = session.part_spells.bins(session.sea.record, seconds_each, bin_count)
+  live bins = session.part_survey.bins(session.sea.record, seconds_each, bin_count)
   live tallest = @bins.map(bin => bin.short + bin.long).max() else 1
   live needed = F64(session.seconds) / F64(seconds_each * bin_count) * 100.0
 

@@ -16,15 +16,18 @@ pub live shown = frame.around(
   session.sea.reading_count(),
 )
 
-// These are the nearest lulls on each side that are long enough.
-pub live earlier_window = session.spells.windows.last_where(lull => lull.start < @position)
-pub live later_window = session.spells.windows.first_where(lull => lull.start > @position)
+// These are the nearest long lulls on each side.
+pub live earlier_long_lull =
+  session.whole_survey.long_lulls.last_where(lull => lull.start < @position)
+
+pub live later_long_lull =
+  session.whole_survey.long_lulls.first_where(lull => lull.start > @position)
 
 // The first long lull after the biggest set shows what the page is about.
 fn opening_position() -> Int {
-  biggest = session.spells.biggest_sets(session.sea.waves, 1).first()?.start else 0
-  windows = session.spells.windows
-  (windows.first_where(lull => lull.start > biggest) else windows.last())?.start else biggest
+  biggest = session.whole_survey.biggest_sets(session.sea.waves, 1).first()?.start else 0
+  long_lulls = session.whole_survey.long_lulls
+  (long_lulls.first_where(lull => lull.start > biggest) else long_lulls.last())?.start else biggest
 }
 
 task start_over {

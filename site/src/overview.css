@@ -11,7 +11,7 @@ header {
 .facts { margin: 0; }
 
 i.tide { height: 2px; background: var(--foreground); }
-i.window { background: var(--calm); }
+i.long-lull { background: var(--calm); }
 
 .strip { position: relative; cursor: ew-resize; touch-action: pan-y; user-select: none; }
 .strip svg { display: block; width: 100%; }
@@ -21,7 +21,7 @@ i.window { background: var(--calm); }
 path.tide { fill: none; stroke: var(--foreground); stroke-width: 1.5; vector-effect: non-scaling-stroke; }
 
 .ribbon { height: 0.5rem; margin-top: 0.15rem; background: var(--short-lull); }
-path.window { fill: var(--calm); }
+path.long-lull { fill: var(--calm); }
 .missing { fill: var(--background); }
 
 .dimmed, .close-up, .pin { position: absolute; inset-block: -0.15rem; pointer-events: none; }

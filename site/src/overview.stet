@@ -19,7 +19,7 @@ pub view Overview() {
       <p class="facts">{describe()}</p>
       <ul class="legend">
         <li><i class="tide"></i>"Tide"</li>
-        <li><i class="window"></i>"Long enough to launch"</li>
+        <li><i class="long-lull"></i>"Long enough to launch"</li>
       </ul>
     </header>
     <div
@@ -33,7 +33,7 @@ pub view Overview() {
       on.pointercancel={marker.cancel_drag()}
     >
       <Levels/>
-      <Windows/>
+      <Ribbon/>
       <Dimmed from={0} to={session.part.start}/>
       <Dimmed from={session.part.end} to={session.sea.reading_count()}/>
       <div class="close-up" style.left="{@close_up.0}%" style.width="{@close_up.1}%"></div>
@@ -87,8 +87,9 @@ view Levels() {
   </svg>
 }
 
-view Windows() {
-  live windows = session.spells.windows.map(lull => block(lull.start, lull.end)).join("")
+view Ribbon() {
+  live long_lulls =
+    session.whole_survey.long_lulls.map(lull => block(lull.start, lull.end)).join("")
   live gaps = paths.gaps(session.sea.surface, 0, session.sea.reading_count())
 
   <svg
@@ -97,7 +98,7 @@ view Windows() {
     preserveAspectRatio="none"
     aria-hidden="true"
   >
-    <path class="window" d={@windows}/>
+    <path class="long-lull" d={@long_lulls}/>
     <path class="missing" d={@gaps.map(gap => block(gap.start, gap.end)).join("")}/>
   </svg>
 }

@@ -11,7 +11,7 @@ test "the overview describes the record, and marks its long lulls and its gap" {
   // out separately, it moves by 22 mm.
   expect tab.texts(css(".facts"))
     == ["5 min of readings, with 1 gap and 0.03 m of tide. The heights were read in metres."]
-  expect tab.attribute(css("path.window"), "d") == "M120,0H240V1H120ZM460,0H560V1H460Z"
+  expect tab.attribute(css("path.long-lull"), "d") == "M120,0H240V1H120ZM460,0H560V1H460Z"
   expect tab.attribute(css("path.missing"), "d") == "M420,0H440V1H420Z"
 }
 
@@ -42,7 +42,7 @@ test "what's outside the part is dimmed, and still shows its long lulls" {
   expect tab.count(css(".dimmed")) == 0
   choose_part(tab, "9:01", "9:03")
   expect seconds_under(tab, ".dimmed", chart: ".strip") == [(0, 60), (180, 300)]
-  expect tab.attribute(css("path.window"), "d") == "M120,0H240V1H120ZM460,0H560V1H460Z"
+  expect tab.attribute(css("path.long-lull"), "d") == "M120,0H240V1H120ZM460,0H560V1H460Z"
   choose_part(tab, "8:00", "9:02")
   expect seconds_under(tab, ".dimmed", chart: ".strip") == [(120, 300)]
   tab.click("Whole record")

@@ -52,9 +52,9 @@ pub var own_record: OwnRecord? = none
 pub live need = @sea.record.readings_in(@seconds)
 
 // The charts and the marker go by the whole record's spells, which no edge of a part cuts short.
-pub live spells = survey.survey(@sea.waves, @limit, @need)
+pub live whole_survey = survey.survey(@sea.waves, @limit, @need)
 pub live part_waves = @part.waves_of(@sea.waves).list()
-pub live part_spells = survey.survey(@part_waves, @limit, @need)
+pub live part_survey = survey.survey(@part_waves, @limit, @need)
 pub live has_gaps = @sea.record.gap_count() > 0
 pub live overall_size = @sea.overall_size() else 0
 

@@ -23,13 +23,13 @@ pub view Sets() {
       <h2 id="sets-title">"The sets " <Scope/></h2>
       <p class="lede">{summary()}</p>
     </hgroup>
-    if not session.part_spells.sets.is_empty() { <SetTable/> }
+    if not session.part_survey.sets.is_empty() { <SetTable/> }
   </section>
 }
 
 fn summary() -> Text {
   if session.part_waves.is_empty() { return no_wave }
-  found = session.part_spells
+  found = session.part_survey
   spacing = found.set_spacing() else {
     if session.has_gaps {
       return "No recorded wave is over your limit, but the gaps may hide some."
@@ -55,7 +55,7 @@ fn row_of(set: Spell) -> SetRow {
 
 view SetTable() {
   live table = data_table.table(
-    session.part_spells.sets.map(set => row_of(set)),
+    session.part_survey.sets.map(set => row_of(set)),
     row => "{row.start}",
     columns,
     default_sort: "-highest",

@@ -51,7 +51,7 @@ fn furthest(from: Int, to: Int) -> Int {
 }
 
 view Spells(frame: Frame) {
-  for spell in session.spells.sets + session.spells.lulls
+  for spell in session.whole_survey.sets + session.whole_survey.lulls
       if frame.overlaps(spell.start, spell.end) {
     <Band
       class="spell {spell.kind.name}"

@@ -35,7 +35,7 @@ pub spec fn is_as_chosen(hour: Hour, sea: Sea, limit: Int, count: Count, timing:
     and hour.waves == own.size
     and hour.big_waves == found.big_wave_count()
     and hour.highest == own.map(wave => wave.height).max()
-    and hour.long_lulls == found.windows.size
+    and hour.long_lulls == found.long_lulls.size
     and hour.scores == scores
     and hour.advice == advice.advise(scores, sea.record)
 }
@@ -101,7 +101,7 @@ fn hour_from(begins: Int, sea: Sea, limit: Int, count: Count, timing: Timing) ->
     waves: own.size,
     big_waves: found.big_wave_count(),
     highest: own.map(wave => wave.height).max(),
-    long_lulls: found.windows.size,
+    long_lulls: found.long_lulls.size,
     advice: advice.advise(scores, sea.record),
     scores,
   }

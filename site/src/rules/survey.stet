@@ -6,8 +6,8 @@ import ./waves { Wave }
 pub data Survey {
   sets: List<Spell>,
   lulls: List<Spell>,
-  // The lulls that last long enough to get clear.
-  windows: List<Spell>,
+  // A lull is long if it lasts long enough to get clear.
+  long_lulls: List<Spell>,
   // How many readings are part of a complete wave. Rates are out of this, so that a gap in the
   // record isn't taken for a time without sets or lulls.
   recorded: Int,
@@ -18,16 +18,16 @@ pub fn survey(all: [Wave], limit: Int, need: Size) -> Survey {
   claim result.lulls == spells.group(all, limit).filter(spell => spell.kind == :lull)
   claim every set in result.sets { set.kind == :set and spells.is_spell(set, all, limit) }
   claim every lull in result.lulls { lull.kind == :lull and spells.is_spell(lull, all, limit) }
-  claim every lull in result.windows { result.lulls.has(lull) and lull.end - lull.start >= need }
+  claim every lull in result.long_lulls { result.lulls.has(lull) and lull.end - lull.start >= need }
   claim every lull in result.lulls {
-    if lull.end - lull.start >= need { result.windows.has(lull) }
+    if lull.end - lull.start >= need { result.long_lulls.has(lull) }
   }
 
   grouped = spells.group(all, limit)
   lulls = grouped.filter(spell => spell.kind == :lull)
   Survey {
     sets: grouped.filter(spell => spell.kind == :set),
-    windows: lulls.filter(lull => lull.length() >= need),
+    long_lulls: lulls.filter(lull => lull.length() >= need),
     lulls,
     recorded: all.sum(wave => wave.end - wave.start),
   }
@@ -40,9 +40,9 @@ pub fn Survey.set_spacing(self) -> Int? {
   if @sets.is_empty() { none } else { @recorded / @sets.size }
 }
 
-// The mean time from one lull that's long enough to the next, in readings.
-pub fn Survey.window_spacing(self) -> Int? {
-  if @windows.is_empty() { none } else { @recorded / @windows.size }
+// The mean time from one long lull to the next, in readings.
+pub fn Survey.long_lull_spacing(self) -> Int? {
+  if @long_lulls.is_empty() { none } else { @recorded / @long_lulls.size }
 }
 
 pub fn Survey.longest_lull(self) -> Spell? { @lulls.max_by(lull => lull.length()) }
@@ -61,7 +61,7 @@ pub data Bin { key from: Int, short: Int, long: Int }
 pub fn Survey.bins(self, record: Record, seconds_each: Int, count: Size) -> List<Bin> {
   List.filled_by(count, index => {
     lulls = @lulls.count(lull => bin_of(lull, record, seconds_each, count) == index)
-    long = @windows.count(lull => bin_of(lull, record, seconds_each, count) == index)
+    long = @long_lulls.count(lull => bin_of(lull, record, seconds_each, count) == index)
     Bin { from: index * seconds_each, short: lulls - long, long }
   })
 }

@@ -3,14 +3,14 @@ import ./helpers { train }
 const all = train([500, 500, 1200, 1300, 500, 500, 500, 0, 500, 1900, 500, 1100])
 
 test "only the lulls that last as long as she needs are long enough" {
-  expect survey(all, 1000, 20).windows.map(lull => lull.start) == [0, 40]
-  expect survey(all, 1000, 21).windows.map(lull => lull.start) == [40]
-  expect survey(all, 1000, 31).windows == []
+  expect survey(all, 1000, 20).long_lulls.map(lull => lull.start) == [0, 40]
+  expect survey(all, 1000, 21).long_lulls.map(lull => lull.start) == [40]
+  expect survey(all, 1000, 31).long_lulls == []
 }
 
 test "rates leave out the time that wasn't recorded" {
   found = survey(all, 1000, 20)
-  expect found.set_spacing() == 110 / 3 and found.window_spacing() == 110 / 2
+  expect found.set_spacing() == 110 / 3 and found.long_lull_spacing() == 110 / 2
   expect found.big_wave_count() == 4 and found.lulls.size == 4
   expect found.longest_lull()?.length() == 30
 }
@@ -22,7 +22,7 @@ test "sets are ranked by their highest wave" {
 test "a sea that's all calm has no sets, and one that's all rough has no lulls" {
   expect survey(all, 2000, 20).set_spacing() is none
   rough = survey(all, 100, 20)
-  expect rough.window_spacing() is none and rough.longest_lull() is none
+  expect rough.long_lull_spacing() is none and rough.longest_lull() is none
 }
 
 test "each lull is in one bin, and the last bin has no upper end" {
