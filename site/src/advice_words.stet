@@ -75,7 +75,7 @@ fn how_the_sea_changes() -> Text? {
 }
 
 fn in_hour(rating: Rating) -> Text {
-  hour = wording.moment(session.sea.record, rating.begins)
+  hour = wording.seconds_as_day_and_time(session.sea.record, rating.begins)
   "in the hour from {hour}{unknown_tries(rating.just_going, :full)}"
 }
 

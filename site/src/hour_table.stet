@@ -33,7 +33,7 @@ fn row_of(index: Size) -> HourRow {
   percent = if tally.percent_clear() is some(clear) { "{clear}%" } else { "No launches" }
   HourRow {
     index,
-    hour: wording.moment(session.sea.record, hour.begins),
+    hour: wording.seconds_as_day_and_time(session.sea.record, hour.begins),
     over: if hour.waves == 0 {
       "No complete wave"
     } else {

@@ -22,7 +22,7 @@ pub view LaunchPanel() {
       aria-valuemin="0"
       aria-valuemax={session.sea.reading_count() - 1}
       aria-valuenow={marker.position}
-      aria-valuetext={wording.clock(session.sea.record, marker.position)}
+      aria-valuetext={wording.position_as_wrapped_time(session.sea.record, marker.position)}
       on.pointerdown={
         marker.grab(event)
         follow(event)

@@ -21,7 +21,7 @@ fn Entry.seconds(self) -> Int? {
 
 fn entry_of(seconds: Int) -> Entry {
   (day, time) = session.sea.record.day_and_time(seconds)
-  Entry { day, time: wording.time_of_day(time) }
+  Entry { day, time: wording.seconds_as_unwrapped_time(time) }
 }
 
 // The fields get the whole minutes that would choose this part again.

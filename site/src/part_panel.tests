@@ -151,6 +151,6 @@ test "a record whose last reading is at 9:59:59 runs to 10:00, and is within one
 
 test "every minute of the day is read back as it's written" {
   for seconds in 0..=seconds_per_day by 60 {
-    expect timestamps.parse_minute(wording.time_of_day(seconds)) == seconds
+    expect timestamps.parse_minute(wording.seconds_as_unwrapped_time(seconds)) == seconds
   }
 }

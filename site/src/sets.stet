@@ -72,7 +72,7 @@ view SetTable() {
     view cell(row, field) {
       match field {
         "start" => <button class="link" data-tip="Launch into this set" on.click={show(row.start)}>
-          {wording.clock_and_day(session.sea.record, row.start)}
+          {wording.position_as_day_and_time(session.sea.record, row.start)}
         </button>
         "waves" => "{row.waves}"
         "length" => "{wording.length(session.sea.record, row.length)}"

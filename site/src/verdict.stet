@@ -13,7 +13,7 @@ pub view Headline(launch: Launch) {
       :unknown => <Icon name={icons.circle_dashed}/>
     }
     <h2 class.with-day={session.sea.record.day_count() > 1}>
-      "{title(launch.verdict)} at {wording.clock_and_day(session.sea.record, launch.from)}"
+      "{title(launch.verdict)} at {wording.position_as_day_and_time(session.sea.record, launch.from)}"
     </h2>
     <p>{reason(launch)}</p>
   </div>

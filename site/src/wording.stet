@@ -1,4 +1,7 @@
 // How heights and times are written on the page.
+//
+// A time is given either as a position, which is the index of a reading, or as seconds on the
+// record's clock. A wrapped time starts again from 0:00 at each midnight.
 import ./rules/parts { Part }
 import ./rules/record { Record }
 
@@ -24,31 +27,32 @@ fn in_two_units(large: Int, large_unit: Str, small: Int, small_unit: Str) -> Tex
 // How long this many of a record's readings last.
 pub fn length(record: Record, count: Int) -> Text { duration(record.whole_seconds(count)) }
 
-// What the clock said at one of a record's readings.
-pub fn clock(record: Record, at: Int) -> Text {
+// As in 0:01:00. It always has seconds.
+pub fn position_as_wrapped_time(record: Record, at: Int) -> Text {
   seconds = record.clock_at(at)
-  "{hour_and_minute(seconds)}:{(seconds % 60).zero_pad(2)}"
+  "{seconds_as_wrapped_minute(seconds)}:{(seconds % 60).zero_pad(2)}"
 }
 
 // The same, with its day if the record passes midnight.
-pub fn clock_and_day(record: Record, at: Int) -> Text {
-  on_day(record, clock(record, at), record.day_and_time(record.clock_at(at)).0)
+pub fn position_as_day_and_time(record: Record, at: Int) -> Text {
+  on_day(record, position_as_wrapped_time(record, at), record.day_and_time(record.clock_at(at)).0)
 }
 
-pub fn hour_and_minute(seconds: Int) -> Text {
+// As in 0:01.
+pub fn seconds_as_wrapped_minute(seconds: Int) -> Text {
   "{seconds / 3600 % 24}:{(seconds / 60 % 60).zero_pad(2)}"
 }
 
-// It only has seconds if they aren't zero, and the end of a day is 24:00.
-pub fn time_of_day(seconds: Int) -> Text {
+// For seconds into one day, whose end is 24:00. It only has seconds if they aren't zero.
+pub fn seconds_as_unwrapped_time(seconds: Int) -> Text {
   minute = "{seconds / 3600}:{(seconds / 60 % 60).zero_pad(2)}"
   if seconds % 60 == 0 { minute } else { "{minute}:{(seconds % 60).zero_pad(2)}" }
 }
 
-// A time on the record's clock, with its day if the record passes midnight.
-pub fn moment(record: Record, seconds: Int) -> Text {
+// The same for any of the record's days, with that day if the record passes midnight.
+pub fn seconds_as_day_and_time(record: Record, seconds: Int) -> Text {
   (day, time) = record.day_and_time(seconds)
-  on_day(record, time_of_day(time), day)
+  on_day(record, seconds_as_unwrapped_time(time), day)
 }
 
 fn on_day(record: Record, time: Str, day: Int) -> Text {
@@ -56,10 +60,16 @@ fn on_day(record: Record, time: Str, day: Int) -> Text {
 }
 
 pub fn stretch(record: Record, part: Part) -> Text {
-  "{moment(record, part.from)} to {moment(record, part.to)}"
+  "{seconds_as_day_and_time(record, part.from)} to {seconds_as_day_and_time(record, part.to)}"
 }
 
 expect metres(1000) == "1.00 m" and metres(1001) == "1.01 m" and metres(50) == "0.05 m"
 expect duration(119) == "119 s" and duration(120) == "2 min" and duration(125) == "2 min 5 s"
 expect duration(3600) == "1 h" and duration(5459) == "1 h 30 min"
-expect clock(Record { readings: [], interval: 500_000, clock_start: 86_399 }, 125) == "0:01:01"
+
+expect position_as_wrapped_time(
+  Record { readings: [], interval: 500_000, clock_start: 86_399 },
+  125,
+) == "0:01:01"
+
+expect seconds_as_wrapped_minute(86_400) == "0:00" and seconds_as_unwrapped_time(86_400) == "24:00"

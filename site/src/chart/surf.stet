@@ -114,7 +114,7 @@ fn percent(height: Int, scale: Int) -> F64 { (F64(height) / F64(scale) * 100.0).
 pub view Axis(frame: Frame) {
   <div class="axis" aria-hidden="true">
     for tick in frame.ticks(session.sea.record) if 3.0 < tick.across < 97.0 {
-      <span style.left="{tick.across}%">{wording.hour_and_minute(tick.seconds)}</span>
+      <span style.left="{tick.across}%">{wording.seconds_as_wrapped_minute(tick.seconds)}</span>
     }
   </div>
 }
