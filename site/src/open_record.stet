@@ -2,41 +2,26 @@
 import icons { Icon }
 import uploads
 import widgets/dialog
-import ./rules/pasted
-import ./rules/problem { Problem }
-import ./rules/record { NominalInterval, micros_per_second }
+import ./rules/opening
+import ./rules/problem { FileProblem, Problem, most_bytes }
 import ./rules/rows { Unit }
-import ./rules/sea { Sea }
 import ./rules/simulation
 import ./session
-
-const most_bytes = 40_000_000
 
 // These outlast the dialog, so that closing it by mistake loses nothing.
 var draft = ""
 var unit = Unit.metres
 var per_second: F64? = 2.0
 
-// Returns what's wrong with the text, if it couldn't be opened.
-fn open(name: Str, text: Str) -> Text? {
-  found = pasted.read(text, @unit, interval_of(@per_second)) catch problem {
-    return problem.message()
-  }
-
-  sea = Sea(found.record)
-  if sea.waves.is_empty() {
-    no_wave = "There's no complete wave in these readings. The water has to rise through its mean "
-      + "level twice, with nothing missing in between."
-    if not found.has_doubtful_gaps { return no_wave }
-    return "{no_wave} {Problem.too_coarse.message()}"
-  }
-
+fn open(name: Str, text: Str) fails Problem {
+  sea = opening.sea_of(text, @unit, @per_second)
   session.open(session.OwnRecord { name, unit: @unit, sea })
-  none
 }
 
-fn interval_of(rate: F64?) -> NominalInterval? {
-  NominalInterval.of(try (F64(micros_per_second) / (try rate)).round().to_int())
+fn read_and_open(file: File) fails FileProblem {
+  if Files.size(file) > most_bytes { fail FileProblem.too_many_bytes }
+  bytes = await Files.read_bytes(file) else fail FileProblem.not_read
+  open(Files.name(file), bytes.utf8_lossy()) catch reason { fail FileProblem.in_its_text(reason) }
 }
 
 // Ten minutes of a simulated swell, to show the layout.
@@ -59,8 +44,12 @@ pub view OpenRecord(on.close) {
 
   fn submit() {
     if @chosen is some(file) { return open_file(file) }
-    @problem = open("Pasted record", @draft)
-    if @problem is none { on.close() }
+    open("Pasted record", @draft) catch reason {
+      @problem = reason.message()
+      return
+    }
+
+    on.close()
   }
 
   fn go_back_to_text() {
@@ -72,15 +61,12 @@ pub view OpenRecord(on.close) {
     restart if running
 
     (@chosen, @problem) = (file, none)
-    name = Files.name(file)
-    if Files.size(file) > most_bytes {
-      @problem = "{name} is too large. A file can be up to {most_bytes / 1_000_000} MB."
-    } else if await Files.read_bytes(file) is some(bytes) {
-      @problem = open(name, bytes.utf8_lossy()).map(reason => "{name}: {reason}")
-      if @problem is none { await on.close() }
-    } else {
-      @problem = "{name} couldn't be read."
+    await read_and_open(file) catch reason {
+      @problem = reason.message(Files.name(file))
+      return
     }
+
+    await on.close()
   }
 
   <dialog.Dialog aria-labelledby="open-title" class="open-record" on.close={on.close()}>

@@ -1,0 +1,3 @@
+test "a file that can't be read is named" {
+  expect FileProblem.not_read.message("log.csv") == "log.csv couldn't be read."
+}
