@@ -1,12 +1,28 @@
 import test_tabs { css, open_tab }
-import ./helpers { lede_of, open_as_file }
-import ./samples { square_waves }
+import ./helpers { facts, launch_at, lede_of, open_as_file }
+import ./samples { square_waves, ten_minutes, usual_level }
 
 with test_tabs
 
 test "the page opens on a simulated swell, with sets and lulls" {
   tab = open_tab("/")
   expect tab.count(css(".spell.set")) > 0 and tab.count(css(".spell.lull")) > 0
+}
+
+test "the example in README.md goes as it says" {
+  tab = open_as_file("waves.csv", ten_minutes(second => usual_level(second)))
+  expect facts(tab).starts_with("10 min of readings, with no gaps")
+  expect tab.texts(css("output")) == ["1.00 m", "45 s"]
+  expect lede_of(tab, "sets").starts_with("18 of 59 waves are over your limit, in 6 sets.")
+  expect lede_of(tab, "lulls").starts_with("6 of 6 last the 45 s that you need.")
+  expect tab.texts(css(".headline h2")) == ["A clear launch at 0:01:38"]
+  launch_at(tab, 60)
+  expect tab.texts(css(".headline :is(h2, p)"))
+    == ["Caught out at 0:01:00", "A 1.50 m wave arrives 8 s after you push off."]
+  expect lede_of(tab, "habits")
+    == "“Go after a set” does best here, with 100% of launches clear, against 28% for just going."
+  tab.type("Time to get clear", "75")
+  expect lede_of(tab, "habits").starts_with("It's a day to stay on the beach.")
 }
 
 test "the settings are kept for the next visit" {
